@@ -1,0 +1,139 @@
+// Who has which chapters, and when.
+//
+// All the tiers move in step. After the nth release, free readers have n chapters, and a tier whose
+// lead is 3 has n + 3. So a lead is counted in whole chapters, and no break or change of rhythm can
+// wear it down. Everything is read from the list of releases and the clock, so nothing has to run
+// when a release is due.
+import ./calendar { Calendar, Release, is_in_order }
+
+pub type TierName = Text
+  where not it.is_blank() and it.char_count() <= 40, "Enter a name of up to 40 characters."
+
+pub type Lead = Int where 1 <= it <= 999, "Enter a whole number of chapters, from 1 to 999."
+
+// Free readers aren't in a tier, and their lead is 0.
+pub data Tier { key id: Text, name: TierName, lead: Lead }
+
+// What the author decides.
+pub data Plan {
+  chapter_ids: List<Text> = [],  // the finished chapters in reading order, whether out or queued
+  tiers: List<Tier> = [],
+  calendar: Calendar = Calendar {},
+  is_finished: Bool = false,  // whether the last of those chapters ends the book
+}
+
+// A plan, with the releases that have happened and all those that its chapters are enough for.
+pub data Schedule { plan: Plan = Plan {}, releases: List<Release> = [] }
+
+// Why a plan was refused: it takes this many finished chapters to keep every lead.
+pub data Shortfall { needed: Int }
+
+pub fn Plan.top_lead(self) -> Size {
+  claim every tier in @tiers { tier.lead <= result }
+  claim if @tiers.is_empty() {
+    result == 0
+  } else {
+    any tier in @tiers { tier.lead == result }
+  }
+
+  @tiers.max_by(tier => tier.lead)?.lead else 0
+}
+
+// ## Reading a schedule
+
+// How many releases have happened.
+pub fn Schedule.released(self, now: Moment) -> Size {
+  claim result <= @releases.size
+  claim every i in 0..result { @releases[i].at <= now }
+  claim result == @releases.size or @releases[result].at > now
+
+  @releases.find_where(release => release.at > now) else @releases.size
+}
+
+// Returns the number of the last chapter that's open to a tier with this lead. It has all the
+// earlier ones too, and 0 means that it has none.
+pub fn Schedule.reach(self, lead: Size, now: Moment) -> Size {
+  released = @released(now)
+  if released == 0 { 0 } else { min(released + lead, @plan.chapter_ids.size) }
+}
+
+// Returns the release that opens a chapter to a tier with this lead, or none if it has no date yet.
+pub fn Schedule.release_of(self, number: Int, lead: Size) -> Release? {
+  if number < 1 or number > @plan.chapter_ids.size { return none }
+  @releases.get(max(0, number - lead - 1))
+}
+
+// Whether there are enough chapters for every tier to stay ahead, up to the last release.
+pub fn Schedule.keeps_leads(self) -> Bool {
+  spare = @plan.chapter_ids.size - @releases.size
+  spare >= 0
+    and (@plan.is_finished or @releases.is_empty() or @plan.tiers.all(tier => tier.lead <= spare))
+}
+
+// ## Changing it
+
+// Returns the schedule for a new plan, or fails if some tier wouldn't have its lead.
+pub fn Schedule.revised(self, plan: Plan, now: Moment) -> Schedule fails Shortfall {
+  spec past = @released(now)
+  spec is_under_way = past > 0 or plan.calendar.starts_on is not none
+  spec next = max(past, 1)
+  spec chapters = plan.chapter_ids.size
+
+  // A plan is refused only if it has too few chapters.
+  claim fails
+    == (is_under_way
+      and (chapters < next
+        or (not plan.is_finished and any tier in plan.tiers { chapters < next + tier.lead })))
+  claim if succeeds { identical(result.plan, plan) and result.keeps_leads() }
+  claim if succeeds {
+    result.released(now) == past and result.releases[..past] == @releases[..past]
+  }
+
+  claim if succeeds and is_in_order(@releases) { is_in_order(result.releases) }
+  claim if succeeds {
+    every release in result.releases[past..] {
+      every pause in plan.calendar.breaks { release.day < pause.first or release.day > pause.last }
+    }
+  }
+
+  var releases = @releases[..@released(now)].list()
+  has_start = plan.calendar.starts_on is not none
+  held_back = if plan.is_finished { 0 } else { plan.top_lead() }
+  needed = max(releases.size, 1) + held_back
+  if (has_start or not releases.is_empty()) and plan.chapter_ids.size < needed {
+    fail Shortfall { needed }
+  }
+
+  if has_start {
+    count = plan.chapter_ids.size - held_back - releases.size
+    releases += plan.calendar.releases_after(now, releases.last(), count)
+  }
+
+  Schedule { plan, releases }
+}
+
+// ## What readers can rely on
+// The server saves only schedules that keep their leads and are in order.
+
+// From the first release on, a tier is exactly its lead ahead of free readers. The one exception is
+// a tier that already has the whole of a finished book.
+pub proof fn tiers_stay_ahead(schedule: Schedule, tier: Tier, now: Moment) {
+  require schedule.keeps_leads() and schedule.plan.tiers.has(tier)
+
+  spec (free, theirs) = (schedule.reach(0, now), schedule.reach(tier.lead, now))
+  claim theirs <= free + tier.lead
+  claim free == 0
+    or theirs == free + tier.lead
+    or (schedule.plan.is_finished and theirs == schedule.plan.chapter_ids.size)
+}
+
+pub proof fn time_takes_nothing_away(schedule: Schedule, lead: Size, now: Moment, later: Moment) {
+  claim if now <= later { schedule.reach(lead, now) <= schedule.reach(lead, later) }
+}
+
+// A chapter opens at the very time that's given for it, and one with no date stays shut.
+pub proof fn chapters_open_on_time(schedule: Schedule, number: Int, lead: Size, now: Moment) {
+  require is_in_order(schedule.releases)
+  claim (1 <= number <= schedule.reach(lead, now))
+    == (schedule.release_of(number, lead) is some(release) and release.at <= now)
+}
