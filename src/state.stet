@@ -1,6 +1,7 @@
 // What the server saves, and the rules that it follows. Rows are held in memory, and each change is
 // synced to a log on disk before the reply is sent.
 import server/members
+import server/private_rows { Private }
 import server/saved_state
 import server/store
 import ./roles { Role }
@@ -15,11 +16,26 @@ pub type Title = Text
 pub type PenName = Text where it.char_count() <= 100, "Keep the name to 100 characters."
 pub type Note = Text where it.char_count() <= 2_000, "Keep this to 2,000 characters."
 
+pub type ChapterText = Text
+  where not it.is_blank() and it.char_count() <= 120_000,
+    "Enter the chapter's text, of up to 120,000 characters."
+
 pub data Book { title: Title = "An untitled serial", pen_name: PenName = "", blurb: Note = "" }
+
+// A chapter is kept in two rows, so that a list of chapters doesn't have to read their text.
+pub data Heading { title: Title, words: Int, revision: Int }
+pub data Body { text: ChapterText, note: Note }
+
+// Chapters belong to the book, and not to one account. Only access.stet can look inside them.
+pub const chapter_owner = "book"
+
+pub type ChapterTable<T: Owned + Copy> = store.Table<Text, Private<T>>
 
 pub type State {
   pub names: store.Table<Text, UserName> = store.Table(),  // by account id
   pub book: Book = Book {},
+  pub headings: ChapterTable<Heading> = store.Table(),  // by chapter id
+  pub bodies: ChapterTable<Body> = store.Table(),
 }
 
 pub State is store.Tables
@@ -43,13 +59,15 @@ pub State is saved_state.Stored {
   // This runs after every change, whichever mutation or sign-up made it. If a rule is broken,
   // nothing is saved.
   fn rules(before: State, after: State, edit tx: saved_state.Tx) {
-    State { names, book } = after
+    State { names, book, headings, bodies } = after
     is_author = tx.role >= Role.author.rank()
 
     only_own_name = names.all_changes(before.names, (member_id, _, _) => member_id == tx.user_id)
     tx.guard_rule("only an author can set someone else's name", is_author or only_own_name)
 
     is_same_serial = book == before.book
+      and headings.all_changes(before.headings, (_, _, _) => false)
+      and bodies.all_changes(before.bodies, (_, _, _) => false)
     kept_serial = tx.keeps_rule("only an author can change the serial", is_author or is_same_serial)
     proved require kept_serial
   }

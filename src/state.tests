@@ -19,5 +19,9 @@ test "only an author can set someone else's name" {
 
 test "only an author can change the serial" {
   expect broken_rule("author", db => db.book.title = "Mine") is none
-  expect broken_rule("ann", db => db.book.title = "Mine") == "only an author can change the serial"
+  rule = "only an author can change the serial"
+  expect broken_rule("ann", db => db.book.title = "Mine") == rule
+
+  body = Private(chapter_owner, Body { text: "Mine.", note: "" })
+  expect broken_rule("ann", db => db.bodies.put("c1", body)) == rule
 }

@@ -5,6 +5,8 @@ import site
 import ./layout { Layout }
 import ./account_screen
 import ./book_screen
+import ./chapters_screen
+import ./editor_screens
 import ./people_screen
 import ./reset_screens
 import ./sign_in { SignInForm }

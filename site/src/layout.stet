@@ -1,5 +1,6 @@
 // What the screens share.
 import avatar { Avatar }
+import drafts
 import icons { Icon }
 import router
 import widgets/dialog
@@ -20,7 +21,7 @@ pub view Layout(children: view()) {
   // An invisible screen keeps its typing and its scroll position.
   <div class="shell" class.signed-out={Server.session_ended}>
     <TopBar me={@me}/>
-    <main class="flow">children()</main>
+    <main class="flow">children() <drafts.UnsavedDrafts/></main>
   </div>
   <dialog.ConfirmDialog/>
   <toasts.ToastList/>
@@ -48,6 +49,7 @@ view TopBar(me: Me?) {
 
 view AuthorLinks() {
   <nav>
+    <NavLink to="/desk/chapters"><Icon name={icons.files}/>"Chapters"</NavLink>
     <NavLink to="/desk/readers"><Icon name={icons.users}/>"Readers"</NavLink>
     <NavLink to="/"><Icon name={icons.book_open}/>"Book"</NavLink>
   </nav>

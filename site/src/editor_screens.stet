@@ -1,0 +1,114 @@
+// Where the author writes or pastes a chapter.
+import drafts
+import editing { Draft }
+import router
+import widgets/tabs
+import widgets/toasts
+import ../../share/prose
+import ../../src/chapters { Manuscript }
+import ./chapter_text { ChapterText }
+import ./layout { Field, Layout, TextArea }
+
+view NewChapter() at "/desk/chapters/new" in Layout {
+  live _shelves = await Server.chapters.shelves()
+  var draft = Draft<Manuscript>.blank()
+
+  <title>"New chapter"</title>
+  <form
+    class="editor"
+    edits={edit @draft}
+    key={1}
+    on.submit={
+      await Server.chapters.add(form)
+      form.reset()
+      leave("Saved as a draft.")
+    }
+  >
+    <h1>"New chapter"</h1>
+    <drafts.Autosave name="new chapter"/>
+    <ManuscriptFields manuscript={edit @draft}/>
+    <footer>
+      <button class="primary">"Save as a draft"</button>
+    </footer>
+  </form>
+}
+
+view EditChapter(id: Text) at "/desk/chapters/{id}" in Layout {
+  live saved = await Server.chapters.manuscript(id)
+  var draft = Draft.of(@saved)
+
+  <title>"Edit {@saved.title}"</title>
+  <form
+    class="editor"
+    edits={edit @draft}
+    key={id}
+    on.submit={
+      await Server.chapters.update(id, form)
+      leave("Your changes are saved.")
+    }
+  >
+    <h1>"Edit chapter"</h1>
+    <drafts.Autosave name="chapter"/>
+    <ManuscriptFields manuscript={edit @draft}/>
+    <footer>
+      <button class="primary">"Save"</button>
+      <button
+        type="button"
+        on.click={
+          form.reset()
+          router.push("/desk/chapters")
+        }
+      >
+        "Discard changes"
+      </button>
+    </footer>
+  </form>
+}
+
+fn leave(news: Str) {
+  toasts.show(news, kind: :success)
+  router.push("/desk/chapters")
+}
+
+table Mode | label: Str {
+  write    | "Write"
+  preview  | "Preview"
+}
+
+view ManuscriptFields(edit manuscript: Draft<Manuscript>) {
+  var mode = Mode.write
+  live words = prose.word_count(@manuscript.text.text())
+
+  <Field label="Title" value={edit @manuscript.title} required autocomplete="off"/>
+  <div class="row">
+    <tabs.Tabs
+      id="mode"
+      aria-label="View"
+      items={Mode.all}
+      selected={@mode}
+      on.select={@mode = value}
+    >
+      view label(tab) { {tab.label} }
+    </tabs.Tabs>
+    <output class="end muted">{@words.with_noun("word", "words")}</output>
+  </div>
+  <tabs.Panel id="mode" class="stack">
+    match @mode {
+      :write => {
+        <div>
+          <textarea
+            class="manuscript"
+            aria-label="Text"
+            value={edit @manuscript.text}
+            required
+          ></textarea>
+          <small class="muted">
+            "Each line is a paragraph. Put *stars* around italics, and * * * between scenes."
+          </small>
+        </div>
+        <TextArea label="A note to your readers (optional)" value={edit @manuscript.note} rows="2"/>
+      }
+      :preview => <ChapterText text={@manuscript.text.text()} note={@manuscript.note.text()}/>
+    }
+  </tabs.Panel>
+}

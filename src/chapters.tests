@@ -1,0 +1,80 @@
+import test_tabs { css }
+import server/scenarios { TestClient, wait }
+import ./account { signed_in }
+import ./main { play }
+
+with scenarios, test_tabs
+
+fn draft(author: TestClient, title: Title) -> Entry {
+  author.send(Server.chapters.add(Manuscript { title, text: "The text of {title}." }))
+  copy (author.send(Server.chapters.shelves()).drafts.last() else panic("it wasn't saved"))
+}
+
+test "the author writes a draft, previews it, edits it and deletes it" {
+  play(() => {
+    tab = signed_in("author").open_tab("/desk/chapters")
+    tab.click("New chapter")
+    tab.type("Title", "Low Tide")
+    tab.type("Text", "The sea *left*.\n* * *\nIt came back.")
+    expect tab.is_visible("6 words")
+    tab.click("Preview")
+    expect tab.texts(css(".prose p")) == ["The sea left.", "It came back."]
+    expect tab.texts(css(".prose em")) == ["left"]
+    tab.click("Save as a draft")
+    expect tab.texts(css("#drafts .chapter > *")) == ["Low Tide", "6 words"]
+
+    tab.click("Low Tide")
+    tab.type("Text", "Gone.")
+    tab.click("Save")
+    expect tab.texts(css("#drafts .chapter > *")) == ["Low Tide", "1 word"]
+    tab.click("Delete Low Tide")
+    tab.click("Delete")
+    expect tab.count(css("#drafts li")) == 0
+  })
+}
+
+test "a chapter survives a reload, and is saved once whatever the network does" {
+  play(() => {
+    author = signed_in("author")
+    tab = author.open_tab("/desk/chapters/new")
+    tab.type("Title", "Low Tide")
+    tab.type("Text", "The sea left.")
+    tab.reload()
+    expect tab.value("Text") == "The sea left."
+    tab.set_network(
+      each(:lost_request(1), :lost_reply(1), :repeat(5s)),
+      only: "/_calls/chapters/add",
+    )
+    tab.click("Save as a draft")
+    wait(45s)
+    expect author.send(Server.chapters.shelves()).drafts.map(it => it.title) == ["Low Tide"]
+  })
+}
+
+test "an out-of-date screen can't overwrite or delete newer work" {
+  play(() => {
+    author = signed_in("author")
+    seen = draft(author, "Low Tide")
+    was = author.send(Server.chapters.manuscript(seen.id))
+    newer = Manuscript { ..was, text: "A better five word text." }
+    _ = author.send(Server.chapters.update(seen.id, Edit.of(was, newer)))
+
+    stale = Edit.of(was, Manuscript { ..was, text: "Worse." })
+    expect author.send(Server.chapters.update(seen.id, stale)) fails e
+      and e.code == "changed_elsewhere"
+    expect author.send(Server.chapters.delete(Seen.of(seen))) fails e
+      and e.code == "changed_elsewhere"
+    expect author.send(Server.chapters.manuscript(seen.id)) == newer
+  })
+}
+
+test "the longest chapter can be saved and edited, in any script" {
+  play(() => {
+    author = signed_in("author")
+    was = Manuscript { title: "Long", text: "𠮷".repeat(120_000) }
+    author.send(Server.chapters.add(was))
+    id = author.send(Server.chapters.shelves()).drafts[0].id
+    edited = Manuscript { ..was, text: "𠮟".repeat(120_000) }
+    expect author.send(Server.chapters.update(id, Edit.of(was, edited))) == edited
+  })
+}
