@@ -1,9 +1,12 @@
+import calls { Seen }
 import server/access_test { Customer }
 import server/scenarios { anonymous }
 import server/two_worlds
 import ./account { joined, signed_in }
+import ./chapters { draft }
 import ./main { play }
 import ./people { invited }
+import ./queue { queued, write_chapters }
 
 // This fails if a user can see or change what's another's, or use what's only for authors. It
 // finds each export by itself, so whatever the app is meant to share has to be listed here.
@@ -31,7 +34,7 @@ test "only an author can tell what a reader's email address is" with scenarios {
   })
 }
 
-const only_for_authors = "/_calls/people/* /_calls/book/update /_calls/chapters/*"
+const only_for_authors = "/_calls/people/* /_calls/book/update /_calls/chapters/* /_calls/queue/*"
 
 // This is called for each of two users, on one server. If the test can't make an export work, it
 // prints a line to add here, and a release waits for that.
@@ -39,6 +42,10 @@ fn set_up_users(name: Str) -> Customer {
   (user, signed_out, author) = (joined(name), joined("old-{name}"), signed_in("author"))
   expect signed_out.post("/_calls/sign_out", "").status() == 204
   (leaver, leaver_id) = invited("left-{name}", :author)
+  write_chapters(author, 1, 2)
+  ids = queued(author).map(entry => entry.id)
+  author.send(Server.queue.move(ids[ids.size - 1], ids[ids.size - 2]))
+  author.send(Server.queue.add(Seen.of(draft(author, "{name}'s chapter"))))
   Customer {
     people: [user],
     staff: [copy author],  // They may see every user's data.

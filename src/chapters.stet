@@ -4,6 +4,7 @@ import server/backend { Staff, Tx }
 import server/private_rows { Private }
 import ../share/prose
 import ./access
+import ./queue
 import ./state { Body, ChapterText, Heading, Note, State, Title }
 
 pub data Manuscript { title: Title, text: ChapterText, note: Note = "" }
@@ -11,18 +12,14 @@ pub data Manuscript { title: Title, text: ChapterText, note: Note = "" }
 // A chapter as it's listed. `revision` goes up with each edit.
 pub data Entry { key id: Text, title: Text, words: Int, revision: Int }
 
-pub data Shelves { drafts: List<Entry> }
-
-export query shelves(author: Staff, db: State) -> Shelves {
-  Shelves { drafts: db.headings.all().keys().map(id => entry(db, author, id)) }
-}
-
 export query manuscript(author: Staff, db: State, id: Text) -> Manuscript {
   read_manuscript(db, author, id)
 }
 
-export mutation add(_: Staff, edit db: State, edit tx: Tx, written: Manuscript) {
-  save(edit db, tx.new_id(), written, revision: 1)
+export mutation add(_: Staff, edit db: State, edit tx: Tx, written: Manuscript, is_finished: Bool) {
+  id = tx.new_id()
+  save(edit db, id, written, 1)
+  if is_finished { queue.append(edit db, id, tx.now) }
 }
 
 export mutation update(
@@ -32,13 +29,17 @@ export mutation update(
   change: Edit<Manuscript>,
 ) -> Manuscript {
   written = change.over(read_manuscript(db, author, id))
-  save(edit db, id, written, revision: entry(db, author, id).revision + 1)
+  save(edit db, id, written, entry(db, author, id).revision + 1)
   written
 }
 
 export mutation delete(author: Staff, edit db: State, seen: Seen<Entry>) {
   id = seen.value.id
   if not db.headings.has(id) { return }
+  if db.schedule.plan.chapter_ids.has(id) {
+    fail calls.invalid("Only a draft can be deleted, and that chapter has been queued.")
+  }
+
   seen.check_unchanged(entry(db, author, id))
   db.headings.remove(id)
   db.bodies.remove(id)
@@ -54,7 +55,7 @@ fn read_manuscript(db: State, author: Staff, id: Str) -> Manuscript {
   Manuscript { title: access.for_author(author, db.headings, id).title, text, note }
 }
 
-fn save(edit db: State, id: Str, written: Manuscript, revision: Int = 1) {
+fn save(edit db: State, id: Str, written: Manuscript, revision: Int) {
   heading = Heading { title: written.title, words: prose.word_count(written.text), revision }
   db.headings.put(id, Private(state.chapter_owner, heading))
   db.bodies.put(id, Private(state.chapter_owner, Body { text: written.text, note: written.note }))

@@ -2,12 +2,13 @@ import test_tabs { css }
 import server/scenarios { TestClient, wait }
 import ./account { signed_in }
 import ./main { play }
+import ./queue
 
 with scenarios, test_tabs
 
-fn draft(author: TestClient, title: Title) -> Entry {
-  author.send(Server.chapters.add(Manuscript { title, text: "The text of {title}." }))
-  copy (author.send(Server.chapters.shelves()).drafts.last() else panic("it wasn't saved"))
+pub fn draft(author: TestClient, title: Title) -> Entry {
+  author.send(Server.chapters.add(Manuscript { title, text: "The text of {title}." }, false))
+  copy (author.send(Server.queue.shelves()).drafts.last() else panic("it wasn't saved"))
 }
 
 test "the author writes a draft, previews it, edits it and deletes it" {
@@ -47,7 +48,7 @@ test "a chapter survives a reload, and is saved once whatever the network does" 
     )
     tab.click("Save as a draft")
     wait(45s)
-    expect author.send(Server.chapters.shelves()).drafts.map(it => it.title) == ["Low Tide"]
+    expect author.send(Server.queue.shelves()).drafts.map(it => it.title) == ["Low Tide"]
   })
 }
 
@@ -72,8 +73,8 @@ test "the longest chapter can be saved and edited, in any script" {
   play(() => {
     author = signed_in("author")
     was = Manuscript { title: "Long", text: "𠮷".repeat(120_000) }
-    author.send(Server.chapters.add(was))
-    id = author.send(Server.chapters.shelves()).drafts[0].id
+    author.send(Server.chapters.add(was, false))
+    id = author.send(Server.queue.shelves()).drafts[0].id
     edited = Manuscript { ..was, text: "𠮟".repeat(120_000) }
     expect author.send(Server.chapters.update(id, Edit.of(was, edited))) == edited
   })

@@ -1,10 +1,14 @@
 // What the server saves, and the rules that it follows. Rows are held in memory, and each change is
 // synced to a log on disk before the reply is sent.
+part serial
+
+import calls
 import server/members
 import server/private_rows { Private }
 import server/saved_state
 import server/store
 import ./roles { Role }
+import ./schedule { Plan, Schedule, Shortfall }
 
 // A form shows the message that follows each `where`.
 pub type UserName = Text
@@ -36,6 +40,7 @@ pub type State {
   pub book: Book = Book {},
   pub headings: ChapterTable<Heading> = store.Table(),  // by chapter id
   pub bodies: ChapterTable<Body> = store.Table(),
+  pub readonly schedule: Schedule = Schedule {},  // Only `reschedule` changes this.
 }
 
 pub State is store.Tables
@@ -59,16 +64,39 @@ pub State is saved_state.Stored {
   // This runs after every change, whichever mutation or sign-up made it. If a rule is broken,
   // nothing is saved.
   fn rules(before: State, after: State, edit tx: saved_state.Tx) {
-    State { names, book, headings, bodies } = after
+    State { names, book, headings, bodies, schedule } = after
     is_author = tx.role >= Role.author.rank()
 
     only_own_name = names.all_changes(before.names, (member_id, _, _) => member_id == tx.user_id)
     tx.guard_rule("only an author can set someone else's name", is_author or only_own_name)
 
     is_same_serial = book == before.book
+      and schedule == before.schedule
       and headings.all_changes(before.headings, (_, _, _) => false)
       and bodies.all_changes(before.bodies, (_, _, _) => false)
     kept_serial = tx.keeps_rule("only an author can change the serial", is_author or is_same_serial)
     proved require kept_serial
+
+    past = before.schedule.released(tx.now)
+    is_same_past = schedule.released(tx.now) == past
+      and schedule.releases[..past] == before.schedule.releases[..past]
+    tx.guard_rule("the past is never rescheduled", is_same_past)
+
+    stay_in_place = before.keeps_chapters_out(schedule.plan, tx.now)
+    tx.guard_rule("a chapter that's out keeps its number", stay_in_place)
+  }
+
+  // A release also tests these on the data that it starts with.
+  fn invariants(before: State, after: State, edit checks: saved_state.Checks) {
+    State { headings, bodies, schedule, .. } = after
+    is_unchanged = schedule == before.schedule
+    checks.guard_rule("every tier keeps its lead", is_unchanged or schedule.keeps_leads())
+
+    ids = schedule.plan.chapter_ids
+    is_each_once = is_unchanged or Set.of(ids).size == ids.size
+    checks.guard_rule("no chapter is in the book twice", is_each_once)
+
+    are_all_written = ids.all(id => headings.has(id) and bodies.has(id))
+    checks.guard_rule("every chapter in the book has its text", are_all_written)
   }
 }

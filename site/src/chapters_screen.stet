@@ -1,18 +1,28 @@
 // The author's chapters.
 import calls
 import icons { Icon }
+import extra/sortable { Sortable }
 import widgets/dialog
 import ../../src/chapters { Entry }
+import ../../src/queue { Placed }
+import ./dates
 import ./layout { Layout }
 
 view ChaptersScreen() at "/desk/chapters" in Layout {
-  live shelves = await Server.chapters.shelves()
+  live shelves = await Server.queue.shelves()
 
   <title>"Chapters"</title>
   <header>
     <h1>"Chapters"</h1>
     <a class="button primary" href="/desk/chapters/new"><Icon name={icons.plus}/>"New chapter"</a>
   </header>
+  <section id="queue">
+    <hgroup>
+      <h2>"Queue"</h2>
+      <p>"Finished chapters that nobody has yet. Drag one to change the order."</p>
+    </hgroup>
+    <Queue queued={@shelves.queued}/>
+  </section>
   <section id="drafts">
     <h2>"Drafts"</h2>
     if @shelves.drafts.is_empty() {
@@ -22,6 +32,67 @@ view ChaptersScreen() at "/desk/chapters" in Layout {
       for entry in @shelves.drafts { <DraftRow entry={entry}/> }
     </ul>
   </section>
+  if not @shelves.out.is_empty() {
+    <section id="out">
+      <hgroup>
+        <h2>"Out"</h2>
+        <p>"Readers have these. You can still correct them, but not move or withdraw them."</p>
+      </hgroup>
+      <ul class="list">
+        for placed in @shelves.out.reversed() key placed.entry.id {
+          <li>
+            <span class="chapter-number">{placed.number}</span><ChapterLink entry={placed.entry}/>
+          </li>
+        }
+      </ul>
+    </section>
+  }
+}
+
+view Queue(queued: List<Placed>) {
+  live moves = Server.queue.move.pending.map(call => (call.args.id, call.args.before))
+  live shown = after_moves(queued, @moves)
+
+  if queued.is_empty() { <p class="empty">"Nothing is queued."</p> }
+  <Sortable
+    items={@shown}
+    id={placed => placed.entry.id}
+    name={placed => placed.entry.title}
+    label="Queue"
+    class="list"
+    by_handle_only
+    on.move={Server.queue.move(value.id, value.before)}
+  >
+    view row(placed) { <QueuedRow placed={placed}/> }
+  </Sortable>
+}
+
+// This shows the moves that the server hasn't answered yet, so that a row doesn't jump back.
+fn after_moves(take rows: List<Placed>, moves: [(Text, Text?)]) -> List<Placed> {
+  for (id, before) in moves {
+    from = rows.find_where(row => row.entry.id == id) else continue
+    placed = rows.remove(from)
+    to = rows.find_where(row => row.entry.id == before) else rows.size
+    rows.insert(to, placed)
+  }
+
+  rows
+}
+
+view QueuedRow(placed: Placed) {
+  <span class="chapter-number">{placed.number}</span>
+  <ChapterLink entry={placed.entry}/>
+  <span class="first-day muted">
+    if placed.first_day is some(day) { {dates.day(day)} } else { "No date yet" }
+  </span>
+  <button
+    class="ghost icon"
+    title="Move to drafts"
+    aria-label="Move {placed.entry.title} to drafts"
+    on.click={await Server.queue.take_out(placed.entry.id)}
+  >
+    <Icon name={icons.undo_2}/>
+  </button>
 }
 
 view DraftRow(entry: Entry) {
@@ -29,6 +100,13 @@ view DraftRow(entry: Entry) {
 
   <li>
     <ChapterLink entry={entry}/>
+    <button
+      class="small"
+      aria-label="Queue {entry.title}"
+      on.click={await Server.queue.add(@decision.seen)}
+    >
+      "Queue"
+    </button>
     <button
       class="ghost icon"
       aria-label="Delete {entry.title}"

@@ -6,11 +6,12 @@ import widgets/tabs
 import widgets/toasts
 import ../../share/prose
 import ../../src/chapters { Manuscript }
+import ../../src/queue
 import ./chapter_text { ChapterText }
 import ./layout { Field, Layout, TextArea }
 
 view NewChapter() at "/desk/chapters/new" in Layout {
-  live _shelves = await Server.chapters.shelves()
+  live shelves = await Server.queue.shelves()
   var draft = Draft<Manuscript>.blank()
 
   <title>"New chapter"</title>
@@ -21,14 +22,17 @@ view NewChapter() at "/desk/chapters/new" in Layout {
     on.submit={
       await Server.chapters.add(form)
       form.reset()
-      leave("Saved as a draft.")
+      leave("Your chapter is saved.")
     }
   >
     <h1>"New chapter"</h1>
     <drafts.Autosave name="new chapter"/>
     <ManuscriptFields manuscript={edit @draft}/>
     <footer>
-      <button class="primary">"Save as a draft"</button>
+      <button name="is_finished" value="false">"Save as a draft"</button>
+      <button name="is_finished" value="true" class="primary">
+        "Queue as chapter {@shelves.out.size + @shelves.queued.size + 1}"
+      </button>
     </footer>
   </form>
 }
