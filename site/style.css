@@ -15,6 +15,7 @@ h2 { font-size: 1.3rem }
 .brand { font-family: var(--font-book); font-size: 1.15rem }
 .account-link { display: flex; align-items: center; gap: 0.5rem; color: inherit; text-decoration: none }
 .eyebrow { font-size: 0.75rem; font-weight: 600; letter-spacing: 0.12em; text-transform: uppercase; color: var(--primary-text) }
+.pair { display: grid; grid-template-columns: repeat(auto-fit, minmax(9rem, 1fr)); gap: 1rem }
 .chapter-number { flex: none; min-width: 2ch; text-align: end; font: 1.1rem var(--font-book); font-variant-numeric: lining-nums tabular-nums; color: var(--muted-foreground) }
 
 /* Accounts */

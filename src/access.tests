@@ -34,7 +34,8 @@ test "only an author can tell what a reader's email address is" with scenarios {
   })
 }
 
-const only_for_authors = "/_calls/people/* /_calls/book/update /_calls/chapters/* /_calls/queue/*"
+const only_for_authors =
+  "/_calls/book/update /_calls/chapters/* /_calls/people/* /_calls/planning/* /_calls/queue/*"
 
 // This is called for each of two users, on one server. If the test can't make an export work, it
 // prints a line to add here, and a release waits for that.

@@ -33,6 +33,12 @@ pub fn Break.covers(self, day: Date) -> Bool { @first <= day <= @last }
 
 pub fn Calendar.date_at(self, moment: Moment) -> Date { @zone().to_local(moment).date }
 
+// The breaks that haven't ended, soonest first.
+pub fn Calendar.coming_breaks(self, now: Moment) -> List<Break> {
+  today = @date_at(now)
+  @breaks.filter(pause => pause.last >= today).sorted_by(pause => pause.first)
+}
+
 fn Calendar.zone(self) -> Zone {
   tzdata.load(@zone_name) else panic("a time zone is checked before it's saved")
 }

@@ -6,6 +6,7 @@ import ./account_mail
 import ./book
 import ./chapters
 import ./people
+import ./planning
 import ./queue
 import ./reset
 import ./state { database }
@@ -23,6 +24,7 @@ pub fn add(edit router: backend.Router) {
   book.add_routes(edit router)
   chapters.add_routes(edit router)
   people.add_routes(edit router)
+  planning.add_routes(edit router)
   queue.add_routes(edit router)
   reset.add_routes(edit router)
   backend.add_sign_out(edit router, database)

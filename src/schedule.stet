@@ -50,6 +50,8 @@ pub fn Schedule.released(self, now: Moment) -> Size {
   @releases.find_where(release => release.at > now) else @releases.size
 }
 
+pub fn Schedule.latest_release(self, now: Moment) -> Release? { @releases[..@released(now)].last() }
+
 // Returns the number of the last chapter that's open to a tier with this lead. It has all the
 // earlier ones too, and 0 means that it has none.
 pub fn Schedule.reach(self, lead: Size, now: Moment) -> Size {

@@ -9,6 +9,7 @@ import ./chapters_screen
 import ./editor_screens
 import ./people_screen
 import ./reset_screens
+import ./schedule_screen
 import ./sign_in { SignInForm }
 
 const config = site.Config {}

@@ -50,6 +50,7 @@ view TopBar(me: Me?) {
 view AuthorLinks() {
   <nav>
     <NavLink to="/desk/chapters"><Icon name={icons.files}/>"Chapters"</NavLink>
+    <NavLink to="/desk/schedule"><Icon name={icons.calendar_days}/>"Schedule"</NavLink>
     <NavLink to="/desk/readers"><Icon name={icons.users}/>"Readers"</NavLink>
     <NavLink to="/"><Icon name={icons.book_open}/>"Book"</NavLink>
   </nav>

@@ -1,0 +1,123 @@
+// A scene begins on Monday, March 1, 2027, just after 09:00 UTC.
+import calls { CallError, Seen }
+import test_tabs { css }
+import server/scenarios { TestClient, wait }
+import ./account { signed_in }
+import ./calendar { clock, date }
+import ./main { play }
+import ./queue { queued, write_chapters }
+
+with scenarios, test_tabs
+
+// Releases are then on Tuesdays and Fridays at 09:00 UTC.
+pub fn start_on(author: TestClient, day: Str) {
+  was = author.send(Server.planning.current()).rhythm
+  _ = author.send(Server.planning.set_rhythm(Edit.of(was, Rhythm { ..was, starts_on: date(day) })))
+}
+
+pub fn take_break(author: TestClient, first: Str, last: Str) {
+  author.send(Server.planning.add_break(date(first), date(last), "Moving house"))
+}
+
+fn under_way(chapters: Int) -> TestClient {
+  author = signed_in("author")
+  write_chapters(author, 1, chapters)
+  start_on(author, "2027-03-01")
+  author
+}
+
+test "the author chooses her days and her zone, and each queued chapter gets a date" {
+  play(() => {
+    author = signed_in("author")
+    tab = author.open_tab("/desk/schedule")
+    tab.click("Tue")
+    tab.click("Wed")
+    tab.type("Time", "18:30")
+    tab.type("Time zone", "new york")
+    tab.click("America/New York")
+    tab.type("Start on", "2027-03-04")
+    tab.click("Save schedule")
+    expect tab.is_visible("The first release needs a chapter, and the queue would be empty.")
+
+    write_chapters(author, 1, 2)
+    tab.click("Save schedule")
+    saved = author.send(Server.planning.current()).rhythm
+    expect saved.time == clock("18:30") and saved.zone == "America/New_York"
+    tab.click("Chapters")
+    expect tab.texts(css(".first-day")) == ["Fri, Mar 5, 2027", "Wed, Mar 10, 2027"]
+  })
+}
+
+test "a break puts off the chapters, and canceling it brings them back" {
+  play(() => {
+    author = under_way(3)
+    tab = author.open_tab("/desk/schedule")
+    tab.type("First day off", "2027-03-05")
+    tab.type("Last day off", "2027-03-09")
+    tab.click("Add break")
+    expect tab.texts(css("#breaks li span")) == ["Mar 5 – Mar 9, 2027"]
+    tab.click("Chapters")
+    expect tab.texts(css(".first-day"))
+      == ["Tue, Mar 2, 2027", "Fri, Mar 12, 2027", "Tue, Mar 16, 2027"]
+
+    tab.click("Schedule")
+    tab.click("Cancel the break of Mar 5 – Mar 9, 2027")
+    tab.click("Chapters")
+    expect tab.texts(css(".first-day"))
+      == ["Tue, Mar 2, 2027", "Fri, Mar 5, 2027", "Tue, Mar 9, 2027"]
+  })
+}
+
+test "a break that makes no sense is refused, with the reason" {
+  play(() => {
+    author = under_way(3)
+    take_break(author, "2027-04-01", "2027-04-10")
+    wait(25h)
+    for (first, last, reason) in [
+      ("2027-03-01", "2027-03-05", "That day has already passed."),
+      ("2027-03-02", "2027-03-05", "That day's chapter is already out. Begin the day after."),
+      ("2027-03-09", "2027-03-08", "A break can't end before it begins."),
+      ("2027-05-01", "9999-12-31", "Choose a day in the next 5 years."),
+      ("2027-04-10", "2027-04-12", "That overlaps a break that you've already planned."),
+      ("2027-03-20", "2027-04-01", "That overlaps a break that you've already planned."),
+    ] {
+      expect take_break(author, first, last) fails e and e.message == reason
+    }
+  })
+}
+
+test "a serial can't start in the past, in no known zone, or a second time" {
+  play(() => {
+    author = under_way(3)
+    expect start_on(author, "2027-02-28") fails e and e.message == "That day has already passed."
+    was = author.send(Server.planning.current()).rhythm
+    nowhere = Edit.of(was, Rhythm { ..was, zone: "Mars/Olympus" })
+    expect author.send(Server.planning.set_rhythm(nowhere)) fails e
+      and e.message == "Choose a time zone from the list."
+
+    wait(25h)
+    expect not author.open_tab("/desk/schedule").is_visible("Start on")
+    expect start_on(author, "2027-04-01") fails e
+      and e.message == "The serial has already begun. To pause it, plan a break."
+  })
+}
+
+test "a chapter that went out while the queue was on screen can't be moved or withdrawn" {
+  play(() => {
+    author = under_way(3)
+    seen = queued(author)
+    wait(25h)
+    for call in [
+      Server.queue.take_out(seen[0].id),
+      Server.queue.move(seen[0].id, none),
+      Server.queue.move(seen[2].id, seen[0].id),
+    ] {
+      expect author.send(call) fails e
+        and e.message == "Readers already have that chapter, so it has to stay where it is."
+    }
+
+    tab = author.open_tab("/desk/chapters")
+    expect tab.texts(css("#out a")) == ["Part 1"]
+      and tab.texts(css("#queue a")) == ["Part 2", "Part 3"]
+  })
+}
