@@ -34,8 +34,11 @@ test "only an author can tell what a reader's email address is" with scenarios {
   })
 }
 
-const only_for_authors =
-  "/_calls/book/update /_calls/chapters/* /_calls/people/* /_calls/planning/* /_calls/queue/*"
+// This lists what readers may use, so that a route that's added later is tested too.
+const only_for_authors = """
+  /_calls/* except /_calls/account/* /_calls/reset/* /_calls/session /_calls/sign_out
+  /_calls/book/title_page
+  """
 
 // This is called for each of two users, on one server. If the test can't make an export work, it
 // prints a line to add here, and a release waits for that.

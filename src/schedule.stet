@@ -39,6 +39,8 @@ pub fn Plan.top_lead(self) -> Size {
   @tiers.max_by(tier => tier.lead)?.lead else 0
 }
 
+pub fn Plan.tiers_by_lead(self) -> List<Tier> { @tiers.sorted_by(tier => tier.lead) }
+
 // ## Reading a schedule
 
 // How many releases have happened.

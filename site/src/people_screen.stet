@@ -1,13 +1,17 @@
 // The author's list of accounts. For anyone else the query is refused, and they get the error page.
 import ../../src/people { Person }
 import ../../src/roles { Role }
+import ../../src/tiers
 import ./layout { Field, Layout }
+import ./tier_cards { TierCards }
 
 view PeopleScreen() at "/desk/readers" in Layout {
   live everyone = await Server.people.list()
+  live all_tiers = await Server.tiers.list()
 
   <title>"Readers"</title>
   <h1>"Readers"</h1>
+  <TierCards tiers={@all_tiers}/>
   <ul class="list">
     for person in @everyone { <PersonRow person={person}/> }
   </ul>

@@ -1,0 +1,60 @@
+// The leads that the author promises.
+import calls { Edit, Seen }
+import unicode
+import server/backend { Staff, Tx }
+import ./schedule { Lead, Plan, Tier, TierName }
+import ./state { State }
+
+pub data Terms { name: TierName, lead: Lead }
+pub data ListedTier { key id: Text, terms: Terms }
+
+fn Terms.new(tier: Tier) -> Terms { Terms { name: tier.name, lead: tier.lead } }
+
+fn listed(tier: Tier) -> ListedTier { ListedTier { id: tier.id, terms: Terms(tier) } }
+
+export query list(_: Staff, db: State) -> List<ListedTier> {
+  db.schedule.plan.tiers_by_lead().map(listed)
+}
+
+export mutation add(_: Staff, edit db: State, edit tx: Tx, terms: Terms) {
+  var plan = copy db.schedule.plan
+  plan.tiers.push(checked_tier(plan, tx.new_id(), terms))
+  db.reschedule(plan, tx.now)
+}
+
+export mutation update(
+  _: Staff,
+  edit db: State,
+  edit tx: Tx,
+  id: Text,
+  change: Edit<Terms>,
+) -> Terms {
+  var plan = copy db.schedule.plan
+  at = position(plan, id)
+  terms = change.over(Terms(plan.tiers[at]))
+  plan.tiers[at] = checked_tier(plan, id, terms)
+  db.reschedule(plan, tx.now)
+  terms
+}
+
+export mutation remove(_: Staff, edit db: State, edit tx: Tx, seen: Seen<ListedTier>) {
+  var plan = copy db.schedule.plan
+  tier = plan.tiers.remove(position(plan, seen.value.id))
+  seen.check_unchanged(listed(tier))
+  db.reschedule(plan, tx.now)
+}
+
+fn position(plan: Plan, id: Str) -> Int {
+  plan.tiers.find_where(tier => tier.id == id)
+    else fail calls.invalid("That tier has been removed.")
+}
+
+fn checked_tier(plan: Plan, id: Str, terms: Terms) -> Tier {
+  name = unicode.name_key(terms.name)
+  is_taken = plan.tiers.any(other => other.id != id and unicode.name_key(other.name) == name)
+  if is_taken or name == unicode.name_key("Free") {
+    fail calls.invalid("There's already a tier with that name.", field: "name")
+  }
+
+  Tier { id, name: terms.name, lead: terms.lead }
+}

@@ -1,0 +1,88 @@
+import test_tabs { css }
+import server/scenarios { TestClient, wait }
+import ./account { signed_in }
+import ./main { play }
+import ./planning { start_on }
+import ./queue { queued, write_chapters }
+
+with scenarios, test_tabs
+
+// The serial in the brief, with a Friend 3 chapters ahead and a Patron 10. Its first release is on
+// Tuesday, March 2, which is a day after the scene begins. Returns its author.
+pub fn serial_of(chapters: Int) -> TestClient {
+  author = signed_in("author")
+  write_chapters(author, 1, chapters)
+  author.send(Server.tiers.add(Terms { name: "Patron", lead: 10 }))
+  author.send(Server.tiers.add(Terms { name: "Friend", lead: 3 }))
+  start_on(author, "2027-03-01")
+  author
+}
+
+pub fn tier_named(author: TestClient, name: Str) -> ListedTier {
+  all = author.send(Server.tiers.list())
+  copy (all.first_where(tier => tier.terms.name == name) else panic("there's no such tier"))
+}
+
+pub fn set_lead(author: TestClient, name: Str, lead: Lead) {
+  ListedTier { id, terms, .. } = tier_named(author, name)
+  _ = author.send(Server.tiers.update(id, Edit.of(terms, Terms { ..terms, lead })))
+}
+
+test "the author adds, edits and removes a tier" {
+  play(() => {
+    tab = serial_of(12).open_tab("/desk/readers")
+    tab.click("Add a tier")
+    tab.type("Name", "patron")
+    tab.type("Chapters ahead of free readers", "0")
+    tab.click("Save tier")
+    expect tab.is_visible("Enter a whole number of chapters, from 1 to 999.")
+    tab.type("Chapters ahead of free readers", "5")
+    tab.click("Save tier")
+    expect tab.is_visible("There's already a tier with that name.")
+    tab.type("Name", "Scribe")
+    tab.click("Save tier")
+    expect tab.texts(css(".tier-cards h3")) == ["Friend", "Scribe", "Patron"]
+
+    tab.click("Edit Scribe")
+    tab.type("Chapters ahead of free readers", "1")
+    tab.click("Save tier")
+    tab.click("Remove Friend")
+    tab.click("Remove")
+    expect tab.texts(css(".tier-cards h3, .tier-cards h3 + p"))
+      == ["Scribe", "1 chapter ahead", "Patron", "10 chapters ahead"]
+  })
+}
+
+test "no change is accepted that would leave a tier short of its lead" {
+  play(() => {
+    author = serial_of(11)
+    expect author.send(Server.queue.take_out(queued(author)[0].id)) fails e
+      and e.message
+        == "That would break your promise to Patron. Staying 10 chapters ahead takes 11 finished chapters, and you'd have 10."
+
+    write_chapters(author, 12, 13)
+    wait(97h)  // Two releases have happened.
+    expect set_lead(author, "Friend", 12) fails e
+      and e.message.contains("Friend. Staying 12 chapters ahead takes 14")
+    expect author.send(Server.tiers.add(Terms { name: "Muse", lead: 12 })) fails e
+      and e.message.contains("promise to Muse")
+    set_lead(author, "Friend", 11)
+  })
+}
+
+test "a finished book can be reopened only with enough chapters to restore each lead" {
+  play(() => {
+    author = serial_of(11)
+    tab = author.open_tab("/desk/schedule")
+    tab.click("Mark as finished")
+    tab.click("Yes, it's finished")
+    tab.hide()
+    wait(97h)
+    tab.show()
+    tab.click("Reopen the book")
+    expect tab.has_text(css("body"), "takes 12 finished chapters, and you'd have 11.")
+    write_chapters(author, 12, 12)
+    tab.click("Reopen the book")
+    expect tab.is_visible("Mark as finished")
+  })
+}
