@@ -1,18 +1,19 @@
 import calls { Seen }
 import server/access_test { Customer }
-import server/scenarios { anonymous }
+import server/scenarios { anonymous, wait }
 import server/two_worlds
 import ./account { joined, signed_in }
 import ./chapters { draft }
 import ./main { play }
 import ./people { invited }
 import ./queue { queued, write_chapters }
+import ./tiers { move_to, serial_of }
 
 // This fails if a user can see or change what's another's, or use what's only for authors. It
 // finds each export by itself, so whatever the app is meant to share has to be listed here.
 test "each route keeps users apart" with scenarios {
   set_time_limit(5m)
-  access_test.run(play, set_up_users, [
+  access_test.run(play_under_way, set_up_users, [
     :shared("/_calls/account/join"),
     :shared("/_calls/reset/*"),
     :shared_reply("/_calls/book/title_page"),
@@ -34,6 +35,15 @@ test "only an author can tell what a reader's email address is" with scenarios {
   })
 }
 
+// Starts the scene just after the first release, when free readers have one chapter.
+fn play_under_way(scene: fn()) {
+  play(() => {
+    _ = serial_of(11)
+    wait(25h)
+    scene()
+  })
+}
+
 // This lists what readers may use, so that a route that's added later is tested too.
 const only_for_authors = """
   /_calls/* except /_calls/account/* /_calls/reset/* /_calls/session /_calls/sign_out
@@ -46,10 +56,11 @@ fn set_up_users(name: Str) -> Customer {
   (user, signed_out, author) = (joined(name), joined("old-{name}"), signed_in("author"))
   expect signed_out.post("/_calls/sign_out", "").status() == 204
   (leaver, leaver_id) = invited("left-{name}", :author)
-  write_chapters(author, 1, 2)
+  write_chapters(author, 12, 13)
   ids = queued(author).map(entry => entry.id)
   author.send(Server.queue.move(ids[ids.size - 1], ids[ids.size - 2]))
   author.send(Server.queue.add(Seen.of(draft(author, "{name}'s chapter"))))
+  move_to(author, name, "Friend")
   Customer {
     people: [user],
     staff: [copy author],  // They may see every user's data.

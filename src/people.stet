@@ -30,6 +30,7 @@ pub data Person {
   name: Text,
   email: Text,
   role: Role,
+  tier_id: Text?,
   is_invited: Bool,
   is_disabled: Bool,
   may_change: Bool,
@@ -41,6 +42,7 @@ export query list(staff: Staff) -> List<Person> {
     name: account.name_of(database.state(), member.id),
     email: member.name,
     role: roles.with_rank(member.role),
+    tier_id: database.state().membership(member.id).tier_id,
     is_invited: member.invited,
     is_disabled: member.disabled,
     may_change: member.id != staff.id,
@@ -68,7 +70,7 @@ Invitation is backend.Change {
 // Removes someone who hasn't accepted, which ends their link and frees their address.
 export mutation withdraw(staff: Staff, edit db: State, edit tx: Tx, id: Text) {
   members.withdraw_invitation(edit tx, id, members.as_staff(staff), database)
-  db.names.remove(id)
+  db.forget_reader(id)
 }
 
 export mutation set_role(staff: Staff, edit _db: State, edit tx: Tx, id: Text, role: Role) {

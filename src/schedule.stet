@@ -25,6 +25,9 @@ pub data Plan {
 // A plan, with the releases that have happened and all those that its chapters are enough for.
 pub data Schedule { plan: Plan = Plan {}, releases: List<Release> = [] }
 
+// A reader's tier, and how many chapters they had when their lead last changed. Those stay theirs.
+pub data Membership { tier_id: Text? = none, kept: Size = 0 }
+
 // Why a plan was refused: it takes this many finished chapters to keep every lead.
 pub data Shortfall { needed: Int }
 
@@ -37,6 +40,18 @@ pub fn Plan.top_lead(self) -> Size {
   }
 
   @tiers.max_by(tier => tier.lead)?.lead else 0
+}
+
+pub fn Plan.tier(self, id: Text?) -> Tier? { @tiers.first_where(tier => tier.id == id) }
+
+pub fn Plan.lead_of(self, tier_id: Text?) -> Size {
+  claim if every tier in @tiers { tier.id != tier_id } {
+    result == 0
+  } else {
+    any tier in @tiers { tier.id == tier_id and tier.lead == result }
+  }
+
+  @tier(tier_id)?.lead else 0
 }
 
 pub fn Plan.tiers_by_lead(self) -> List<Tier> { @tiers.sorted_by(tier => tier.lead) }
@@ -59,6 +74,11 @@ pub fn Schedule.latest_release(self, now: Moment) -> Release? { @releases[..@rel
 pub fn Schedule.reach(self, lead: Size, now: Moment) -> Size {
   released = @released(now)
   if released == 0 { 0 } else { min(released + lead, @plan.chapter_ids.size) }
+}
+
+// The same for one reader, who may have kept more than their tier has now.
+pub fn Schedule.reach_of(self, membership: Membership, now: Moment) -> Size {
+  max(membership.kept, @reach(@plan.lead_of(membership.tier_id), now))
 }
 
 // Returns the release that opens a chapter to a tier with this lead, or none if it has no date yet.

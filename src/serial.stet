@@ -1,9 +1,29 @@
-// The one way to change the schedule, and the questions about it that the rules ask.
+// The only ways to change the schedule, or to move a reader between tiers.
 part of state
+
+// Anyone who has never been put in a tier is a free reader, and so is a visitor.
+pub fn State.membership(self, reader_id: Str) -> Membership {
+  @memberships.get(reader_id) else Membership {}
+}
+
+// The number of the last chapter that this reader may open.
+pub fn State.reach_of(self, reader_id: Str, now: Moment) -> Size {
+  @schedule.reach_of(@membership(reader_id), now)
+}
 
 // How many chapters someone may have read. They're the first ones, and can't be moved or withdrawn.
 pub fn State.chapters_out(self, now: Moment) -> Size {
-  @schedule.reach(@schedule.plan.top_lead(), now)
+  most_kept = @memberships.all().values().max_by(membership => membership.kept)?.kept else 0
+  max(most_kept, @schedule.reach(@schedule.plan.top_lead(), now))
+}
+
+pub fn State.move_reader(edit self, reader_id: Str, tier_id: Text?, now: Moment) {
+  @memberships.put(reader_id, Membership { tier_id, kept: @reach_of(reader_id, now) })
+}
+
+pub fn State.forget_reader(edit self, reader_id: Str) {
+  @names.remove(reader_id)
+  @memberships.remove(reader_id)
 }
 
 // Saves a new plan, and works out every date that's still to come.
@@ -12,9 +32,19 @@ pub fn State.reschedule(edit self, plan: Plan, now: Moment) {
     fail calls.invalid("Readers already have that chapter, so it has to stay where it is.")
   }
 
-  @schedule = @schedule.revised(plan, now) catch shortfall {
+  revised = @schedule.revised(plan, now) catch shortfall {
     fail calls.invalid(explain(shortfall, plan))
   }
+
+  // Lowering or removing a tier is a move down for everyone in it.
+  for reader_id in @memberships.all().keys() {
+    tier_id = @membership(reader_id).tier_id
+    if plan.lead_of(tier_id) < @schedule.plan.lead_of(tier_id) {
+      @move_reader(reader_id, plan.tier(tier_id)?.id, now)
+    }
+  }
+
+  @schedule = revised
 }
 
 fn State.keeps_chapters_out(self, plan: Plan, now: Moment) -> Bool {

@@ -8,7 +8,7 @@ import server/private_rows { Private }
 import server/saved_state
 import server/store
 import ./roles { Role }
-import ./schedule { Plan, Schedule, Shortfall }
+import ./schedule { Membership, Plan, Schedule, Shortfall }
 
 // A form shows the message that follows each `where`.
 pub type UserName = Text
@@ -40,7 +40,10 @@ pub type State {
   pub book: Book = Book {},
   pub headings: ChapterTable<Heading> = store.Table(),  // by chapter id
   pub bodies: ChapterTable<Body> = store.Table(),
-  pub readonly schedule: Schedule = Schedule {},  // Only `reschedule` changes this.
+
+  // Only serial.stet changes these.
+  pub readonly schedule: Schedule = Schedule {},
+  pub readonly memberships: store.Table<Text, Membership> = store.Table(),  // by account id
 }
 
 pub State is store.Tables
@@ -64,7 +67,7 @@ pub State is saved_state.Stored {
   // This runs after every change, whichever mutation or sign-up made it. If a rule is broken,
   // nothing is saved.
   fn rules(before: State, after: State, edit tx: saved_state.Tx) {
-    State { names, book, headings, bodies, schedule } = after
+    State { names, book, headings, bodies, schedule, memberships } = after
     is_author = tx.role >= Role.author.rank()
 
     only_own_name = names.all_changes(before.names, (member_id, _, _) => member_id == tx.user_id)
@@ -72,6 +75,7 @@ pub State is saved_state.Stored {
 
     is_same_serial = book == before.book
       and schedule == before.schedule
+      and memberships.all_changes(before.memberships, (_, _, _) => false)
       and headings.all_changes(before.headings, (_, _, _) => false)
       and bodies.all_changes(before.bodies, (_, _, _) => false)
     kept_serial = tx.keeps_rule("only an author can change the serial", is_author or is_same_serial)
@@ -82,8 +86,22 @@ pub State is saved_state.Stored {
       and schedule.releases[..past] == before.schedule.releases[..past]
     tx.guard_rule("the past is never rescheduled", is_same_past)
 
-    stay_in_place = before.keeps_chapters_out(schedule.plan, tx.now)
+    stay_in_place = schedule == before.schedule or before.keeps_chapters_out(schedule.plan, tx.now)
     tx.guard_rule("a chapter that's out keeps its number", stay_in_place)
+
+    // A move affects one reader, and a new schedule may affect them all.
+    nobody_loses = memberships.all_changes(before.memberships, (id, _, _) => {
+      loses_nothing(before, after, id, tx.now)
+    })
+      and (schedule == before.schedule
+        or before.memberships.all().keys().all(id => loses_nothing(before, after, id, tx.now)))
+    tx.guard_rule("nobody loses a chapter that they had", nobody_loses)
+
+    kept_what_they_had = memberships.all_changes(before.memberships, (id, _, membership) => {
+      (membership?.kept else 0) <= before.reach_of(id, tx.now)
+    })
+
+    tx.guard_rule("nobody keeps a chapter that they never had", kept_what_they_had)
   }
 
   // A release also tests these on the data that it starts with.
@@ -99,4 +117,10 @@ pub State is saved_state.Stored {
     are_all_written = ids.all(id => headings.has(id) and bodies.has(id))
     checks.guard_rule("every chapter in the book has its text", are_all_written)
   }
+}
+
+// Someone whose invitation is withdrawn loses their account, and they never signed in to it.
+fn loses_nothing(before: State, after: State, reader_id: Str, now: Moment) -> Bool {
+  not after.names.has(reader_id)
+    or after.reach_of(reader_id, now) >= before.reach_of(reader_id, now)
 }

@@ -4,7 +4,10 @@
 import ./calendar { moment }
 import ./schedule { plan_with, started }
 
-// Two releases have happened, so free readers have 2 of the 14 chapters, and the top tier has 12.
+fn saturday() -> Moment { moment("2027-03-06T00:00") }
+
+// Two releases have happened, so free readers have 2 of the 14 chapters, and the Patron tier,
+// which Pat is in, has 12.
 fn under_way() -> State {
   var db = State { schedule: started(plan_with(14)) }
   for id in plan_with(14).chapter_ids {
@@ -12,6 +15,8 @@ fn under_way() -> State {
     db.bodies.put(id, Private(chapter_owner, Body { text: "Text.", note: "" }))
   }
 
+  db.names.put("pat", "Pat")
+  db.memberships.put("pat", Membership { tier_id: "patron" })
   db
 }
 
@@ -20,7 +25,7 @@ fn broken_rule(user_id: Str, make_edit: fn(edit State)) -> Text? {
   role = if user_id == "author" { Role.author } else { Role.reader }
   before = under_way()
   var after = copy before
-  var tx = saved_state.fake_tx(user_id, moment("2027-03-06T00:00"), role.rank())
+  var tx = saved_state.fake_tx(user_id, saturday(), role.rank())
   make_edit(edit after)
   saved_state.run_rules(before, after, edit tx)
   tx.broken_rule.map(rule => "{rule.text()}")
@@ -40,6 +45,8 @@ test "only an author can change the serial" {
   body = Private(chapter_owner, Body { text: "Mine.", note: "" })
   expect broken_rule("ann", db => db.bodies.put("c1", body)) == rule
   expect broken_rule("ann", db => db.schedule.plan.is_finished = true) == rule
+  expect broken_rule("ann", db => db.memberships.put("ann", Membership { tier_id: "patron" }))
+    == rule
 }
 
 test "the past is never rescheduled" {
@@ -67,4 +74,37 @@ test "each chapter is in the book once, with its text" {
     == "no chapter is in the book twice"
   expect broken_rule("author", db => db.bodies.remove("c14"))
     == "every chapter in the book has its text"
+}
+
+test "nobody loses a chapter that they had, or keeps one that they never had" {
+  rule = "nobody loses a chapter that they had"
+  expect broken_rule("author", db => db.memberships.put("pat", Membership { kept: 12 })) is none
+  expect broken_rule("author", db => db.memberships.put("pat", Membership { kept: 11 })) == rule
+  expect broken_rule("author", db => db.memberships.remove("pat")) == rule
+  expect broken_rule("author", db => db.schedule.plan.tiers[0].lead = 9) == rule
+  expect broken_rule("author", db => db.memberships.put("pat", Membership { kept: 13 }))
+    == "nobody keeps a chapter that they never had"
+}
+
+test "a reader who is moved down keeps their chapters, and waits for their new tier to catch up" {
+  var db = under_way(), plan = plan_with(30)
+  match each("moved", "lowered") {
+    "moved" => db.move_reader("pat", "friend", saturday())
+    else => plan.tiers[0].lead = 3
+  }
+
+  db.reschedule(plan, saturday())
+  expect db.reach_of("pat", saturday()) == 12
+
+  // The ninth release gives a lead of three chapter 12, and the tenth is on April 2.
+  expect db.reach_of("pat", moment("2027-04-02T08:59")) == 12
+  expect db.reach_of("pat", moment("2027-04-02T09:00")) == 13
+}
+
+test "chapters that were kept from a removed tier stay in place" {
+  var db = under_way(), plan = Plan { ..plan_with(14), tiers: [] }
+  db.reschedule(plan, saturday())
+  expect db.membership("pat") == Membership { tier_id: none, kept: 12 }
+  plan.chapter_ids.swap(11, 12)
+  expect db.reschedule(plan, saturday()) fails _
 }

@@ -1,4 +1,4 @@
-// The leads that the author promises.
+// The leads that the author promises, and who she has promised them to.
 import calls { Edit, Seen }
 import unicode
 import server/backend { Staff, Tx }
@@ -7,6 +7,10 @@ import ./state { State }
 
 pub data Terms { name: TierName, lead: Lead }
 pub data ListedTier { key id: Text, terms: Terms }
+
+// What the author saw when she chose to move a reader. A move up can't be taken back, so it's
+// refused if their tier or any lead has changed since.
+pub data Placement { reader_id: Text, tier_id: Text?, tiers: List<ListedTier> }
 
 fn Terms.new(tier: Tier) -> Terms { Terms { name: tier.name, lead: tier.lead } }
 
@@ -42,6 +46,26 @@ export mutation remove(_: Staff, edit db: State, edit tx: Tx, seen: Seen<ListedT
   tier = plan.tiers.remove(position(plan, seen.value.id))
   seen.check_unchanged(listed(tier))
   db.reschedule(plan, tx.now)
+}
+
+// A `tier_id` of none makes them a free reader.
+export mutation move_reader(
+  _: Staff,
+  edit db: State,
+  edit tx: Tx,
+  seen: Seen<Placement>,
+  tier_id: Text?,
+) {
+  (plan, reader_id) = (db.schedule.plan, seen.value.reader_id)
+  if not db.names.has(reader_id) { fail calls.not_found("That reader is no longer here.") }
+  if tier_id is some(id) { _ = position(plan, id) }
+  seen.check_unchanged(Placement {
+    reader_id,
+    tier_id: db.membership(reader_id).tier_id,
+    tiers: plan.tiers_by_lead().map(listed),
+  })
+
+  db.move_reader(reader_id, tier_id, tx.now)
 }
 
 fn position(plan: Plan, id: Str) -> Int {

@@ -1,7 +1,8 @@
 import test_tabs { css }
 import server/scenarios { TestClient, wait }
-import ./account { signed_in }
+import ./account { joined, signed_in }
 import ./main { play }
+import ./people { id_of }
 import ./planning { start_on }
 import ./queue { queued, write_chapters }
 
@@ -26,6 +27,18 @@ pub fn tier_named(author: TestClient, name: Str) -> ListedTier {
 pub fn set_lead(author: TestClient, name: Str, lead: Lead) {
   ListedTier { id, terms, .. } = tier_named(author, name)
   _ = author.send(Server.tiers.update(id, Edit.of(terms, Terms { ..terms, lead })))
+}
+
+pub fn placement(author: TestClient, reader: Str) -> Seen<Placement> {
+  reader_id = id_of(author, reader)
+  person =
+    author.send(Server.people.list()).first_where(it => it.id == reader_id) else panic("not listed")
+  Seen.of(Placement { reader_id, tier_id: person.tier_id, tiers: author.send(Server.tiers.list()) })
+}
+
+pub fn move_to(author: TestClient, reader: Str, tier: Str) {
+  tier_id = if tier == "Free" { none } else { some(tier_named(author, tier).id) }
+  author.send(Server.tiers.move_reader(placement(author, reader), tier_id))
 }
 
 test "the author adds, edits and removes a tier" {
@@ -84,5 +97,31 @@ test "a finished book can be reopened only with enough chapters to restore each 
     write_chapters(author, 12, 12)
     tab.click("Reopen the book")
     expect tab.is_visible("Mark as finished")
+  })
+}
+
+test "a move is refused if the reader's tier, or a lead, has changed since it was shown" {
+  play(() => {
+    (author, _) = (serial_of(14), joined("ann"))
+    (seen, friend) = (placement(author, "ann"), tier_named(author, "Friend"))
+    if each(true, false) {
+      move_to(author, "ann", "Patron")
+    } else {
+      set_lead(author, "Friend", 12)
+    }
+
+    expect author.send(Server.tiers.move_reader(seen, friend.id)) fails e
+      and e.code == "changed_elsewhere"
+  })
+}
+
+test "nobody is put in a tier that's gone, or by anyone but an author" {
+  play(() => {
+    (author, ann) = (serial_of(14), joined("ann"))
+    patron = tier_named(author, "Patron")
+    move = Server.tiers.move_reader(placement(author, "ann"), patron.id)
+    expect ann.send(move) fails e and e.kind is :forbidden
+    author.send(Server.tiers.remove(Seen.of(patron)))
+    expect author.send(move) fails e and e.message == "That tier has been removed."
   })
 }
