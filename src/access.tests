@@ -16,7 +16,7 @@ test "each route keeps users apart" with scenarios {
   access_test.run(play_under_way, set_up_users, [
     :shared("/_calls/account/join"),
     :shared("/_calls/reset/*"),
-    :shared_reply("/_calls/book/title_page"),
+    :shared_reply("/_calls/book/title_page /_calls/tiers/ladder"),
   ])
 }
 
@@ -47,7 +47,7 @@ fn play_under_way(scene: fn()) {
 // This lists what readers may use, so that a route that's added later is tested too.
 const only_for_authors = """
   /_calls/* except /_calls/account/* /_calls/reset/* /_calls/session /_calls/sign_out
-  /_calls/book/title_page
+  /_calls/book/title_page /_calls/tiers/ladder
   """
 
 // This is called for each of two users, on one server. If the test can't make an export work, it

@@ -3,7 +3,8 @@
 //
 // Nothing here sets a password or an address, since whoever can do that can sign in as anyone, and
 // read what's private to them. People choose their own passwords, by a link that's mailed to them.
-import server/backend { After, Staff, Tx }
+import fields
+import server/backend { After, Now, Staff, Tx }
 import server/members
 import server/password_reset
 import ./account
@@ -31,22 +32,36 @@ pub data Person {
   email: Text,
   role: Role,
   tier_id: Text?,
+  tier_name: Text,
+  reach: Int,
+  has_kept: Bool,  // whether they have more than their tier does, from a higher one
   is_invited: Bool,
   is_disabled: Bool,
   may_change: Bool,
 }
 
-export query list(staff: Staff) -> List<Person> {
-  database.members().list().items.map(member => Person {
+pub Person is fields.Fields
+
+export query list(staff: Staff, now: Now) -> List<Person> {
+  database.members().list().items.map(member => person(database.state(), member, staff, now))
+}
+
+fn person(db: State, member: members.Member, staff: Staff, now: Moment) -> Person {
+  (plan, tier_id) = (db.schedule.plan, db.membership(member.id).tier_id)
+  reach = db.reach_of(member.id, now)
+  Person {
     id: member.id,
-    name: account.name_of(database.state(), member.id),
+    name: account.name_of(db, member.id),
     email: member.name,
     role: roles.with_rank(member.role),
-    tier_id: database.state().membership(member.id).tier_id,
+    tier_id,
+    tier_name: plan.name_of(tier_id),
+    reach,
+    has_kept: reach > db.schedule.reach(plan.lead_of(tier_id), now),
     is_invited: member.invited,
     is_disabled: member.disabled,
     may_change: member.id != staff.id,
-  })
+  }
 }
 
 // Adds a member, and mails them a link. Until they've used it, inviting them again sends a new one.

@@ -23,6 +23,7 @@ test "an author invites another, demotes them, and disables them" with scenarios
   play(() => {
     (office, since) = (signed_in("author").open_tab("/"), checkpoint())
     office.click("Readers")
+    office.click("Invite someone")
     office.type("Their name", "ann")
     office.type("Their email", "ann@example.com")
     office.type("Their role", "author")
@@ -31,9 +32,11 @@ test "an author invites another, demotes them, and disables them" with scenarios
 
     ann = signed_in("ann")
     expect ann.send(Server.people.list()).size == 2
-    office.click("Make ann@example.com reader")
+    office.click("Account of ann@example.com")
+    office.click("Make a reader")
     expect ann.send(Server.people.list()) fails e and e.kind is :forbidden
-    office.click("Disable ann@example.com")
+    office.click("Account of ann@example.com")
+    office.click("Disable account")
     expect ann.send(Server.people.list()) fails e and e.kind is :signed_out
   })
 }

@@ -14,6 +14,8 @@ pub type Lead = Int where 1 <= it <= 999, "Enter a whole number of chapters, fro
 // Free readers aren't in a tier, and their lead is 0.
 pub data Tier { key id: Text, name: TierName, lead: Lead }
 
+pub const free_name = "Free"
+
 // What the author decides.
 pub data Plan {
   chapter_ids: List<Text> = [],  // the finished chapters in reading order, whether out or queued
@@ -43,6 +45,8 @@ pub fn Plan.top_lead(self) -> Size {
 }
 
 pub fn Plan.tier(self, id: Text?) -> Tier? { @tiers.first_where(tier => tier.id == id) }
+
+pub fn Plan.name_of(self, tier_id: Text?) -> Text { @tier(tier_id)?.name else free_name }
 
 pub fn Plan.lead_of(self, tier_id: Text?) -> Size {
   claim if every tier in @tiers { tier.id != tier_id } {

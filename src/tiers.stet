@@ -1,7 +1,7 @@
 // The leads that the author promises, and who she has promised them to.
 import calls { Edit, Seen }
 import unicode
-import server/backend { Staff, Tx }
+import server/backend { Now, Staff, Tx }
 import ./schedule { Lead, Plan, Tier, TierName }
 import ./state { State }
 
@@ -12,12 +12,27 @@ pub data ListedTier { key id: Text, terms: Terms }
 // refused if their tier or any lead has changed since.
 pub data Placement { reader_id: Text, tier_id: Text?, tiers: List<ListedTier> }
 
+// Where a tier has got to. Free readers have a rung too, with no `tier_id`.
+pub data Rung { tier_id: Text?, name: Text, lead: Int, reach: Int }
+
 fn Terms.new(tier: Tier) -> Terms { Terms { name: tier.name, lead: tier.lead } }
 
 fn listed(tier: Tier) -> ListedTier { ListedTier { id: tier.id, terms: Terms(tier) } }
 
 export query list(_: Staff, db: State) -> List<ListedTier> {
   db.schedule.plan.tiers_by_lead().map(listed)
+}
+
+// Free readers come first, and then each tier, by its lead.
+export query ladder(db: State, now: Now) -> List<Rung> by anyone { rungs(db, now) }
+
+pub fn rungs(db: State, now: Moment) -> List<Rung> {
+  plan = db.schedule.plan
+  tier_ids: List<Text?> = [none] + plan.tiers_by_lead().map(tier => some(tier.id))
+  tier_ids.map(tier_id => {
+    lead = plan.lead_of(tier_id)
+    Rung { tier_id, name: plan.name_of(tier_id), lead, reach: db.schedule.reach(lead, now) }
+  })
 }
 
 export mutation add(_: Staff, edit db: State, edit tx: Tx, terms: Terms) {
@@ -76,7 +91,7 @@ fn position(plan: Plan, id: Str) -> Int {
 fn checked_tier(plan: Plan, id: Str, terms: Terms) -> Tier {
   name = unicode.name_key(terms.name)
   is_taken = plan.tiers.any(other => other.id != id and unicode.name_key(other.name) == name)
-  if is_taken or name == unicode.name_key("Free") {
+  if is_taken or name == unicode.name_key(schedule.free_name) {
     fail calls.invalid("There's already a tier with that name.", field: "name")
   }
 

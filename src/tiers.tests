@@ -1,4 +1,4 @@
-import test_tabs { css }
+import test_tabs { css, role }
 import server/scenarios { TestClient, wait }
 import ./account { joined, signed_in }
 import ./main { play }
@@ -62,7 +62,7 @@ test "the author adds, edits and removes a tier" {
     tab.click("Remove Friend")
     tab.click("Remove")
     expect tab.texts(css(".tier-cards h3, .tier-cards h3 + p"))
-      == ["Scribe", "1 chapter ahead", "Patron", "10 chapters ahead"]
+      == ["Scribe", "1 chapter ahead · 0 readers", "Patron", "10 chapters ahead · 0 readers"]
   })
 }
 
@@ -86,12 +86,12 @@ test "no change is accepted that would leave a tier short of its lead" {
 test "a finished book can be reopened only with enough chapters to restore each lead" {
   play(() => {
     author = serial_of(11)
-    tab = author.open_tab("/desk/schedule")
-    tab.click("Mark as finished")
-    tab.click("Yes, it's finished")
-    tab.hide()
+    earlier = author.open_tab("/desk/schedule")
+    earlier.click("Mark as finished")
+    earlier.click("Yes, it's finished")
+    earlier.close()
     wait(97h)
-    tab.show()
+    tab = author.open_tab("/desk/schedule")
     tab.click("Reopen the book")
     expect tab.has_text(css("body"), "takes 12 finished chapters, and you'd have 11.")
     write_chapters(author, 12, 12)
@@ -123,5 +123,44 @@ test "nobody is put in a tier that's gone, or by anyone but an author" {
     expect ann.send(move) fails e and e.kind is :forbidden
     author.send(Server.tiers.remove(Seen.of(patron)))
     expect author.send(move) fails e and e.message == "That tier has been removed."
+  })
+}
+
+test "the author sees what each move would do, and who can read how far" {
+  play(() => {
+    (author, _, _) = (serial_of(14), joined("ann"), joined("bo"))
+    move_to(author, "bo", "Friend")
+    wait(25h)
+    tab = author.open_tab("/desk/readers")
+    tab.click("Change the tier of ann@example.com")
+    expect tab.texts(css(".effect")) == [
+      "Their tier now.",
+      "Opens chapters 2–4 at once, and for good.",
+      "Opens chapters 2–11 at once, and for good.",
+    ]
+    tab.click(role(:radio, "Patron"))
+    tab.click("Move")
+    expect tab.texts(css(".reach")) == ["Chapter 11", "Chapter 1", "Chapter 4"]
+    expect tab.texts(css(".tier-cards h3 + p"))
+      == ["3 chapters ahead · 1 reader", "10 chapters ahead · 1 reader"]
+
+    tab.click("Change the tier of ann@example.com")
+    expect tab.texts(css(".effect"))[0]
+      == "They keep chapters 1–11, and wait for this tier to catch up."
+    tab.click(role(:radio, "Free"))
+    tab.click("Move")
+    expect tab.texts(css(".reach")) == ["Chapter 11 (kept)", "Chapter 1", "Chapter 4"]
+    expect tab.texts(css("td button.small")) == ["Free", "Free", "Friend"]
+  })
+}
+
+test "an invitation can be withdrawn from someone who was already given a tier" {
+  play(() => {
+    author = serial_of(14)
+    wait(25h)
+    author.send(Server.people.invite("cy", "cy@example.com", :reader))
+    move_to(author, "cy", "Patron")
+    author.send(Server.people.withdraw(id_of(author, "cy")))
+    expect author.send(Server.people.list()).size == 1
   })
 }

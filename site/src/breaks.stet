@@ -2,7 +2,7 @@
 import icons { Icon }
 import ../../src/calendar { Break }
 import ../../src/planning
-import ./dates
+import ./words
 import ./layout { Field }
 
 pub view BreakList(breaks: List<Break>) {
@@ -16,7 +16,7 @@ pub view BreakList(breaks: List<Break>) {
 }
 
 view BreakRow(pause: Break) {
-  live days = dates.span(pause.first, pause.last)
+  live days = words.span(pause.first, pause.last)
 
   <li>
     <Icon name={icons.coffee}/>

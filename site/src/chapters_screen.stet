@@ -5,7 +5,7 @@ import extra/sortable { Sortable }
 import widgets/dialog
 import ../../src/chapters { Entry }
 import ../../src/queue { Placed }
-import ./dates
+import ./words
 import ./layout { Layout }
 
 view ChaptersScreen() at "/desk/chapters" in Layout {
@@ -83,7 +83,7 @@ view QueuedRow(placed: Placed) {
   <span class="chapter-number">{placed.number}</span>
   <ChapterLink entry={placed.entry}/>
   <span class="first-day muted">
-    if placed.first_day is some(day) { {dates.day(day)} } else { "No date yet" }
+    if placed.first_day is some(day) { {words.day(day)} } else { "No date yet" }
   </span>
   <button
     class="ghost icon"

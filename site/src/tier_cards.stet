@@ -3,14 +3,18 @@ import calls
 import editing { Draft }
 import icons { Icon }
 import widgets/dialog { Dialog }
+import ../../src/people { Person }
 import ../../src/tiers { ListedTier, Terms }
 import ./layout { Field }
+import ./words
 
-pub view TierCards(tiers: List<ListedTier>) {
+pub view TierCards(tiers: List<ListedTier>, people: List<Person>) {
   var is_adding = false
 
   <ul class="tier-cards">
-    for tier in tiers { <TierCard tier={tier}/> }
+    for tier in tiers {
+      <TierCard tier={tier} readers={people.count(it => it.tier_id == tier.id)}/>
+    }
     <li>
       <button class="add-tier" on.click={@is_adding = true}>
         <Icon name={icons.plus}/>"Add a tier"
@@ -20,7 +24,7 @@ pub view TierCards(tiers: List<ListedTier>) {
   if @is_adding { <NewTierDialog on.close={@is_adding = false}/> }
 }
 
-view TierCard(tier: ListedTier) {
+view TierCard(tier: ListedTier, readers: Int) {
   live decision = calls.deciding_on(tier)
   live name = tier.terms.name
   var is_editing = false
@@ -28,7 +32,7 @@ view TierCard(tier: ListedTier) {
   <li class="card">
     <hgroup>
       <h3>{@name}</h3>
-      <p>"{tier.terms.lead.with_noun("chapter", "chapters")} ahead"</p>
+      <p>"{words.chapters(tier.terms.lead)} ahead · {readers.with_noun("reader", "readers")}"</p>
     </hgroup>
     <button class="ghost icon" aria-label="Edit {@name}" on.click={@is_editing = true}>
       <Icon name={icons.pencil}/>

@@ -1,4 +1,4 @@
-// Dates in the forms that the screens use.
+// Dates and counts, worded in the same way on every screen.
 import locale
 import time { Date }
 
@@ -10,4 +10,10 @@ pub fn span(first: Date, last: Date) -> Text {
   if first == last { return locale.date(last) }
   start = locale.date(first, if first.year == last.year { :month_and_day } else { :medium })
   "{start} – {locale.date(last)}"
+}
+
+pub fn chapters(count: Int) -> Text { count.with_noun("chapter", "chapters") }
+
+pub fn chapter_range(first: Int, last: Int) -> Text {
+  if first == last { "chapter {first}" } else { "chapters {first}–{last}" }
 }

@@ -1,0 +1,55 @@
+// Where the author moves a reader to another tier, having seen what that does.
+import calls
+import widgets/dialog { Dialog }
+import widgets/toasts
+import ../../src/people { Person }
+import ../../src/tiers { ListedTier, Placement, Rung }
+import ./words
+
+pub view MoveDialog(person: Person, tiers: List<ListedTier>, ladder: List<Rung>, on.close) {
+  live decision =
+    calls.deciding_on(Placement { reader_id: person.id, tier_id: person.tier_id, tiers })
+
+  <Dialog aria-label="Change tier" on.close={on.close()}>
+    <form
+      on.submit={
+        await Server.tiers.move_reader(@decision.seen, form)
+        toasts.show("{person.name}'s tier is saved.", kind: :success)
+        on.close()
+      }
+    >
+      <h2>"{person.name}'s tier"</h2>
+      for rung in ladder key rung.name {
+        <label class="choice">
+          <input
+            type="radio"
+            name="tier_id"
+            aria-label={rung.name}
+            value={rung.tier_id else ""}
+            checked={rung.tier_id == person.tier_id}
+          />
+          <span>
+            <strong>{rung.name}</strong>
+            <small class="effect">{effect(person, rung)}</small>
+          </span>
+        </label>
+      }
+      <footer>
+        <button type="button" on.click={on.close()}>"Cancel"</button>
+        <button class="primary">"Move"</button>
+      </footer>
+    </form>
+  </Dialog>
+}
+
+fn effect(person: Person, rung: Rung) -> Text {
+  if rung.tier_id == person.tier_id {
+    "Their tier now."
+  } else if rung.reach > person.reach {
+    "Opens {words.chapter_range(person.reach + 1, rung.reach)} at once, and for good."
+  } else if rung.reach < person.reach {
+    "They keep {words.chapter_range(1, person.reach)}, and wait for this tier to catch up."
+  } else {
+    "What they can read today stays the same."
+  }
+}

@@ -1,0 +1,1 @@
+.name { flex-wrap: nowrap; --gap: 0.6rem }
