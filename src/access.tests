@@ -1,13 +1,14 @@
-import calls { Seen }
+import calls { Edit, Seen }
 import server/access_test { Customer }
 import server/scenarios { anonymous, wait }
 import server/two_worlds
 import ./account { joined, signed_in }
-import ./chapters { draft }
+import ./chapters { Manuscript, draft }
 import ./main { play }
 import ./people { invited }
 import ./queue { queued, write_chapters }
 import ./tiers { move_to, serial_of }
+import ./reading
 
 // This fails if a user can see or change what's another's, or use what's only for authors. It
 // finds each export by itself, so whatever the app is meant to share has to be listed here.
@@ -35,6 +36,25 @@ test "only an author can tell what a reader's email address is" with scenarios {
   })
 }
 
+test "nothing that a reader calls tells them about a chapter beyond their tier" with scenarios {
+  set_time_limit(5m)
+  two_worlds.run(play_under_way, worlds => {
+    (author, ann, bo) = (signed_in("author"), joined("ann"), joined("bo"))
+    move_to(author, "bo", "Friend")
+    fifth = author.send(Server.queue.shelves()).out[4].entry.id
+    was = author.send(Server.chapters.manuscript(fifth))
+    butler = Manuscript { title: "The Butler", text: "He did it.", note: "Surprise!" }
+    vicar = Manuscript { title: "The Vicar", text: "She did it, alone.", note: "" }
+    for number in 1..=6 { _ = bo.send(Server.reading.chapter(number)) }
+    _ = worlds.secretly_either(
+      owner: author,
+      outsiders: [ann, bo, anonymous()],
+      () => author.post_call(Server.chapters.update(fifth, Edit.of(was, butler))),
+      () => author.post_call(Server.chapters.update(fifth, Edit.of(was, vicar))),
+    )
+  })
+}
+
 // Starts the scene just after the first release, when free readers have one chapter.
 fn play_under_way(scene: fn()) {
   play(() => {
@@ -47,7 +67,7 @@ fn play_under_way(scene: fn()) {
 // This lists what readers may use, so that a route that's added later is tested too.
 const only_for_authors = """
   /_calls/* except /_calls/account/* /_calls/reset/* /_calls/session /_calls/sign_out
-  /_calls/book/title_page /_calls/tiers/ladder
+  /_calls/book/title_page /_calls/tiers/ladder /_calls/reading/*
   """
 
 // This is called for each of two users, on one server. If the test can't make an export work, it

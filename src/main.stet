@@ -18,7 +18,11 @@ import ./routes
 import ./state { database }
 
 // Only these can look inside a saved chapter.
-claim never uses private_rows.read_as except [access.for_author]
+claim never uses private_rows.read_as except [
+  access.for_author,
+  access.open_headings,
+  access.open_chapter,
+]
 
 fn main() {
   system.private_file_modes()  // so that this machine's other users can't read what it saves

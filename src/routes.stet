@@ -8,6 +8,7 @@ import ./chapters
 import ./people
 import ./planning
 import ./queue
+import ./reading
 import ./reset
 import ./state { database }
 import ./tiers
@@ -27,6 +28,7 @@ pub fn add(edit router: backend.Router) {
   people.add_routes(edit router)
   planning.add_routes(edit router)
   queue.add_routes(edit router)
+  reading.add_routes(edit router)
   reset.add_routes(edit router)
   tiers.add_routes(edit router)
   backend.add_sign_out(edit router, database)

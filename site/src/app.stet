@@ -8,6 +8,7 @@ import ./book_screen
 import ./chapters_screen
 import ./editor_screens
 import ./people_screen
+import ./reading_screen
 import ./reset_screens
 import ./schedule_screen
 import ./sign_in { SignInForm }

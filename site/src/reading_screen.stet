@@ -1,0 +1,57 @@
+// One chapter, or the date on which it opens.
+import icons { Icon }
+import ../../share/prose
+import ../../src/account
+import ../../src/book
+import ../../src/reading { Chapter }
+import ./chapter_text { ChapterText }
+import ./layout { Layout }
+import ./standing { Waiting }
+
+view ReadingScreen(number: Int) at "/read/{number}" in Layout {
+  live me = await Server.account.me()
+  live page = await Server.book.title_page()
+  live opening = await Server.reading.chapter(number)
+
+  <title>"Chapter {number} · {@page.title}"</title>
+  <article class="reading">
+    <a class="back" href="/"><Icon name={icons.arrow_left}/>{@page.title}</a>
+    match @opening {
+      :open(chapter) => <OpenChapter number={number} chapter={chapter}/>
+      :shut(wait) => {
+        <div class="card stack shut">
+          <Icon name={icons.lock_keyhole}/>
+          <Waiting number={number} wait={wait}/>
+          if @me is none {
+            <a href="/sign-in">"Supporters can sign in to read ahead"</a>
+          }
+        </div>
+      }
+    }
+  </article>
+}
+
+view OpenChapter(number: Int, chapter: Chapter) {
+  <hgroup>
+    <p class="eyebrow">"Chapter {number}"</p>
+    <h1>{chapter.title}</h1>
+    <p class="muted">"{prose.minutes_to_read(chapter.words)} min read"</p>
+  </hgroup>
+  <ChapterText text={chapter.text} note={chapter.note}/>
+  if chapter.next is some(wait) {
+    <div class="card shut"><Waiting number={number + 1} wait={wait}/></div>
+  }
+  <nav class="row" aria-label="Chapters">
+    if number > 1 {
+      <a class="button" href="/read/{number - 1}">
+        <Icon name={icons.chevron_left}/>"Previous chapter"
+      </a>
+    }
+    if chapter.next is none {
+      <a class="button primary end" href="/read/{number + 1}">
+        "Next chapter"
+        <Icon name={icons.chevron_right}/>
+      </a>
+    }
+  </nav>
+}

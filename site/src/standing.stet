@@ -1,0 +1,79 @@
+// Where a reader stands: the date of their next chapter, and how far each tier has got.
+import icons { Icon }
+import locale
+import widgets/relative_time { RelativeTime }
+import ../../src/reading { Standing, Wait }
+import ../../src/tiers { Rung }
+import ./words
+
+pub view NextChapter(standing: Standing, ...aside) {
+  <aside class="card stack" aria-label="Your next chapter" ...>
+    <Waiting number={standing.reach + 1} wait={standing.next}/>
+    if standing.has_kept and standing.next is not :book_ended {
+      <p class="muted">
+        "You keep {words.chapter_range(1, standing.reach)} from before. New ones follow when {standing.tier_name} readers catch up."
+      </p>
+    }
+    for pause in standing.breaks {
+      <p class="break">
+        <Icon name={icons.coffee}/>
+        <span>
+          "Planned break: {words.span(pause.first, pause.last)}"
+          <small class="muted">{pause.note}</small>
+        </span>
+      </p>
+    }
+  </aside>
+}
+
+// The time is shown in the reader's own zone.
+pub view Waiting(number: Int, wait: Wait) {
+  <div class="waiting">
+    match wait {
+      :until(at) => {
+        <p class="eyebrow">"Chapter {number} opens for you"</p>
+        <p class="when">{locale.moment_date(at, :full)}</p>
+        <p class="muted">"{locale.moment_time(at)} your time, " <RelativeTime at={at}/></p>
+      }
+      :no_date => {
+        <p class="eyebrow">"Chapter {number}"</p>
+        <p class="when">"No date yet"</p>
+        <p class="muted">"It'll have one as soon as the author has written far enough ahead."</p>
+      }
+      :book_ended => {
+        <p class="when">"The end"</p>
+        <p class="muted">"This book is complete."</p>
+      }
+    }
+  </div>
+}
+
+pub view Ladder(rungs: List<Rung>, own_tier_id: Text?, is_visitor: Bool, ...aside) {
+  <aside class="stack" ...>
+    <h2>"Reading ahead"</h2>
+    <ul class="list ladder">
+      for rung in rungs key rung.name {
+        <li>
+          <div>
+            <span>
+              {rung.name}
+              if rung.tier_id == own_tier_id { " " <span class="badge primary">"You"</span> }
+            </span>
+            if rung.lead > 0 { <small>"{words.chapters(rung.lead)} ahead"</small> }
+          </div>
+          if rung.reach > 0 { <span class="muted">"Up to chapter {rung.reach}"</span> }
+        </li>
+      }
+    </ul>
+    if own_tier_id is none {
+      <p class="muted">
+        "The author adds supporters to their tiers by hand. "
+        if is_visitor {
+          "Sign in if you're one."
+        } else {
+          "If you're one, tell them the email address that you use here."
+        }
+      </p>
+    }
+  </aside>
+}

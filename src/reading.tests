@@ -1,0 +1,129 @@
+// The releases are on Tuesdays and Fridays at 09:00 UTC: March 2, 5, 9, 12, 16, 19 and so on.
+import test_tabs { css, open_blank_tab, open_tab }
+import server/scenarios { TestClient, anonymous, becomes_true, checkpoint, wait }
+import ./account { joined }
+import ./calendar { moment }
+import ./main { play }
+import ./planning { take_break }
+import ./queue { write_chapters }
+import ./tiers { move_to, serial_of, set_lead }
+
+with scenarios, test_tabs
+
+pub fn wait_until(time: Str) {
+  wait(moment(time) - Moment.epoch() - Duration.from_ms(checkpoint().at))
+}
+
+pub fn supporter(author: TestClient, name: Str, tier: Str) -> TestClient {
+  reader = joined(name)
+  move_to(author, name, tier)
+  reader
+}
+
+// The last chapter that this reader can open, which is found by trying each.
+pub fn last_open(reader: TestClient) -> Int {
+  var number = 0
+  while reader.send(Server.reading.chapter(number + 1)) is :open(chapter) {
+    number += 1
+    expect chapter.text == "The text of part {number}."
+  }
+
+  expect reader.send(Server.reading.contents()).size == number
+  number
+}
+
+test "each tier can open just its own chapters, and sees the date of its next one" {
+  play(() => {
+    author = serial_of(14)
+    (ann, bo, cy) =
+      (joined("ann"), supporter(author, "bo", "Friend"), supporter(author, "cy", "Patron"))
+    everyone = [anonymous(), ann, bo, cy]
+    expect everyone.map(last_open) == [0, 0, 0, 0]
+    wait_until("2027-03-05T10:00")
+    expect everyone.map(last_open) == [2, 2, 5, 12]
+
+    tab = everyone[2].open_tab("/")
+    expect tab.texts(css("#contents .title")) == ["Part 1", "Part 2", "Part 3", "Part 4", "Part 5"]
+    expect tab.texts(css(".waiting .eyebrow, .when"))
+      == ["Chapter 6 opens for you", "Tuesday, March 9, 2027"]
+    expect tab.texts(css(".ladder li > span"))
+      == ["Up to chapter 2", "Up to chapter 5", "Up to chapter 12"]
+    expect tab.texts(css(".ladder span:has(.badge)")) == ["Friend You"]
+  })
+}
+
+test "a reader turns the pages until they reach one that isn't theirs yet" {
+  play(() => {
+    _ = serial_of(14)
+    wait_until("2027-03-05T10:00")
+    tab = open_tab("/")
+    tab.click("Start reading")
+    tab.click("Next chapter")
+    expect tab.texts(css("h1, .prose p")) == ["Part 2", "The text of part 2."]
+    expect not tab.is_visible("Next chapter") and tab.is_visible("Tuesday, March 9, 2027")
+    tab.click("Previous chapter")
+    expect tab.is_visible("Part 1") and not tab.is_visible("Previous chapter")
+
+    tab.visit("/read/4")
+    expect tab.is_visible("Friday, March 12, 2027") and not tab.received_text().contains("Part 4")
+    tab.visit("/read/{each(5, Int.max_value())}")
+    expect tab.is_visible("No date yet")
+    tab.visit("/read/0")
+    expect tab.is_visible("There's no such chapter.")
+  })
+}
+
+test "a chapter opens by the clock, on a screen that's already showing, in the reader's zone" {
+  play(() => {
+    _ = serial_of(14)
+    wait_until("2027-03-02T08:59")
+    tab = open_blank_tab()
+    tab.set_time_zone("Pacific/Honolulu")
+    tab.visit("/read/1")
+    expect tab.is_visible("Monday, March 1, 2027") and tab.has_text(css(".waiting"), "11:00")
+    wait(50s)
+    expect not tab.is_visible("Part 1")
+    expect becomes_true(15s, () => tab.is_visible("The text of part 1."))
+  })
+}
+
+test "a reader who moves down keeps their chapters, and is told when more will come" {
+  play(() => {
+    author = serial_of(22)
+    cy = supporter(author, "cy", "Patron")
+    wait_until("2027-03-02T10:00")
+    if each(true, false) { move_to(author, "cy", "Friend") } else { set_lead(author, "Patron", 3) }
+    expect last_open(cy) == 11
+    expect last_open(supporter(author, "di", "Friend")) == 4
+
+    // A lead of three reaches chapter 12 at the ninth release.
+    tab = cy.open_tab("/")
+    expect tab.is_visible("Tuesday, March 30, 2027")
+      and tab.has_text(css("aside.card"), "You keep chapters 1–11")
+    tab.close()
+    wait_until("2027-03-30T08:00")
+    expect last_open(cy) == 11
+    wait_until("2027-03-30T10:00")
+    expect last_open(cy) == 12
+  })
+}
+
+test "readers are told of a break, a dry queue and the end of the book" {
+  play(() => {
+    author = serial_of(11)
+    cy = supporter(author, "cy", "Patron")
+    take_break(author, "2027-03-04", "2027-03-10")
+    wait_until("2027-03-03T10:00")
+    tab = cy.open_tab("/")
+    expect tab.is_visible("No date yet") and tab.is_visible("Moving house")
+    expect tab.has_text(css(".break"), "Planned break: Mar 4 – Mar 10, 2027")
+
+    write_chapters(author, 12, 12)
+    expect becomes_true(5s, () => tab.is_visible("Friday, March 12, 2027"))
+    author.send(Server.planning.set_finished(true))
+    tab.close()
+    wait_until("2027-03-12T10:00")
+    expect cy.open_tab("/").texts(css(".when, .break")) == ["The end"]
+    expect anonymous().send(Server.reading.standing()).next == :until(moment("2027-03-16T09:00"))
+  })
+}
