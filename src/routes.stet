@@ -5,6 +5,7 @@ import ./account
 import ./account_mail
 import ./book
 import ./chapters
+import ./desk
 import ./people
 import ./planning
 import ./queue
@@ -25,6 +26,7 @@ pub fn add(edit router: backend.Router) {
   account.add_routes(edit router)
   book.add_routes(edit router)
   chapters.add_routes(edit router)
+  desk.add_routes(edit router)
   people.add_routes(edit router)
   planning.add_routes(edit router)
   queue.add_routes(edit router)

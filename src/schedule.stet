@@ -44,6 +44,11 @@ pub fn Plan.top_lead(self) -> Size {
   @tiers.max_by(tier => tier.lead)?.lead else 0
 }
 
+// How many of the last chapters free readers can't be given yet.
+pub fn Plan.held_back(self) -> Size {
+  if @is_finished { 0 } else { @top_lead() }
+}
+
 pub fn Plan.tier(self, id: Text?) -> Tier? { @tiers.first_where(tier => tier.id == id) }
 
 pub fn Plan.name_of(self, tier_id: Text?) -> Text { @tier(tier_id)?.name else free_name }
@@ -91,6 +96,13 @@ pub fn Schedule.release_of(self, number: Int, lead: Size) -> Release? {
   @releases.get(max(0, number - lead - 1))
 }
 
+// When the queue runs dry: the first release still to come that there's no chapter for.
+pub fn Schedule.first_missed_release(self, now: Moment) -> Release? {
+  if @plan.is_finished or @plan.calendar.starts_on is none { return none }
+  last = @releases.last()
+  @plan.calendar.releases_after(max(now, last?.at else now), last, 1).first()
+}
+
 // Whether there are enough chapters for every tier to stay ahead, up to the last release.
 pub fn Schedule.keeps_leads(self) -> Bool {
   spare = @plan.chapter_ids.size - @releases.size
@@ -126,7 +138,7 @@ pub fn Schedule.revised(self, plan: Plan, now: Moment) -> Schedule fails Shortfa
 
   var releases = @releases[..@released(now)].list()
   has_start = plan.calendar.starts_on is not none
-  held_back = if plan.is_finished { 0 } else { plan.top_lead() }
+  held_back = plan.held_back()
   needed = max(releases.size, 1) + held_back
   if (has_start or not releases.is_empty()) and plan.chapter_ids.size < needed {
     fail Shortfall { needed }

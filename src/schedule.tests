@@ -76,7 +76,7 @@ test "a schedule agrees with releasing by hand, day by day" (steps: List<Step>) 
     var plan = copy schedule.plan
     for _ in 0..days_taken(step) {
       today = today.plus_days(1) else panic("too late")
-      if releases_by_hand(plan, today, free) { free += 1 }
+      if is_release_day(plan, today) and has_enough(plan, free + 1) { free += 1 }
     }
 
     noon = today.start_of_day() + 12h
@@ -88,6 +88,9 @@ test "a schedule agrees with releasing by hand, day by day" (steps: List<Step>) 
     }
 
     expect has_enough(plan, max(free, 1))
+    if not plan.is_finished {
+      expect schedule.first_missed_release(noon)?.day == dry_day_by_hand(plan, today, free)
+    }
   }
 }
 
@@ -115,8 +118,17 @@ fn has_enough(plan: Plan, free: Int) -> Bool {
   furthest <= plan.chapter_ids.size
 }
 
-fn releases_by_hand(plan: Plan, today: time.Date, free: Int) -> Bool {
-  today.weekday() is 2 | 5
-    and plan.calendar.breaks.all(pause => today < pause.first or today > pause.last)
-    and has_enough(plan, free + 1)
+fn is_release_day(plan: Plan, day: time.Date) -> Bool {
+  day.weekday() is 2 | 5
+    and plan.calendar.breaks.all(pause => day < pause.first or day > pause.last)
+}
+
+fn dry_day_by_hand(plan: Plan, today: time.Date, free_today: Int) -> time.Date {
+  var day = today, free = free_today
+  loop {
+    day = day.plus_days(1) else panic("too late")
+    if not is_release_day(plan, day) { continue }
+    if not has_enough(plan, free + 1) { return day }
+    free += 1
+  }
 }

@@ -6,6 +6,7 @@ import ./layout { Layout }
 import ./account_screen
 import ./book_screen
 import ./chapters_screen
+import ./desk_screen
 import ./editor_screens
 import ./people_screen
 import ./reading_screen
@@ -22,7 +23,9 @@ view ErrorPage(error: CallError) at else in Layout {
   if error.kind is :signed_out and not Server.session_ended {
     <SignInForm/>
   } else {
-    <h1>{error.message}</h1>
+    <h1>
+      if error.kind is :forbidden { "That page is only for the author." } else { {error.message} }
+    </h1>
     <a href="/">"Go to the book"</a>
   }
 }

@@ -4,18 +4,22 @@ import icons { Icon }
 import extra/sortable { Sortable }
 import widgets/dialog
 import ../../src/chapters { Entry }
+import ../../src/desk
 import ../../src/queue { Placed }
 import ./words
 import ./layout { Layout }
+import ./runway { RunwayNote }
 
 view ChaptersScreen() at "/desk/chapters" in Layout {
   live shelves = await Server.queue.shelves()
+  live runway = await Server.desk.runway()
 
   <title>"Chapters"</title>
   <header>
     <h1>"Chapters"</h1>
     <a class="button primary" href="/desk/chapters/new"><Icon name={icons.plus}/>"New chapter"</a>
   </header>
+  <RunwayNote runway={@runway}/>
   <section id="queue">
     <hgroup>
       <h2>"Queue"</h2>

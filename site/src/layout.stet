@@ -49,6 +49,7 @@ view TopBar(me: Me?) {
 
 view AuthorLinks() {
   <nav>
+    <NavLink to="/desk"><Icon name={icons.lamp_desk}/>"Desk"</NavLink>
     <NavLink to="/desk/chapters"><Icon name={icons.files}/>"Chapters"</NavLink>
     <NavLink to="/desk/schedule"><Icon name={icons.calendar_days}/>"Schedule"</NavLink>
     <NavLink to="/desk/readers"><Icon name={icons.users}/>"Readers"</NavLink>

@@ -1,16 +1,20 @@
 // Where the author says when chapters go out.
 import widgets/dialog
+import ../../src/desk
 import ../../src/planning
 import ./breaks { BreakForm, BreakList }
 import ./layout { Layout }
 import ./rhythm_form { RhythmForm }
+import ./runway { RunwayNote }
 
 view ScheduleScreen() at "/desk/schedule" in Layout {
   live plan = await Server.planning.current()
   live zones = await Server.planning.zone_names()
+  live runway = await Server.desk.runway()
 
   <title>"Schedule"</title>
   <h1>"Schedule"</h1>
+  <RunwayNote runway={@runway}/>
   <div class="columns">
     <section>
       <hgroup>

@@ -11,7 +11,7 @@ view SignInScreen() at "/sign-in" in Layout {
   task go_on {
     run while @me is not none
 
-    router.replace(if @me?.is_author == true { "/desk/readers" } else { "/" })
+    router.replace(if @me?.is_author == true { "/desk" } else { "/" })
   }
 
   <title>"Sign in"</title>

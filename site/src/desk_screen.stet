@@ -1,0 +1,47 @@
+// The author's first screen.
+import icons { Icon }
+import ../../src/desk { Preparations }
+import ./layout { Layout }
+import ./runway { RunwayHeadline }
+import ./words
+
+view DeskScreen() at "/desk" in Layout {
+  live runway = await Server.desk.runway()
+  live preparations = await Server.desk.preparations()
+
+  <title>"Desk"</title>
+  <header>
+    <RunwayHeadline runway={@runway}/>
+    <a class="button primary" href="/desk/chapters/new"><Icon name={icons.plus}/>"New chapter"</a>
+  </header>
+  if @runway is :not_scheduled { <Checklist done={@preparations}/> }
+}
+
+view Checklist(done: Preparations) {
+  <ol class="list checklist">
+    <Step to="/" title="Name your book" is_done={done.has_title}>
+      "Give it a title, a pen name and a blurb."
+    </Step>
+    <Step to="/desk/readers" title="Set up your tiers" is_done={done.tiers > 0}>
+      "Promise some supporters three chapters ahead, say, and others ten."
+    </Step>
+    <Step
+      to="/desk/chapters"
+      title="Queue your first chapters"
+      is_done={done.chapters >= done.chapters_needed}
+    >
+      "The first release takes {words.chapters(done.chapters_needed)}, and you've queued {done.chapters}."
+    </Step>
+    <Step to="/desk/schedule" title="Choose a day to start" is_done={false}>
+      "Every tier's dates are worked out from there."
+    </Step>
+  </ol>
+}
+
+view Step(to: Href, title: Str, is_done: Bool, children: view()) {
+  <li class.done={is_done}>
+    <Icon name={if is_done { icons.circle_check } else { icons.circle_dashed }}/>
+    <div><a href={to}>{title}</a><small>children()</small></div>
+    if is_done { <span class="badge success">"Done"</span> }
+  </li>
+}

@@ -1,0 +1,66 @@
+// How long the author's finished work will last.
+import icons { Icon }
+import locale
+import ../../src/desk { DrySpell, Runway }
+import ./words
+
+// With less than this to go, the date is shown as a warning.
+const low_days = 14
+
+pub view RunwayHeadline(runway: Runway) {
+  <hgroup class="headline {tone(runway)}">
+    match runway {
+      :not_scheduled => {
+        <h1>"Get ready to launch"</h1>
+        <p>"Nobody can read anything until you've chosen a day to start."</p>
+      }
+      :runs_dry(dry) => <DryHeadline dry={dry}/>
+      :ends(day) => {
+        <h1>"The book is finished"</h1>
+        <p>"Free readers reach the end on {locale.date(day, :full)}."</p>
+      }
+      :ended => {
+        <h1>"The book is finished"</h1>
+        <p>"Every reader has every chapter."</p>
+      }
+    }
+  </hgroup>
+}
+
+view DryHeadline(dry: DrySpell) {
+  live day = locale.date(dry.day, :full)
+
+  if dry.last_release is some(last) {
+    <h1>"Your queue runs dry on " <em>{@day}</em></h1>
+    <p>
+      "That's {dry.days_away.with_noun("day", "days")} away. You have enough for {dry.releases_left.with_noun("more release", "more releases")}, up to {words.day(last)}."
+    </p>
+  } else {
+    <h1>"Your queue " <em>"has run dry"</em></h1>
+    <p>"Every tier is waiting, with its lead intact. Queue a chapter in time for {@day}."</p>
+  }
+}
+
+// The same in one line, for the screens where a change moves the date.
+pub view RunwayNote(runway: Runway) {
+  <p class="alert runway-note {tone(runway)}" role="status">
+    <Icon name={icons.hourglass}/>
+    match runway {
+      :not_scheduled => "Nothing goes out until you choose a day to start."
+      :runs_dry(dry) if dry.releases_left > 0 => "Your queue runs dry on {words.day(dry.day)}."
+      :runs_dry(dry) => "Your queue has run dry. The next release day is {words.day(dry.day)}."
+      :ends(
+        day
+      ) => "The book is marked as finished, and ends on {words.day(day)}. A chapter that you add may open to supporters at once."
+      :ended => "The book has ended. A chapter that you add opens to supporters at once."
+    }
+  </p>
+}
+
+fn tone(runway: Runway) -> Literal {
+  match runway {
+    :runs_dry(dry) if dry.releases_left == 0 => "danger"
+    :runs_dry(dry) if dry.days_away < low_days => "warning"
+    else => ""
+  }
+}

@@ -1,0 +1,44 @@
+// What the author sees at a glance: how long her finished work will last.
+import time { Date }
+import server/backend { Now, Staff }
+import ./schedule { Schedule }
+import ./state { State }
+
+// `day` is the first release day that has no chapter for it.
+pub data DrySpell { day: Date, days_away: Int, releases_left: Int, last_release: Date? }
+
+pub type Runway =
+  | not_scheduled
+  | runs_dry(DrySpell)
+  | ends(Date)  // The book is finished, and free readers get its last chapter on this day.
+  | ended
+
+export query runway(_: Staff, db: State, now: Now) -> Runway { runway_of(db.schedule, now) }
+
+fn runway_of(schedule: Schedule, now: Moment) -> Runway {
+  last = schedule.releases.last() else return :not_scheduled
+  releases_left = schedule.releases.size - schedule.released(now)
+  dry = schedule.first_missed_release(now) else {
+    return if releases_left > 0 { :ends(last.day) } else { :ended }
+  }
+
+  :runs_dry(DrySpell {
+    day: dry.day,
+    days_away: time.days_between(schedule.plan.calendar.date_at(now), dry.day),
+    releases_left,
+    last_release: if releases_left > 0 { last.day } else { none },
+  })
+}
+
+// How far the author is with what she has to do before the serial can start.
+pub data Preparations { has_title: Bool, tiers: Int, chapters: Int, chapters_needed: Int }
+
+export query preparations(_: Staff, db: State) -> Preparations {
+  plan = db.schedule.plan
+  Preparations {
+    has_title: db.book.title != state.Book {}.title,
+    tiers: plan.tiers.size,
+    chapters: plan.chapter_ids.size,
+    chapters_needed: plan.held_back() + 1,
+  }
+}

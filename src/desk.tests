@@ -1,0 +1,84 @@
+// The releases are on Tuesdays and Fridays at 09:00 UTC: March 2, 5, 9, 12, 16, 19 and so on.
+import test_tabs { css, open_tab }
+import server/scenarios { TestClient, becomes_true }
+import ./account { joined, sign_in_by_form, signed_in }
+import ./main { play }
+import ./planning { take_break }
+import ./queue { write_chapters }
+import ./reading { wait_until }
+import ./tiers { Terms, serial_of }
+
+with scenarios, test_tabs
+
+fn headline(author: TestClient) -> List<Text> {
+  tab = author.open_tab("/desk")
+  lines = tab.texts(css(".headline > *"))
+  tab.close()
+  lines
+}
+
+test "a new author signs in, and is shown what's left to do" {
+  play(() => {
+    tab = open_tab("/sign-in")
+    sign_in_by_form(tab, "author", "a-password")
+    expect tab.is_visible("Get ready to launch") and tab.count(css(".done")) == 0
+
+    author = signed_in("author")
+    author.send(Server.tiers.add(Terms { name: "Friend", lead: 3 }))
+    write_chapters(author, 1, 3)
+    expect becomes_true(
+      5s,
+      () => tab.is_visible("The first release takes 4 chapters, and you've queued 3."),
+    )
+    expect tab.texts(css(".done a")) == ["Set up your tiers"]
+    write_chapters(author, 4, 4)
+    expect becomes_true(5s, () => tab.count(css(".done")) == 2)
+  })
+}
+
+test "the desk counts down to the day that the queue runs dry" {
+  play(() => {
+    author = serial_of(14)
+    wait_until("2027-03-03T12:00")
+    expect headline(author) == [
+      "Your queue runs dry on Tuesday, March 16, 2027",
+      "That's 13 days away. You have enough for 3 more releases, up to Fri, Mar 12, 2027.",
+    ]
+
+    wait_until("2027-03-17T12:00")
+    expect headline(author) == [
+      "Your queue has run dry",
+      "Every tier is waiting, with its lead intact. Queue a chapter in time for Friday, March 19, 2027.",
+    ]
+
+    // Four releases have happened, and the other ten take five weeks.
+    author.send(Server.planning.set_finished(true))
+    expect headline(author)[1] == "Free readers reach the end on Tuesday, April 20, 2027."
+    wait_until("2027-04-20T12:00")  // Her session has expired by then.
+    expect headline(signed_in("author"))[1] == "Every reader has every chapter."
+  })
+}
+
+test "a break or another chapter moves the date, on the screen where it's added" {
+  play(() => {
+    author = serial_of(14)
+    tab = author.open_tab("/desk/schedule")
+    expect tab.texts(css(".runway-note")) == ["Your queue runs dry on Tue, Mar 16, 2027."]
+    take_break(author, "2027-03-15", "2027-03-21")
+    expect becomes_true(5s, () => tab.is_visible("Your queue runs dry on Tue, Mar 23, 2027."))
+    write_chapters(author, 15, 15)
+    tab.click("Chapters")
+    expect tab.texts(css(".runway-note")) == ["Your queue runs dry on Fri, Mar 26, 2027."]
+  })
+}
+
+test "a reader has no links to the author's screens, and is refused at each" {
+  play(() => {
+    tab = joined("ann").open_tab("/")
+    expect not tab.is_visible("Desk")
+    for screen in ["", "/chapters", "/chapters/new", "/schedule", "/readers"] {
+      tab.visit("/desk{screen}")
+      expect tab.texts(css("h1")) == ["That page is only for the author."]
+    }
+  })
+}
