@@ -8,6 +8,8 @@
   --font-heading: var(--font-book);
   --background: light-dark(#fcfaf5, #181513);
   --radius: 0.5rem;
+  --tint: color-mix(in oklab, var(--primary) 24%, var(--background));
+  --hatching: repeating-linear-gradient(135deg, var(--border) 0 2px, transparent 2px 6px);
 }
 
 h1 { font-size: 2rem }
@@ -17,6 +19,9 @@ h2 { font-size: 1.3rem }
 .eyebrow { font-size: 0.75rem; font-weight: 600; letter-spacing: 0.12em; text-transform: uppercase; color: var(--primary-text) }
 .pair { display: grid; grid-template-columns: repeat(auto-fit, minmax(9rem, 1fr)); gap: 1rem }
 .chapter-number { flex: none; min-width: 2ch; text-align: end; font: 1.1rem var(--font-book); font-variant-numeric: lining-nums tabular-nums; color: var(--muted-foreground) }
+.legend { display: flex; flex-wrap: wrap; gap: 0.25rem 1.25rem; padding: 0; list-style: none; font-size: 0.85rem; color: var(--muted-foreground) }
+.legend li { display: flex; align-items: center; gap: 0.4rem; margin: 0 }
+.swatch { width: 0.9rem; height: 0.9rem; border-radius: 0.2rem }
 
 /* Accounts */
 main > form.card { max-width: 28rem }

@@ -6,6 +6,7 @@ import ./account_mail
 import ./book
 import ./chapters
 import ./desk
+import ./forecast
 import ./people
 import ./planning
 import ./queue
@@ -27,6 +28,7 @@ pub fn add(edit router: backend.Router) {
   book.add_routes(edit router)
   chapters.add_routes(edit router)
   desk.add_routes(edit router)
+  forecast.add_routes(edit router)
   people.add_routes(edit router)
   planning.add_routes(edit router)
   queue.add_routes(edit router)

@@ -96,6 +96,11 @@ pub fn Schedule.release_of(self, number: Int, lead: Size) -> Release? {
   @releases.get(max(0, number - lead - 1))
 }
 
+// The last chapter that has a date, or is out, for a tier with this lead.
+pub fn Schedule.last_dated(self, lead: Size) -> Size {
+  if @releases.is_empty() { 0 } else { min(@releases.size + lead, @plan.chapter_ids.size) }
+}
+
 // When the queue runs dry: the first release still to come that there's no chapter for.
 pub fn Schedule.first_missed_release(self, now: Moment) -> Release? {
   if @plan.is_finished or @plan.calendar.starts_on is none { return none }

@@ -1,20 +1,47 @@
 // The author's first screen.
 import icons { Icon }
-import ../../src/desk { Preparations }
+import ../../src/desk { Preparations, Runway }
+import ../../src/forecast { Forecast }
+import ./lanes { Lanes }
 import ./layout { Layout }
+import ./months { Months }
+import ./release_table { ReleaseTable }
 import ./runway { RunwayHeadline }
 import ./words
 
 view DeskScreen() at "/desk" in Layout {
   live runway = await Server.desk.runway()
   live preparations = await Server.desk.preparations()
+  live outlook = await Server.forecast.current()
 
   <title>"Desk"</title>
   <header>
     <RunwayHeadline runway={@runway}/>
     <a class="button primary" href="/desk/chapters/new"><Icon name={icons.plus}/>"New chapter"</a>
   </header>
-  if @runway is :not_scheduled { <Checklist done={@preparations}/> }
+  if @runway is :not_scheduled {
+    <Checklist done={@preparations}/>
+  } else {
+    <Outlook forecast={@outlook} runway={@runway}/>
+  }
+}
+
+view Outlook(forecast: Forecast, runway: Runway) {
+  <section>
+    <h2>"Where each tier is"</h2>
+    <Lanes lanes={forecast.lanes} written={forecast.written}/>
+  </section>
+  <section>
+    <hgroup>
+      <h2>"The months ahead"</h2>
+      <p>"Days are in {forecast.zone.replace("_", " ")} time."</p>
+    </hgroup>
+    <Months forecast={forecast} dry_day={if runway is :runs_dry(dry) { dry.day } else { none }}/>
+  </section>
+  <section id="dates">
+    <h2>"Release dates"</h2>
+    <ReleaseTable forecast={forecast}/>
+  </section>
 }
 
 view Checklist(done: Preparations) {
