@@ -12,6 +12,8 @@ pub fn membership(db: State, user: User?) -> Membership {
   if user is some(reader) { db.membership(reader.id) } else { Membership {} }
 }
 
+pub fn bookmark(db: State, user: User?) -> Int? { db.bookmarks.get((try user).id) }
+
 // The number of the last chapter that this person may open.
 pub fn reach(db: State, user: User?, now: Moment) -> Size {
   db.schedule.reach_of(membership(db, user), now)

@@ -1,6 +1,6 @@
 // The book as one reader sees it, at this moment. A visitor sees what a free reader does.
 import calls
-import server/backend { Now, User }
+import server/backend { Now, Tx, User }
 import ./access
 import ./calendar { Break }
 import ./state { State }
@@ -13,6 +13,7 @@ pub data Standing {
   tier_name: Text,
   reach: Int,
   has_kept: Bool,  // whether they have more than their tier does, from a higher one
+  bookmark: Int?,
   next: Wait,
   breaks: List<Break>,
 }
@@ -31,6 +32,7 @@ export query standing(user: User?, db: State, now: Now) -> Standing by anyone {
     tier_name: plan.name_of(tier_id),
     reach,
     has_kept: reach > db.schedule.reach(plan.lead_of(tier_id), now),
+    bookmark: access.bookmark(db, user),
     next: wait_for(db, user, reach + 1),
     breaks: plan.calendar.coming_breaks(now),
   }
@@ -58,6 +60,14 @@ export query chapter(user: User?, db: State, now: Now, number: Int) -> Opening b
     note: body.note,
     next: if is_latest { wait_for(db, user, number + 1) } else { none },
   })
+}
+
+export mutation set_bookmark(user: User, edit db: State, edit tx: Tx, number: Int) {
+  if not (1 <= number <= access.reach(db, user, tx.now)) {
+    fail calls.invalid("That chapter isn't open to you yet.")
+  }
+
+  db.bookmarks.put(tx.user_id, number)
 }
 
 fn wait_for(db: State, user: User?, number: Int) -> Wait {

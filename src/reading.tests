@@ -127,3 +127,24 @@ test "readers are told of a break, a dry queue and the end of the book" {
     expect anonymous().send(Server.reading.standing()).next == :until(moment("2027-03-16T09:00"))
   })
 }
+
+test "a reader's place is kept for them, on any device" {
+  play(() => {
+    (author, ann) = (serial_of(14), joined("ann"))
+    bo = supporter(author, "bo", "Friend")
+    wait_until("2027-03-02T10:00")
+    tab = bo.open_tab("/read/2")
+    tab.click("Next chapter")
+    tab.visit("/read/5")
+    phone = bo.open_tab("/", browser: "phone")
+    expect phone.texts(css(".ways-in a")) == ["Back to chapter 3", "On to chapter 4"]
+    expect phone.texts(css("#contents a:has(.badge) .title")) == ["Part 3"]
+
+    phone.click("On to chapter 4")
+    phone.visit("/")
+    expect phone.texts(css(".ways-in a")) == ["Back to chapter 4"]
+    expect ann.open_tab("/").texts(css(".ways-in a")) == ["Start reading"]
+    expect ann.send(Server.reading.set_bookmark(each(0, 2))) fails e
+      and e.message == "That chapter isn't open to you yet."
+  })
+}

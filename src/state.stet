@@ -37,6 +37,7 @@ pub type ChapterTable<T: Owned + Copy> = store.Table<Text, Private<T>>
 
 pub type State {
   pub names: store.Table<Text, UserName> = store.Table(),  // by account id
+  pub bookmarks: store.Table<Text, Int> = store.Table(),   // the last chapter opened, by account id
   pub book: Book = Book {},
   pub headings: ChapterTable<Heading> = store.Table(),  // by chapter id
   pub bodies: ChapterTable<Body> = store.Table(),
@@ -67,11 +68,14 @@ pub State is saved_state.Stored {
   // This runs after every change, whichever mutation or sign-up made it. If a rule is broken,
   // nothing is saved.
   fn rules(before: State, after: State, edit tx: saved_state.Tx) {
-    State { names, book, headings, bodies, schedule, memberships } = after
+    State { names, bookmarks, book, headings, bodies, schedule, memberships } = after
     is_author = tx.role >= Role.author.rank()
 
     only_own_name = names.all_changes(before.names, (member_id, _, _) => member_id == tx.user_id)
     tx.guard_rule("only an author can set someone else's name", is_author or only_own_name)
+
+    only_own_bookmark = bookmarks.all_changes(before.bookmarks, (id, _, _) => id == tx.user_id)
+    tx.guard_rule("only its reader can move a bookmark", only_own_bookmark)
 
     is_same_serial = book == before.book
       and schedule == before.schedule

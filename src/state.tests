@@ -37,6 +37,12 @@ test "only an author can set someone else's name" {
     == "only an author can set someone else's name"
 }
 
+test "only its reader can move a bookmark" {
+  expect broken_rule("ann", db => db.bookmarks.put("ann", 1)) is none
+  expect broken_rule(each("bo", "author"), db => db.bookmarks.put("ann", 1))
+    == "only its reader can move a bookmark"
+}
+
 test "only an author can change the serial" {
   expect broken_rule("author", db => db.book.title = "Mine") is none
   rule = "only an author can change the serial"

@@ -1,4 +1,5 @@
 // The book's front page: what this reader can open, and when they get more.
+import icons { Icon }
 import ../../share/prose
 import ../../src/account
 import ../../src/book
@@ -17,8 +18,8 @@ view BookScreen() at "/" in Layout {
 
   <title>{@page.title}</title>
   <TitleBlock page={@page} may_edit={@me?.is_author == true}/>
-  if not @contents.is_empty() {
-    <div class="row ways-in"><a class="button primary" href="/read/1">"Start reading"</a></div>
+  if @standing.reach > 0 {
+    <WaysIn bookmark={@standing.bookmark} reach={@standing.reach}/>
   }
   <div class="book">
     <NextChapter standing={@standing} class="next"/>
@@ -26,7 +27,9 @@ view BookScreen() at "/" in Layout {
       <h2>"Contents"</h2>
       if @contents.is_empty() { <p class="empty">"The first chapter isn't out yet."</p> }
       <ol>
-        for listed in @contents { <ContentsRow listed={listed}/> }
+        for listed in @contents {
+          <ContentsRow listed={listed} is_bookmarked={listed.number == @standing.bookmark}/>
+        }
       </ol>
     </section>
     if @ladder.size > 1 {
@@ -40,11 +43,31 @@ view BookScreen() at "/" in Layout {
   </div>
 }
 
-view ContentsRow(listed: Listed) {
+// The bookmark is the last chapter that was opened, which may or may not have been finished.
+view WaysIn(bookmark: Int?, reach: Int) {
+  <div class="row ways-in">
+    if bookmark is some(number) {
+      <a class="button" class.primary={number >= reach} href="/read/{number}">
+        "Back to chapter {number}"
+      </a>
+      if number < reach {
+        <a class="button primary" href="/read/{number + 1}">"On to chapter {number + 1}"</a>
+      }
+    } else {
+      <a class="button primary" href="/read/1">"Start reading"</a>
+      if reach > 1 { <a class="button" href="/read/{reach}">"Latest chapter"</a> }
+    }
+  </div>
+}
+
+view ContentsRow(listed: Listed, is_bookmarked: Bool) {
   <li>
     <a href="/read/{listed.number}">
       <span class="chapter-number">{listed.number}</span>
       <span class="title">{listed.title}</span>
+      if is_bookmarked {
+        <span class="badge primary"><Icon name={icons.bookmark}/>"Your place"</span>
+      }
       <small class="muted">"{prose.minutes_to_read(listed.words)} min"</small>
     </a>
   </li>

@@ -13,6 +13,13 @@ view ReadingScreen(number: Int) at "/read/{number}" in Layout {
   live page = await Server.book.title_page()
   live opening = await Server.reading.chapter(number)
 
+  task keep_place {
+    run while @me is not none and @opening is :open(_)
+
+    // A bookmark that can't be saved isn't worth interrupting the story for.
+    await Server.reading.set_bookmark(number) catch _ {}
+  }
+
   <title>"Chapter {number} · {@page.title}"</title>
   <article class="reading">
     <a class="back" href="/"><Icon name={icons.arrow_left}/>{@page.title}</a>
