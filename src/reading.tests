@@ -148,3 +148,15 @@ test "a reader's place is kept for them, on any device" {
       and e.message == "That chapter isn't open to you yet."
   })
 }
+
+test "the size of the text is remembered" {
+  play(() => {
+    _ = serial_of(11)
+    wait_until("2027-03-02T10:00")
+    tab = open_tab("/read/1")
+    tab.click("Smaller text")
+    tab.click("Smaller text")
+    tab.reload()
+    expect tab.is_disabled("Smaller text") and tab.is_enabled("Larger text")
+  })
+}

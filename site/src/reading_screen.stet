@@ -1,5 +1,6 @@
 // One chapter, or the date on which it opens.
 import icons { Icon }
+import storage
 import ../../share/prose
 import ../../src/account
 import ../../src/book
@@ -7,6 +8,11 @@ import ../../src/reading { Chapter }
 import ./chapter_text { ChapterText }
 import ./layout { Layout }
 import ./standing { Waiting }
+
+// The size of a chapter's text, in pixels. The device remembers it.
+const smallest_text = 15
+const largest_text = 29
+live text_size = storage.slot("text size", 19)
 
 view ReadingScreen(number: Int) at "/read/{number}" in Layout {
   live me = await Server.account.me()
@@ -21,8 +27,11 @@ view ReadingScreen(number: Int) at "/read/{number}" in Layout {
   }
 
   <title>"Chapter {number} · {@page.title}"</title>
-  <article class="reading">
-    <a class="back" href="/"><Icon name={icons.arrow_left}/>{@page.title}</a>
+  <article class="reading" style.--reading-size="{@text_size.value}px">
+    <div class="top">
+      <a class="back" href="/"><Icon name={icons.arrow_left}/>{@page.title}</a>
+      if @opening is :open(_) { <TextSizeButtons/> }
+    </div>
     match @opening {
       :open(chapter) => <OpenChapter number={number} chapter={chapter}/>
       :shut(wait) => {
@@ -36,6 +45,17 @@ view ReadingScreen(number: Int) at "/read/{number}" in Layout {
       }
     }
   </article>
+}
+
+view TextSizeButtons() {
+  live size = @text_size.value
+
+  <button class="ghost icon" aria-label="Smaller text" disabled={@size <= smallest_text} on.click={@text_size.set(@size - 2)}>
+    <Icon name={icons.a_arrow_down}/>
+  </button>
+  <button class="ghost icon" aria-label="Larger text" disabled={@size >= largest_text} on.click={@text_size.set(@size + 2)}>
+    <Icon name={icons.a_arrow_up}/>
+  </button>
 }
 
 view OpenChapter(number: Int, chapter: Chapter) {
