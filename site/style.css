@@ -7,16 +7,19 @@
   --font-book: "Iowan Old Style", Charter, "Palatino Linotype", Georgia, "Liberation Serif", serif;
   --font-heading: var(--font-book);
   --background: light-dark(#fcfaf5, #181513);
+  --font-size: 0.9375rem;
   --radius: 0.5rem;
   --tint: color-mix(in oklab, var(--primary) 24%, var(--background));
   --hatching: repeating-linear-gradient(135deg, var(--border) 0 2px, transparent 2px 6px);
 }
 
 h1 { font-size: 2rem }
-h2 { font-size: 1.3rem }
+h2 { font-size: 1.35rem }
+h2, h3 { font-family: var(--font-heading) }
 .brand { font-family: var(--font-book); font-size: 1.15rem }
 .account-link { display: flex; align-items: center; gap: 0.5rem; color: inherit; text-decoration: none }
-.eyebrow { font-size: 0.75rem; font-weight: 600; letter-spacing: 0.12em; text-transform: uppercase; color: var(--primary-text) }
+.eyebrow { max-width: none; font-size: 0.75rem; font-weight: 600; letter-spacing: 0.12em; text-transform: uppercase; color: var(--primary-text) }
+p.empty { max-width: none; border: 1px dashed var(--border); border-radius: var(--radius) }
 .pair { display: grid; grid-template-columns: repeat(auto-fit, minmax(9rem, 1fr)); gap: 1rem }
 .chapter-number { flex: none; min-width: 2ch; text-align: end; font: 1.1rem var(--font-book); font-variant-numeric: lining-nums tabular-nums; color: var(--muted-foreground) }
 .legend { display: flex; flex-wrap: wrap; gap: 0.25rem 1.25rem; padding: 0; list-style: none; font-size: 0.85rem; color: var(--muted-foreground) }

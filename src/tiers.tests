@@ -140,7 +140,7 @@ test "the author sees what each move would do, and who can read how far" {
     ]
     tab.click(role(:radio, "Patron"))
     tab.click("Move")
-    expect tab.texts(css(".reach")) == ["Chapter 11", "Chapter 1", "Chapter 4"]
+    expect tab.texts(css(".reach")) == ["Chapter 11", "Everything", "Chapter 4"]
     expect tab.texts(css(".tier-cards h3 + p"))
       == ["3 chapters ahead · 1 reader", "10 chapters ahead · 1 reader"]
 
@@ -149,7 +149,7 @@ test "the author sees what each move would do, and who can read how far" {
       == "They keep chapters 1–11, and wait for this tier to catch up."
     tab.click(role(:radio, "Free"))
     tab.click("Move")
-    expect tab.texts(css(".reach")) == ["Chapter 11 (kept)", "Chapter 1", "Chapter 4"]
+    expect tab.texts(css(".reach")) == ["Chapter 11 (kept)", "Everything", "Chapter 4"]
     expect tab.texts(css("td button.small")) == ["Free", "Free", "Friend"]
   })
 }

@@ -14,3 +14,4 @@ li a { display: flex; align-items: baseline; gap: 1rem; padding: 0.7rem 0.5rem; 
 li a:hover { background: var(--muted) }
 .title { flex: 1; font: 1.15rem var(--font-book); overflow-wrap: anywhere }
 li small { white-space: nowrap }
+.as-reader { margin-inline: auto; width: fit-content; max-width: none }

@@ -17,6 +17,12 @@ view BookScreen() at "/" in Layout {
   live ladder = await Server.tiers.ladder()
 
   <title>{@page.title}</title>
+  if @me?.is_author == true {
+    <p class="alert as-reader">
+      <Icon name={icons.eye}/>
+      "This is the book as {@standing.tier_name} readers see it. Your other chapters are under Chapters."
+    </p>
+  }
   <TitleBlock page={@page} may_edit={@me?.is_author == true}/>
   if @standing.reach > 0 {
     <WaysIn bookmark={@standing.bookmark} reach={@standing.reach}/>

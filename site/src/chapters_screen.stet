@@ -6,9 +6,9 @@ import widgets/dialog
 import ../../src/chapters { Entry }
 import ../../src/desk
 import ../../src/queue { Placed }
-import ./words
 import ./layout { Layout }
 import ./runway { RunwayNote }
+import ./words
 
 view ChaptersScreen() at "/desk/chapters" in Layout {
   live shelves = await Server.queue.shelves()
@@ -20,37 +20,49 @@ view ChaptersScreen() at "/desk/chapters" in Layout {
     <a class="button primary" href="/desk/chapters/new"><Icon name={icons.plus}/>"New chapter"</a>
   </header>
   <RunwayNote runway={@runway}/>
-  <section id="queue">
-    <hgroup>
-      <h2>"Queue"</h2>
-      <p>"Finished chapters that nobody has yet. Drag one to change the order."</p>
-    </hgroup>
-    <Queue queued={@shelves.queued}/>
-  </section>
+  <div class="columns">
+    <section id="queue">
+      <hgroup>
+        <h2>"Queue"</h2>
+        <p>
+          "Finished chapters that nobody has yet, and when each first goes out. Drag to reorder."
+        </p>
+      </hgroup>
+      <Queue queued={@shelves.queued}/>
+    </section>
+    <Drafts drafts={@shelves.drafts}/>
+  </div>
+  if not @shelves.out.is_empty() { <ChaptersOut out={@shelves.out}/> }
+}
+
+view Drafts(drafts: List<Entry>) {
   <section id="drafts">
-    <h2>"Drafts"</h2>
-    if @shelves.drafts.is_empty() {
-      <p class="empty">"No drafts. A draft stays private, and has no date until you queue it."</p>
-    }
+    <hgroup>
+      <h2>"Drafts"</h2>
+      <p>"These have no date until you queue them."</p>
+    </hgroup>
+    if drafts.is_empty() { <p class="empty">"You have no drafts."</p> }
     <ul class="list">
-      for entry in @shelves.drafts { <DraftRow entry={entry}/> }
+      for entry in drafts { <DraftRow entry={entry}/> }
     </ul>
   </section>
-  if not @shelves.out.is_empty() {
-    <section id="out">
-      <hgroup>
-        <h2>"Out"</h2>
-        <p>"Readers have these. You can still correct them, but not move or withdraw them."</p>
-      </hgroup>
-      <ul class="list">
-        for placed in @shelves.out.reversed() key placed.entry.id {
-          <li>
-            <span class="chapter-number">{placed.number}</span><ChapterLink entry={placed.entry}/>
-          </li>
-        }
-      </ul>
-    </section>
-  }
+}
+
+view ChaptersOut(out: List<Placed>) {
+  <section id="out">
+    <hgroup>
+      <h2>"Out"</h2>
+      <p>"Readers have these. You can still correct them, but not move or withdraw them."</p>
+    </hgroup>
+    <ul class="chapters-out">
+      for placed in out.reversed() key placed.entry.id {
+        <li>
+          <span class="chapter-number">{placed.number}</span>
+          <ChapterLink entry={placed.entry}/>
+        </li>
+      }
+    </ul>
+  </section>
 }
 
 view Queue(queued: List<Placed>) {
@@ -63,7 +75,6 @@ view Queue(queued: List<Placed>) {
     id={placed => placed.entry.id}
     name={placed => placed.entry.title}
     label="Queue"
-    class="list"
     by_handle_only
     on.move={Server.queue.move(value.id, value.before)}
   >
@@ -85,10 +96,12 @@ fn after_moves(take rows: List<Placed>, moves: [(Text, Text?)]) -> List<Placed> 
 
 view QueuedRow(placed: Placed) {
   <span class="chapter-number">{placed.number}</span>
-  <ChapterLink entry={placed.entry}/>
-  <span class="first-day muted">
-    if placed.first_day is some(day) { {words.day(day)} } else { "No date yet" }
-  </span>
+  <div class="dated">
+    <ChapterLink entry={placed.entry}/>
+    <span class="first-day">
+      if placed.first_day is some(day) { {words.day(day)} } else { "No date yet" }
+    </span>
+  </div>
   <button
     class="ghost icon"
     title="Move to drafts"

@@ -34,7 +34,7 @@ view Outlook(forecast: Forecast, runway: Runway) {
   <section>
     <hgroup>
       <h2>"The months ahead"</h2>
-      <p>"Days are in {forecast.zone.replace("_", " ")} time."</p>
+      <p>"Your time zone is {forecast.zone.replace("_", " ")}."</p>
     </hgroup>
     <Months forecast={forecast} dry_day={if runway is :runs_dry(dry) { dry.day } else { none }}/>
   </section>

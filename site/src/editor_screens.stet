@@ -6,12 +6,15 @@ import widgets/tabs
 import widgets/toasts
 import ../../share/prose
 import ../../src/chapters { Manuscript }
+import ../../src/desk
 import ../../src/queue
 import ./chapter_text { ChapterText }
 import ./layout { Field, Layout, TextArea }
+import ./runway { RunwayNote }
 
 view NewChapter() at "/desk/chapters/new" in Layout {
   live shelves = await Server.queue.shelves()
+  live runway = await Server.desk.runway()
   var draft = Draft<Manuscript>.blank()
 
   <title>"New chapter"</title>
@@ -26,6 +29,7 @@ view NewChapter() at "/desk/chapters/new" in Layout {
     }
   >
     <h1>"New chapter"</h1>
+    <RunwayNote runway={@runway}/>
     <drafts.Autosave name="new chapter"/>
     <ManuscriptFields manuscript={edit @draft}/>
     <footer>

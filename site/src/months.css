@@ -5,6 +5,6 @@ time { padding-block: 0.35rem; border-radius: 0.35rem; font-variant-numeric: tab
 time[aria-current] { outline: 2px solid var(--foreground); outline-offset: -2px; font-weight: 700 }
 .past { color: var(--muted-foreground) }
 .mark-release { background: var(--tint); font-weight: 600 }
-time.mark-release.past { background: var(--primary); color: var(--primary-foreground) }
+.mark-release.past { background: var(--primary); color: var(--primary-foreground) }
 .mark-pause { background: var(--hatching) }
 .mark-dry { background: #f2b233; color: #2b1c00; font-weight: 700 }

@@ -7,7 +7,7 @@ const fewest_months = 3
 const most_months = 6
 
 table Mark | label: Str {
-  release  | "Release"
+  release  | "Release day"
   pause    | "Break"
   dry      | "Queue runs dry"
 }
@@ -19,6 +19,7 @@ pub view Months(forecast: Forecast, dry_day: Date?) {
     }
   </div>
   <ul class="legend">
+    <li><span class="swatch mark-release past"></span>"Released"</li>
     for mark in Mark.all {
       <li><span class="swatch mark-{mark.name}"></span>{mark.label}</li>
     }

@@ -79,8 +79,14 @@ view NameCell(person: Person) {
 
 view ReachCell(person: Person) {
   <span class="reach">
-    if person.reach == 0 { "Nothing yet" } else { "Chapter {person.reach}" }
-    if person.has_kept { <small class="muted">" (kept)"</small> }
+    if person.role is :author {
+      "Everything"
+    } else if person.reach == 0 {
+      "Nothing yet"
+    } else {
+      "Chapter {person.reach}"
+      if person.has_kept { <span class="muted">" (kept)"</span> }
+    }
   </span>
 }
 

@@ -50,10 +50,20 @@ view ReadingScreen(number: Int) at "/read/{number}" in Layout {
 view TextSizeButtons() {
   live size = @text_size.value
 
-  <button class="ghost icon" aria-label="Smaller text" disabled={@size <= smallest_text} on.click={@text_size.set(@size - 2)}>
+  <button
+    class="ghost icon"
+    aria-label="Smaller text"
+    disabled={@size <= smallest_text}
+    on.click={@text_size.set(@size - 2)}
+  >
     <Icon name={icons.a_arrow_down}/>
   </button>
-  <button class="ghost icon" aria-label="Larger text" disabled={@size >= largest_text} on.click={@text_size.set(@size + 2)}>
+  <button
+    class="ghost icon"
+    aria-label="Larger text"
+    disabled={@size >= largest_text}
+    on.click={@text_size.set(@size + 2)}
+  >
     <Icon name={icons.a_arrow_up}/>
   </button>
 }

@@ -13,7 +13,7 @@ view ScheduleScreen() at "/desk/schedule" in Layout {
   live runway = await Server.desk.runway()
 
   <title>"Schedule"</title>
-  <h1>"Schedule"</h1>
+  <header><h1>"Schedule"</h1></header>
   <RunwayNote runway={@runway}/>
   <div class="columns">
     <section>

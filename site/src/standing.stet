@@ -1,7 +1,6 @@
 // Where a reader stands: the date of their next chapter, and how far each tier has got.
 import icons { Icon }
 import locale
-import widgets/relative_time { RelativeTime }
 import ../../src/reading { Standing, Wait }
 import ../../src/tiers { Rung }
 import ./words
@@ -33,7 +32,7 @@ pub view Waiting(number: Int, wait: Wait) {
       :until(at) => {
         <p class="eyebrow">"Chapter {number} opens for you"</p>
         <p class="when">{locale.moment_date(at, :full)}</p>
-        <p class="muted">"{locale.moment_time(at)} your time, " <RelativeTime at={at}/></p>
+        <p class="muted">"at {locale.moment_time(at)}, your time"</p>
       }
       :no_date => {
         <p class="eyebrow">"Chapter {number}"</p>
