@@ -157,6 +157,16 @@ pub fn Schedule.revised(self, plan: Plan, now: Moment) -> Schedule fails Shortfa
   Schedule { plan, releases }
 }
 
+// Lowering or removing a tier is a move down for everyone in it, so they keep what they have.
+pub fn Schedule.carry_over(self, membership: Membership, plan: Plan, now: Moment) -> Membership {
+  claim result.kept == @reach_of(membership, now)
+    or (result == membership and plan.lead_of(result.tier_id) >= @plan.lead_of(result.tier_id))
+
+  tier_id = membership.tier_id
+  if plan.lead_of(tier_id) >= @plan.lead_of(tier_id) { return membership }
+  Membership { tier_id: plan.tier(tier_id)?.id, kept: @reach_of(membership, now) }
+}
+
 // ## What readers can rely on
 // The server saves only schedules that keep their leads and are in order.
 

@@ -13,11 +13,15 @@ pub fn State.reach_of(self, reader_id: Str, now: Moment) -> Size {
 
 // How many chapters someone may have read. They're the first ones, and can't be moved or withdrawn.
 pub fn State.chapters_out(self, now: Moment) -> Size {
+  claim every id: Text { @reach_of(id, now) <= result }
+
   most_kept = @memberships.all().values().max_by(membership => membership.kept)?.kept else 0
   max(most_kept, @schedule.reach(@schedule.plan.top_lead(), now))
 }
 
 pub fn State.move_reader(edit self, reader_id: Str, tier_id: Text?, now: Moment) {
+  claim @reach_of(reader_id, now) >= old @reach_of(reader_id, now)
+
   @memberships.put(reader_id, Membership { tier_id, kept: @reach_of(reader_id, now) })
 }
 
@@ -28,6 +32,10 @@ pub fn State.forget_reader(edit self, reader_id: Str) {
 
 // Saves a new plan, and works out every date that's still to come.
 pub fn State.reschedule(edit self, plan: Plan, now: Moment) {
+  claim if succeeds {
+    every id: Text { @reach_of(id, now) >= old @reach_of(id, now) }
+  }
+
   if not @keeps_chapters_out(plan, now) {
     fail calls.invalid("Readers already have that chapter, so it has to stay where it is.")
   }
@@ -36,15 +44,25 @@ pub fn State.reschedule(edit self, plan: Plan, now: Moment) {
     fail calls.invalid(explain(shortfall, plan))
   }
 
-  // Lowering or removing a tier is a move down for everyone in it.
-  for reader_id in @memberships.all().keys() {
-    tier_id = @membership(reader_id).tier_id
-    if plan.lead_of(tier_id) < @schedule.plan.lead_of(tier_id) {
-      @move_reader(reader_id, plan.tier(tier_id)?.id, now)
-    }
+  @carry_readers_over(plan, now)
+  @schedule = revised
+}
+
+fn State.carry_readers_over(edit self, plan: Plan, now: Moment) {
+  claim every id: Text {
+    @membership(id) == @schedule.carry_over(old @membership(id), plan, now)
   }
 
-  @schedule = revised
+  rows = @memberships.all().to_list()
+  for done, (reader_id, membership) in rows {
+    invariant every i in done..rows.size { @memberships.row(rows[i].0) == rows[i].1 }
+    invariant every i in 0..done {
+      @memberships.row(rows[i].0) == @schedule.carry_over(rows[i].1, plan, now)
+    }
+
+    carried = @schedule.carry_over(membership, plan, now)
+    if carried != membership { @memberships.put(reader_id, carried) }
+  }
 }
 
 fn State.keeps_chapters_out(self, plan: Plan, now: Moment) -> Bool {

@@ -1,5 +1,6 @@
-// What the server saves, and the rules that it follows. Rows are held in memory, and each change is
-// synced to a log on disk before the reply is sent.
+// What the server saves. Rows are held in memory, and each change is synced to a log on disk before
+// the reply is sent.
+part rules
 part serial
 
 import calls
@@ -58,73 +59,4 @@ pub const store_options: saved_state.Options = saved_state.Options {
     names: :confirmed_emails,
     top_role: Role.author.rank(),  // so that an author who leaves can be removed by another
   },
-}
-
-pub State is saved_state.Stored {
-  keeps_members = true
-  keeps_jobs = true
-  staff_role = Role.author.rank()
-
-  // This runs after every change, whichever mutation or sign-up made it. If a rule is broken,
-  // nothing is saved.
-  fn rules(before: State, after: State, edit tx: saved_state.Tx) {
-    State { names, bookmarks, book, headings, bodies, schedule, memberships } = after
-    is_author = tx.role >= Role.author.rank()
-
-    only_own_name = names.all_changes(before.names, (member_id, _, _) => member_id == tx.user_id)
-    tx.guard_rule("only an author can set someone else's name", is_author or only_own_name)
-
-    only_own_bookmark = bookmarks.all_changes(before.bookmarks, (id, _, _) => id == tx.user_id)
-    tx.guard_rule("only its reader can move a bookmark", only_own_bookmark)
-
-    is_same_serial = book == before.book
-      and schedule == before.schedule
-      and memberships.all_changes(before.memberships, (_, _, _) => false)
-      and headings.all_changes(before.headings, (_, _, _) => false)
-      and bodies.all_changes(before.bodies, (_, _, _) => false)
-    kept_serial = tx.keeps_rule("only an author can change the serial", is_author or is_same_serial)
-    proved require kept_serial
-
-    past = before.schedule.released(tx.now)
-    is_same_past = schedule.released(tx.now) == past
-      and schedule.releases[..past] == before.schedule.releases[..past]
-    tx.guard_rule("the past is never rescheduled", is_same_past)
-
-    stay_in_place = schedule == before.schedule or before.keeps_chapters_out(schedule.plan, tx.now)
-    tx.guard_rule("a chapter that's out keeps its number", stay_in_place)
-
-    // A move affects one reader, and a new schedule may affect them all.
-    nobody_loses = memberships.all_changes(before.memberships, (id, _, _) => {
-      loses_nothing(before, after, id, tx.now)
-    })
-      and (schedule == before.schedule
-        or before.memberships.all().keys().all(id => loses_nothing(before, after, id, tx.now)))
-    tx.guard_rule("nobody loses a chapter that they had", nobody_loses)
-
-    kept_what_they_had = memberships.all_changes(before.memberships, (id, _, membership) => {
-      (membership?.kept else 0) <= before.reach_of(id, tx.now)
-    })
-
-    tx.guard_rule("nobody keeps a chapter that they never had", kept_what_they_had)
-  }
-
-  // A release also tests these on the data that it starts with.
-  fn invariants(before: State, after: State, edit checks: saved_state.Checks) {
-    State { headings, bodies, schedule, .. } = after
-    is_unchanged = schedule == before.schedule
-    checks.guard_rule("every tier keeps its lead", is_unchanged or schedule.keeps_leads())
-
-    ids = schedule.plan.chapter_ids
-    is_each_once = is_unchanged or Set.of(ids).size == ids.size
-    checks.guard_rule("no chapter is in the book twice", is_each_once)
-
-    are_all_written = ids.all(id => headings.has(id) and bodies.has(id))
-    checks.guard_rule("every chapter in the book has its text", are_all_written)
-  }
-}
-
-// Someone whose invitation is withdrawn loses their account, and they never signed in to it.
-fn loses_nothing(before: State, after: State, reader_id: Str, now: Moment) -> Bool {
-  not after.names.has(reader_id)
-    or after.reach_of(reader_id, now) >= before.reach_of(reader_id, now)
 }

@@ -75,6 +75,10 @@ test "every tier keeps its lead" {
   expect broken_rule("author", db => db.schedule.plan.chapter_ids.truncate(13)) == rule
 }
 
+test "releases are in order" {
+  expect broken_rule("author", db => db.schedule.releases.swap(2, 3)) == "releases are in order"
+}
+
 test "each chapter is in the book once, with its text" {
   expect broken_rule("author", db => db.schedule.plan.chapter_ids.push("c1"))
     == "no chapter is in the book twice"
