@@ -5,7 +5,7 @@ import ./schedule { Schedule }
 import ./state { State }
 
 // `day` is the first release day that has no chapter for it.
-pub data DrySpell { day: Date, days_away: Int, releases_left: Int, last_release: Date? }
+pub data DrySpell { day: Date, days_away: Int, releases_left: Int, next_release: Date? }
 
 pub type Runway =
   | not_scheduled
@@ -17,7 +17,8 @@ export query runway(_: Staff, db: State, now: Now) -> Runway { runway_of(db.sche
 
 fn runway_of(schedule: Schedule, now: Moment) -> Runway {
   last = schedule.releases.last() else return :not_scheduled
-  releases_left = schedule.releases.size - schedule.released(now)
+  released = schedule.released(now)
+  releases_left = schedule.releases.size - released
   dry = schedule.first_missed_release(now) else {
     return if releases_left > 0 { :ends(last.day) } else { :ended }
   }
@@ -26,7 +27,7 @@ fn runway_of(schedule: Schedule, now: Moment) -> Runway {
     day: dry.day,
     days_away: time.days_between(schedule.plan.calendar.date_at(now), dry.day),
     releases_left,
-    last_release: if releases_left > 0 { last.day } else { none },
+    next_release: schedule.releases.get(released)?.day,
   })
 }
 

@@ -42,13 +42,13 @@ test "the desk counts down to the day that the queue runs dry" {
     wait_until("2027-03-03T12:00")
     expect headline(author) == [
       "Your queue runs dry on Tuesday, March 16, 2027",
-      "That's 13 days away. You have enough for 3 more releases, up to Fri, Mar 12, 2027.",
+      "That's 13 days away. You have enough for 3 more releases, beginning on Fri, Mar 5, 2027.",
     ]
 
     wait_until("2027-03-17T12:00")
     expect headline(author) == [
-      "Your queue has run dry",
-      "Every tier is waiting, with its lead intact. Queue a chapter in time for Friday, March 19, 2027.",
+      "Your queue is empty",
+      "Queue a chapter in time for Friday, March 19, 2027, or every tier will wait, with its lead intact.",
     ]
 
     // Four releases have happened, and the other ten take five weeks.

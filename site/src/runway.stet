@@ -30,14 +30,14 @@ pub view RunwayHeadline(runway: Runway) {
 view DryHeadline(dry: DrySpell) {
   live day = locale.date(dry.day, :full)
 
-  if dry.last_release is some(last) {
+  if dry.next_release is some(next) {
     <h1>"Your queue runs dry on " <em>{@day}</em></h1>
     <p>
-      "That's {dry.days_away.with_noun("day", "days")} away. You have enough for {dry.releases_left.with_noun("more release", "more releases")}, up to {words.day(last)}."
+      "That's {dry.days_away.with_noun("day", "days")} away. You have enough for {dry.releases_left.with_noun("more release", "more releases")}, beginning on {words.day(next)}."
     </p>
   } else {
-    <h1>"Your queue " <em>"has run dry"</em></h1>
-    <p>"Every tier is waiting, with its lead intact. Queue a chapter in time for {@day}."</p>
+    <h1>"Your queue " <em>"is empty"</em></h1>
+    <p>"Queue a chapter in time for {@day}, or every tier will wait, with its lead intact."</p>
   }
 }
 
@@ -48,7 +48,7 @@ pub view RunwayNote(runway: Runway) {
     match runway {
       :not_scheduled => "Nothing goes out until you choose a day to start."
       :runs_dry(dry) if dry.releases_left > 0 => "Your queue runs dry on {words.day(dry.day)}."
-      :runs_dry(dry) => "Your queue has run dry. The next release day is {words.day(dry.day)}."
+      :runs_dry(dry) => "Your queue is empty. The next release day is {words.day(dry.day)}."
       :ends(
         day
       ) => "The book is marked as finished, and ends on {words.day(day)}. A chapter that you add may open to supporters at once."
