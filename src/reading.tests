@@ -1,7 +1,7 @@
 // The releases are on Tuesdays and Fridays at 09:00 UTC: March 2, 5, 9, 12, 16, 19 and so on.
 import test_tabs { css, open_blank_tab, open_tab }
 import server/scenarios { TestClient, anonymous, becomes_true, checkpoint, wait }
-import ./account { joined }
+import ./account { joined, sign_in_by_form }
 import ./calendar { moment }
 import ./main { play }
 import ./planning { take_break }
@@ -158,5 +158,16 @@ test "the size of the text is remembered" {
     tab.click("Smaller text")
     tab.reload()
     expect tab.is_disabled("Smaller text") and tab.is_enabled("Larger text")
+  })
+}
+
+test "a supporter who follows a link to a chapter signs in, and is brought back to it" {
+  play(() => {
+    _ = supporter(serial_of(11), "bo", "Friend")
+    wait_until("2027-03-02T10:00")
+    tab = open_tab("/read/4")
+    tab.click("Supporters can sign in to read ahead")
+    sign_in_by_form(tab, "bo", "a-password")
+    expect tab.address() == "/read/4" and tab.is_visible("The text of part 4.")
   })
 }

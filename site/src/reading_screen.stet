@@ -39,7 +39,7 @@ view ReadingScreen(number: Int) at "/read/{number}" in Layout {
           <Icon name={icons.lock_keyhole}/>
           <Waiting number={number} wait={wait}/>
           if @me is none {
-            <a href="/sign-in">"Supporters can sign in to read ahead"</a>
+            <a href="/sign-in?chapter={number}">"Supporters can sign in to read ahead"</a>
           }
         </div>
       }

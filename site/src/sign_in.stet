@@ -5,12 +5,14 @@ import ../../share/joining { anyone_may_join }
 import ../../src/account
 import ./layout { Field, Layout }
 
-view SignInScreen() at "/sign-in" in Layout {
+// `chapter` is the one that they were trying to read.
+view SignInScreen(chapter: Int? = none) at "/sign-in" in Layout {
   live me = await Server.account.me()
 
   task go_on {
     run while @me is not none
 
+    if chapter is some(number) { return router.replace("/read/{number}") }
     router.replace(if @me?.is_author == true { "/desk" } else { "/" })
   }
 
