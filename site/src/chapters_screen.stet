@@ -104,7 +104,7 @@ view QueuedRow(placed: Placed) {
   </div>
   <button
     class="ghost icon"
-    title="Move to drafts"
+    data-tip="Move to drafts"
     aria-label="Move {placed.entry.title} to drafts"
     on.click={await Server.queue.take_out(placed.entry.id)}
   >
@@ -126,6 +126,7 @@ view DraftRow(entry: Entry) {
     </button>
     <button
       class="ghost icon"
+      data-tip="Delete"
       aria-label="Delete {entry.title}"
       on.click={
         question = "Delete “{entry.title}”?"

@@ -39,7 +39,7 @@ view Month(month: YearMonth, forecast: Forecast, dry_day: Date?) {
         class="mark-{mark?.name else "none"}"
         class.past={day < forecast.today}
         style.grid-column={day.weekday()}
-        title={mark?.label}
+        data-tip={mark?.label}
         aria-current={if day == forecast.today { "date" }}
       >
         {day.day}

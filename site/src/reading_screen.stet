@@ -53,6 +53,7 @@ view TextSizeButtons() {
   <button
     class="ghost icon"
     aria-label="Smaller text"
+    data-tip="Smaller text"
     disabled={@size <= smallest_text}
     on.click={@text_size.set(@size - 2)}
   >
@@ -61,6 +62,7 @@ view TextSizeButtons() {
   <button
     class="ghost icon"
     aria-label="Larger text"
+    data-tip="Larger text"
     disabled={@size >= largest_text}
     on.click={@text_size.set(@size + 2)}
   >
