@@ -82,3 +82,10 @@ test "no free day is passed over, however breaks overlap" (
   releases = calendar.releases_after(moment("2027-02-01T00:00"), none, 40)
   expect releases.map(release => release.day) == expected[..40]
 }
+
+test "a break is listed until its last day is over" {
+  pause = Break { id: "1", first: date("2027-03-05"), last: date("2027-03-09") }
+  calendar = Calendar { ..from_march(), breaks: [pause] }
+  expect calendar.coming_breaks(moment("2027-03-09T23:59")).size == 1
+  expect calendar.coming_breaks(moment("2027-03-10T00:00")).is_empty()
+}

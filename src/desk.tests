@@ -64,6 +64,7 @@ test "a break or another chapter moves the date, on the screen where it's added"
     author = serial_of(14)
     tab = author.open_tab("/desk/schedule")
     expect tab.texts(css(".runway-note")) == ["Your queue runs dry on Tue, Mar 16, 2027."]
+    expect tab.count(css(".runway-note.warning")) == 0
     take_break(author, "2027-03-15", "2027-03-21")
     expect becomes_true(5s, () => tab.is_visible("Your queue runs dry on Tue, Mar 23, 2027."))
     write_chapters(author, 15, 15)
@@ -80,5 +81,12 @@ test "a reader has no links to the author's screens, and is refused at each" {
       tab.visit("/desk{screen}")
       expect tab.texts(css("h1")) == ["That page is only for the author."]
     }
+  })
+}
+
+test "the date turns into a warning when it's under two weeks away" {
+  play(() => {
+    tab = serial_of(13).open_tab("/desk/chapters")
+    expect tab.texts(css(".runway-note.warning")) == ["Your queue runs dry on Fri, Mar 12, 2027."]
   })
 }

@@ -47,6 +47,16 @@ test "each tier's bar shows what it has, what has a date and what's held back" {
   })
 }
 
+test "later in the book, the bars begin three chapters before free readers" {
+  play(() => {
+    author = serial_of(16)
+    wait_until("2027-03-17T12:00")
+    tab = author.open_tab("/desk")
+    expect tab.attribute(css(".stretch.out", text: "5"), "style")?.contains("flex-grow: 3") == true
+    expect tab.attribute(css(".stretch.out", text: "8"), "style")?.contains("flex-grow: 6") == true
+  })
+}
+
 test "the calendar marks today, the releases, the break and the dry day" {
   play(() => {
     tab = open_desk()
@@ -55,5 +65,6 @@ test "the calendar marks today, the releases, the break and the dry day" {
     expect tab.texts(css("time.mark-release")) == ["2", "5", "16", "19"]
     expect tab.texts(css("time.mark-pause")) == ["9", "10", "11", "12"]
     expect tab.attribute(css("time.mark-dry"), "datetime") == "2027-03-23"
+    expect tab.attribute(css("time.mark-dry"), "style")?.contains("grid-column: 2") == true
   })
 }

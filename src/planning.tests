@@ -1,8 +1,8 @@
 // A scene begins on Monday, March 1, 2027, just after 09:00 UTC.
 import calls { CallError, Seen }
-import test_tabs { css }
+import test_tabs { css, open_blank_tab }
 import server/scenarios { TestClient, wait }
-import ./account { signed_in }
+import ./account { sign_in_by_form, signed_in }
 import ./calendar { clock, date }
 import ./main { play }
 import ./queue { queued, write_chapters }
@@ -45,6 +45,17 @@ test "the author chooses her days and her zone, and each queued chapter gets a d
     expect saved.time == clock("18:30") and saved.zone == "America/New_York"
     tab.click("Chapters")
     expect tab.texts(css(".first-day")) == ["Fri, Mar 5, 2027", "Wed, Mar 10, 2027"]
+  })
+}
+
+test "the time zone starts out as that of the author's device" {
+  play(() => {
+    tab = open_blank_tab()
+    tab.set_time_zone("Europe/Lisbon")
+    tab.visit("/desk/schedule")
+    sign_in_by_form(tab, "author", "a-password")
+    tab.click("Save schedule")
+    expect signed_in("author").send(Server.planning.current()).rhythm.zone == "Europe/Lisbon"
   })
 }
 

@@ -1,10 +1,11 @@
 // The releases are on Tuesdays and Fridays at 09:00 UTC: March 2, 5, 9, 12, 16, 19 and so on.
 import test_tabs { css, open_blank_tab, open_tab }
 import server/scenarios { TestClient, anonymous, becomes_true, checkpoint, wait }
-import ./account { joined, sign_in_by_form }
+import ./account { joined, sign_in_by_form, signed_in }
 import ./calendar { moment }
+import ./chapters { Manuscript }
 import ./main { play }
-import ./planning { take_break }
+import ./planning { start_on, take_break }
 import ./queue { write_chapters }
 import ./tiers { move_to, serial_of, set_lead }
 
@@ -48,6 +49,7 @@ test "each tier can open just its own chapters, and sees the date of its next on
       == ["Chapter 6 opens for you", "Tuesday, March 9, 2027"]
     expect tab.texts(css(".ladder li > span"))
       == ["Up to chapter 2", "Up to chapter 5", "Up to chapter 12"]
+    expect tab.texts(css(".ladder small")) == ["3 chapters ahead", "10 chapters ahead"]
     expect tab.texts(css(".ladder span:has(.badge)")) == ["Friend You"]
   })
 }
@@ -169,5 +171,19 @@ test "a supporter who follows a link to a chapter signs in, and is brought back 
     tab.click("Supporters can sign in to read ahead")
     sign_in_by_form(tab, "bo", "a-password")
     expect tab.address() == "/read/4" and tab.is_visible("The text of part 4.")
+  })
+}
+
+test "a chapter comes with its reading time and the author's note" {
+  play(() => {
+    author = signed_in("author")
+    written = Manuscript { title: "Ebb", text: "word ".repeat(1_000), note: "Thanks for reading." }
+    author.send(Server.chapters.add(written, true))
+    start_on(author, "2027-03-01")
+    wait_until("2027-03-02T10:00")
+    tab = open_tab("/")
+    expect tab.texts(css("#contents small")) == ["5 min"]
+    tab.click("Start reading")
+    expect tab.is_visible("5 min read") and tab.is_visible("Thanks for reading.")
   })
 }

@@ -164,3 +164,14 @@ test "an invitation can be withdrawn from someone who was already given a tier" 
     expect author.send(Server.people.list()).size == 1
   })
 }
+
+test "a queued chapter shows the day that the top tier gets it" {
+  play(() => {
+    author = serial_of(13)
+    wait(25h)
+    tab = author.open_tab("/desk/chapters")
+    expect tab.texts(css("#queue .chapter-number, .first-day"))
+      == ["12", "Fri, Mar 5, 2027", "13", "Tue, Mar 9, 2027"]
+    expect tab.count(css("#out li")) == 11
+  })
+}
