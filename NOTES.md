@@ -20,3 +20,20 @@ The promises:
 5. A chapter that anyone has been given keeps its number, and can't be withdrawn or deleted.
 6. The past is never rescheduled. A release that has happened stays, and one that was missed isn't made up.
 7. Nothing is released on a day of a planned break.
+
+## Other rules that someone would notice
+- The first release gives every tier its whole lead at once, so it takes the longest lead plus one chapter. Until then nobody has anything, and the start can be moved or cleared.
+- The queue "runs dry" on the first release day that has no chapter for the top tier. The chapters that other tiers haven't reached are then held back, with no date.
+- There's at most one release a day. Days are in the author's time zone, and readers see times in their own.
+- A break pauses every tier. Its dates and its note are public. It can't overlap another, begin in the past, or cover a day whose chapter is already out.
+- A start or a break can be at most five years away.
+- A move up, or a longer lead, opens chapters at once, and so can't be undone. After a move down, the next chapter comes when the new tier reaches it.
+- Someone who joins a tier gets what it has that day, and not what it had before it was lowered.
+- A chapter counts as out once the top tier has reached it, even if nobody is in that tier. It can still be corrected, and readers see the correction.
+- A chapter that's added to a finished book opens at once to any tier that it's owed to. The book can be reopened only if there are enough chapters for every lead.
+- Anyone may learn the date on which a later chapter opens for them, but nothing else about it.
+- In a chapter, each line is a paragraph, `*stars*` make italics and `* * *` breaks a scene. It can have up to 120,000 characters.
+- A lead is 1 to 999 chapters. No two tiers share a name, and none is called Free.
+- A bookmark is the last chapter that was opened.
+- An author sees the front page as her own tier does, and reads the rest in the editor. She can make another author, who can do all that she can, even disable her.
+- A disabled account can't sign in, so it reads as a visitor. Its tier and its chapters are there again once it's enabled.

@@ -55,7 +55,8 @@ test "nothing that a reader calls tells them about a chapter beyond their tier" 
   })
 }
 
-// Starts the scene just after the first release, when free readers have one chapter.
+// Starts the scene just after the first release, when free readers have one chapter, and Friends
+// have four.
 fn play_under_way(scene: fn()) {
   play(() => {
     _ = serial_of(11)

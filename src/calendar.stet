@@ -29,7 +29,7 @@ pub spec fn is_in_order(releases: [Release]) -> Bool {
   }
 }
 
-pub fn Break.covers(self, day: Date) -> Bool { @first <= day <= @last }
+fn Break.covers(self, day: Date) -> Bool { @first <= day <= @last }
 
 pub fn Calendar.date_at(self, moment: Moment) -> Date { @zone().to_local(moment).date }
 
@@ -43,7 +43,7 @@ fn Calendar.zone(self) -> Zone {
   tzdata.load(@zone_name) else panic("a time zone is checked before it's saved")
 }
 
-pub fn Calendar.is_usual_day(self, day: Date) -> Bool {
+fn Calendar.is_usual_day(self, day: Date) -> Bool {
   @days.any(weekday => Int(weekday) + 1 == day.weekday())
 }
 
