@@ -18,7 +18,7 @@ Open http://127.0.0.1:8081 and sign in with those, and the desk lists what to do
 ## What's proved
 For every change that the server can make:
 - From the first release on, each tier is exactly its lead ahead of free readers, unless it has the whole of a finished book.
-- No reader loses a chapter, whether they're moved or their tier is lowered or removed. Nor do they keep one that they never had.
+- No reader loses a chapter, whether they're moved or their tier is lowered or removed. Nor do they keep one that they never had. This leaves out an account that's removed, which happens only when an invitation is withdrawn.
 - A release that has happened is never changed, none is added in the past, and a chapter that's out keeps its number.
 - Only an author changes the book, its schedule or anyone's tier, and only its reader moves a bookmark.
 

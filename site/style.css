@@ -9,7 +9,7 @@
   --background: light-dark(#fcfaf5, #181513);
   --font-size: 0.9375rem;
   --radius: 0.5rem;
-  --tint: color-mix(in oklab, var(--primary) 24%, var(--background));
+  --tint: light-dark(#e5c6c3, #5c2d32);
   --hatching: repeating-linear-gradient(135deg, var(--border) 0 2px, transparent 2px 6px);
 }
 
