@@ -23,9 +23,12 @@ pub data Calendar {
 // One step of the serial, at which every tier moves on by a chapter.
 pub data Release { day: Date, at: Moment }
 
+// Each release is on a later day than the one before, so there's one a day at most.
 pub spec fn is_in_order(releases: [Release]) -> Bool {
   every later in 0..releases.size {
-    every earlier in 0..later { releases[earlier].at < releases[later].at }
+    every earlier in 0..later {
+      releases[earlier].at < releases[later].at and releases[earlier].day < releases[later].day
+    }
   }
 }
 
@@ -54,8 +57,8 @@ fn Calendar.is_release_day(self, day: Date) -> Bool {
     and not @breaks.any(pause => pause.covers(day))
 }
 
-// Returns the next `count` releases after `now`. They begin on a later day than `previous`, so that
-// moving the time from morning to evening doesn't give one day two chapters.
+// Returns the next `count` releases after both `now` and `previous`. They begin on a later day than
+// `previous`, so that moving the time from morning to evening doesn't give one day two chapters.
 pub fn Calendar.releases_after(
   self,
   now: Moment,
@@ -70,12 +73,24 @@ pub fn Calendar.releases_after(
     every pause in @breaks { release.day < pause.first or release.day > pause.last }
   }
 
+  claim @lists_in_turn(now, previous, result)
+
   place = @zone()
-  var day = place.to_local(now).date, latest = now, releases = List<Release>()
+  var day = place.to_local(now).date, releases = List<Release>()
+  var latest = max(now, previous?.at else now)
   if previous is some(last) and last.day >= day { day = day_after(last.day) }
   while releases.size < count {
     invariant latest >= now and every release in releases { now < release.at <= latest }
-    invariant is_in_order(releases)
+
+    spec before = if releases.is_empty() { previous } else { releases.last() }
+
+    invariant is_in_order(releases) and @lists_in_turn(now, previous, releases)
+    invariant latest == max(now, before?.at else now)
+    invariant day >= @date_at(now) and (before is not some(last) or last.day < day)
+    invariant every release in releases { release.day < day }
+    invariant every passed: Date {
+      if passed < day { not @has_room(now, before, passed) }
+    }
 
     if @is_release_day(day) and moment_on(day, @time, place) is some(at) and at > latest {
       releases.push(Release { day, at })
@@ -91,6 +106,16 @@ pub fn Calendar.releases_after(
 // When the clocks change, a time may come twice or not at all. This takes the first of two, and
 // otherwise the nearest that's still on that day. It's none only if the zone skips the whole day.
 fn moment_on(day: Date, time_of_day: TimeOfDay, place: Zone) -> Moment? {
+  // The zone library makes no promises about the years 0 and 9999.
+  spec is_covered = 0 < day.year < 9999
+  spec wall = LocalTime { date: day, time: time_of_day }
+  claim if is_covered and result is some(at) { place.to_local(at).date == day }
+  claim every shown: Moment {
+    if is_covered and place.shows(shown, wall) {
+      result is some(at) and at <= shown and place.shows(at, wall)
+    }
+  }
+
   match place.to_moment(LocalTime { date: day, time: time_of_day }) {
     :unique(at) | :ambiguous(at, _) => at
     :skipped(earlier, later) => [later, earlier].first_where(at => place.to_local(at).date == day)
@@ -99,4 +124,45 @@ fn moment_on(day: Date, time_of_day: TimeOfDay, place: Zone) -> Moment? {
 
 fn day_after(day: Date) -> Date {
   day.plus_days(1) else panic("plans end long before year 9999")
+}
+
+// ## What the author can rely on
+// These don't call the code that picks the days, so that a slip there would be caught.
+
+// Whether a day is from the start on, on a day of the week that she chose, and not in a break.
+pub spec fn Calendar.allows(self, day: Date) -> Bool {
+  @starts_on is some(start)
+    and start <= day
+    and @days.has(Weekday.all[day.weekday() - 1])
+    and every pause in @breaks { day < pause.first or pause.last < day }
+}
+
+// Whether a release could go out on this day, after both `now` and the previous one.
+spec fn Calendar.has_room(self, now: Moment, previous: Release?, day: Date) -> Bool {
+  @allows(day)
+    and day >= @date_at(now)
+    and moment_on(day, @time, @zone()) is some(at)
+    and at > now
+    and (previous is not some(last) or (day > last.day and at > last.at))
+}
+
+// Whether a release is at her chosen time, on the very first day that has room for it.
+pub spec fn Calendar.is_next(self, now: Moment, previous: Release?, release: Release) -> Bool {
+  @has_room(now, previous, release.day)
+    and moment_on(release.day, @time, @zone()) == release.at
+    and every day: Date {
+      if day < release.day { not @has_room(now, previous, day) }
+    }
+}
+
+// Whether each of these releases is the next, so that no release day is passed over.
+pub spec fn Calendar.lists_in_turn(
+  self,
+  now: Moment,
+  previous: Release?,
+  releases: [Release],
+) -> Bool {
+  every i, release in releases {
+    @is_next(now, if i == 0 { previous } else { releases[i - 1] }, release)
+  }
 }

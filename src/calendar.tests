@@ -32,6 +32,11 @@ test "moving the time to the evening doesn't give today a second release" {
   expect times(evenings, "2027-03-02T12:00", 1, morning) == [moment("2027-03-05T18:00")]
 }
 
+test "releases follow on from one that's still to come" {
+  coming = Release { day: date("2027-03-09"), at: moment("2027-03-09T09:00") }
+  expect times(from_march(), "2027-03-01T12:00", 1, coming) == [moment("2027-03-12T09:00")]
+}
+
 test "days are the author's own, even when it's another day in UTC" {
   auckland = Calendar { ..from_march(), zone_name: "Pacific/Auckland" }
   expect times(auckland, "2027-03-01T09:00", 1) == [moment("2027-03-01T20:00")]

@@ -104,8 +104,7 @@ pub fn Schedule.last_dated(self, lead: Size) -> Size {
 // When the queue runs dry: the first release still to come that there's no chapter for.
 pub fn Schedule.first_missed_release(self, now: Moment) -> Release? {
   if @plan.is_finished or @plan.calendar.starts_on is none { return none }
-  last = @releases.last()
-  @plan.calendar.releases_after(max(now, last?.at else now), last, 1).first()
+  @plan.calendar.releases_after(now, @releases.last(), 1).first()
 }
 
 // Whether there are enough chapters for every tier to stay ahead, up to the last release.
@@ -113,6 +112,21 @@ pub fn Schedule.keeps_leads(self) -> Bool {
   spare = @plan.chapter_ids.size - @releases.size
   spare >= 0
     and (@plan.is_finished or @releases.is_empty() or @plan.tiers.all(tier => tier.lead <= spare))
+}
+
+// Whether every release that the chapters are enough for has a date, once there's a day to start.
+// One more would then leave free readers or some tier without a chapter.
+pub fn Schedule.dates_all_it_can(self) -> Bool {
+  if @plan.calendar.starts_on is none { return true }
+  spare = @plan.chapter_ids.size - @releases.size
+  not @releases.is_empty()
+    and (spare <= 0 or (not @plan.is_finished and @plan.tiers.any(tier => tier.lead >= spare)))
+}
+
+// Whether the releases still to come are on the calendar's very next release days, at its time.
+pub spec fn Schedule.follows_calendar(self, now: Moment) -> Bool {
+  past = @released(now)
+  @plan.calendar.lists_in_turn(now, @releases[..past].last(), @releases[past..])
 }
 
 // ## Changing it
@@ -140,6 +154,8 @@ pub fn Schedule.revised(self, plan: Plan, now: Moment) -> Schedule fails Shortfa
       every pause in plan.calendar.breaks { release.day < pause.first or release.day > pause.last }
     }
   }
+
+  claim if succeeds { result.dates_all_it_can() and result.follows_calendar(now) }
 
   var releases = @releases[..@released(now)].list()
   has_start = plan.calendar.starts_on is not none
