@@ -166,3 +166,42 @@ pub spec fn Calendar.lists_in_turn(
     @is_next(now, if i == 0 { previous } else { releases[i - 1] }, release)
   }
 }
+
+// A calendar leaves no choice, so two lists of its releases agree as far as they both go.
+pub proof fn lists_agree(
+  calendar: Calendar,
+  now: Moment,
+  previous: Release?,
+  these: [Release],
+  those: [Release],
+  count: Size,
+) {
+  require count <= these.size and count <= those.size
+  require calendar.lists_in_turn(now, previous, these)
+    and calendar.lists_in_turn(now, previous, those)
+
+  claim these[..count] == those[..count]
+
+  if count > 0 {
+    lists_agree(calendar, now, previous, these, those, count - 1)
+    only_one_is_next(
+      calendar,
+      now,
+      if count == 1 { previous } else { those[count - 2] },
+      these[count - 1],
+      those[count - 1],
+    )
+  }
+}
+
+pub proof fn only_one_is_next(
+  calendar: Calendar,
+  now: Moment,
+  previous: Release?,
+  one: Release,
+  other: Release,
+) {
+  require calendar.is_next(now, previous, one) and calendar.is_next(now, previous, other)
+
+  claim one == other
+}

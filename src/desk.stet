@@ -1,7 +1,8 @@
 // What the author sees at a glance: how long her finished work will last.
 import time { Date }
 import server/backend { Now, Staff }
-import ./schedule { Schedule }
+import ./calendar { is_in_order }
+import ./schedule { Schedule, the_rest_are_to_come }
 import ./state { State }
 
 // `day` is the first release day that has no chapter for it.
@@ -13,7 +14,30 @@ pub type Runway =
   | ends(Date)  // The book is finished, and free readers get its last chapter on this day.
   | ended
 
-export query runway(_: Staff, db: State, now: Now) -> Runway { runway_of(db.schedule, now) }
+export query runway(_: Staff, db: State, now: Now) -> Runway {
+  claim if is_in_order(db.schedule.releases) and db.schedule.plan.calendar.starts_on is not none {
+    succeeds and describes(result, db.schedule, now)
+  }
+
+  proof the_rest_are_to_come(db.schedule, now)
+  runway_of(db.schedule, now)
+}
+
+// What each figure on the desk means.
+spec fn describes(runway: Runway, schedule: Schedule, now: Moment) -> Bool {
+  Schedule { plan, releases } = schedule
+  last = releases.last() else return runway is :not_scheduled
+  match runway {
+    :not_scheduled => false
+    :ends(day) => plan.is_finished and last.at > now and day == last.day
+    :ended => plan.is_finished and last.at <= now
+    :runs_dry(dry) => not plan.is_finished
+      and dry.day == schedule.first_missed_release(now)?.day
+      and dry.days_away == dry.day.day_number() - plan.calendar.date_at(now).day_number()
+      and dry.releases_left == releases.count(release => release.at > now)
+      and dry.next_release == releases.first_where(release => release.at > now)?.day
+  }
+}
 
 fn runway_of(schedule: Schedule, now: Moment) -> Runway {
   last = schedule.releases.last() else return :not_scheduled

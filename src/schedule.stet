@@ -4,7 +4,7 @@
 // lead is 3 has n + 3. So a lead is counted in whole chapters, and no break or change of rhythm can
 // wear it down. Everything is read from the list of releases and the clock, so nothing has to run
 // when a release is due.
-import ./calendar { Calendar, Release, is_in_order }
+import ./calendar { Calendar, Release, is_in_order, lists_agree, only_one_is_next }
 
 pub type TierName = Text
   where not it.is_blank() and it.char_count() <= 40, "Enter a name of up to 40 characters."
@@ -103,6 +103,9 @@ pub fn Schedule.last_dated(self, lead: Size) -> Size {
 
 // When the queue runs dry: the first release still to come that there's no chapter for.
 pub fn Schedule.first_missed_release(self, now: Moment) -> Release? {
+  claim (result is none) == (@plan.is_finished or @plan.calendar.starts_on is none)
+  claim if result is some(missed) { @plan.calendar.is_next(now, @releases.last(), missed) }
+
   if @plan.is_finished or @plan.calendar.starts_on is none { return none }
   @plan.calendar.releases_after(now, @releases.last(), 1).first()
 }
@@ -207,4 +210,70 @@ pub proof fn chapters_open_on_time(schedule: Schedule, number: Int, lead: Size, 
   require is_in_order(schedule.releases)
   claim (1 <= number <= schedule.reach(lead, now))
     == (schedule.release_of(number, lead) is some(release) and release.at <= now)
+}
+
+// Each release after the first gives a tier just its next chapter, until it has them all.
+pub proof fn chapters_come_one_by_one(schedule: Schedule, lead: Size, index: Size) {
+  require is_in_order(schedule.releases) and index < schedule.releases.size
+
+  claim schedule.reach(lead, schedule.releases[index].at)
+    == min(index + 1 + lead, schedule.plan.chapter_ids.size)
+}
+
+// ## What the author can rely on
+
+pub proof fn the_rest_are_to_come(schedule: Schedule, now: Moment) {
+  spec (releases, past) = (schedule.releases, schedule.released(now))
+  claim if is_in_order(releases) {
+    releases.count(release => release.at > now) == releases.size - past
+  }
+
+  prove releases == releases[..past] + releases[past..]
+  prove releases[..past].count(release => release.at > now) == 0
+}
+
+// The queue isn't called dry too soon. By then, the tier that's furthest ahead has every chapter.
+pub proof fn nothing_is_left_when_dry(schedule: Schedule, now: Moment, dry: Release) {
+  require is_in_order(schedule.releases) and schedule.dates_all_it_can()
+  require schedule.first_missed_release(now) == dry
+
+  claim schedule.reach(schedule.plan.top_lead(), dry.at) == schedule.plan.chapter_ids.size
+}
+
+// Nor too late. If she queues one more chapter, it's dated for the very day that was dry, and no
+// other release moves.
+pub proof fn one_more_chapter_fills_the_dry_day(
+  schedule: Schedule,
+  longer: Schedule,
+  now: Moment,
+  dry: Release,
+) {
+  require schedule.follows_calendar(now) and schedule.keeps_leads() and schedule.dates_all_it_can()
+  require schedule.first_missed_release(now) == dry
+  require longer.plan == Plan { ..schedule.plan, chapter_ids: longer.plan.chapter_ids }
+  require longer.plan.chapter_ids.size == schedule.plan.chapter_ids.size + 1
+  require schedule.revised(longer.plan, now) == longer
+
+  claim longer.releases == schedule.releases + [dry]
+
+  spec (past, dated) = (schedule.released(now), schedule.releases.size)
+  prove longer.releases.size == dated + 1
+  prove longer.follows_calendar(now) and longer.released(now) == past
+  lists_agree(
+    schedule.plan.calendar,
+    now,
+    schedule.releases[..past].last(),
+    schedule.releases[past..],
+    longer.releases[past..],
+    dated - past,
+  )
+  prove longer.releases[..dated] == schedule.releases
+  prove schedule.plan.calendar.is_next(now, schedule.releases.last(), longer.releases[dated])
+  only_one_is_next(
+    schedule.plan.calendar,
+    now,
+    schedule.releases.last(),
+    longer.releases[dated],
+    dry,
+  )
 }
