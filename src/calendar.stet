@@ -32,6 +32,20 @@ pub spec fn is_in_order(releases: [Release]) -> Bool {
   }
 }
 
+// The same, for a rule to check as the server runs.
+pub fn are_in_order(releases: [Release]) -> Bool {
+  claim result == is_in_order(releases)
+
+  for i in 1..releases.size {
+    invariant is_in_order(releases[..min(i, releases.size)])
+
+    (earlier, later) = (releases[i - 1], releases[i])
+    if earlier.at >= later.at or earlier.day >= later.day { return false }
+  }
+
+  true
+}
+
 fn Break.covers(self, day: Date) -> Bool { @first <= day <= @last }
 
 pub fn Calendar.date_at(self, moment: Moment) -> Date { @zone().to_local(moment).date }
@@ -55,6 +69,13 @@ fn Calendar.is_release_day(self, day: Date) -> Bool {
     and day >= start
     and @is_usual_day(day)
     and not @breaks.any(pause => pause.covers(day))
+}
+
+// Whether each of these is on a day of the week that she chose, at her time of day on that day.
+pub fn Calendar.is_rhythm_of(self, releases: [Release]) -> Bool {
+  if releases.is_empty() { return true }
+  place = @zone()
+  releases.all(it => @is_usual_day(it.day) and moment_on(it.day, @time, place) == it.at)
 }
 
 // Returns the next `count` releases after both `now` and `previous`. They begin on a later day than

@@ -1,7 +1,6 @@
 // What the author sees at a glance: how long her finished work will last.
 import time { Date }
 import server/backend { Now, Staff }
-import ./calendar { is_in_order }
 import ./schedule { Schedule, the_rest_are_to_come }
 import ./state { State }
 
@@ -15,9 +14,7 @@ pub type Runway =
   | ended
 
 export query runway(_: Staff, db: State, now: Now) -> Runway {
-  claim if is_in_order(db.schedule.releases) and db.schedule.plan.calendar.starts_on is not none {
-    succeeds and describes(result, db.schedule, now)
-  }
+  claim if db.schedule.is_sound() { succeeds and describes(result, db.schedule, now) }
 
   proof the_rest_are_to_come(db.schedule, now)
   runway_of(db.schedule, now)

@@ -30,6 +30,15 @@ pub State is saved_state.Stored {
     kept_past = tx.keeps_rule("the past is never rescheduled", is_same_past)
     proved require kept_past
 
+    is_on_time = schedule == before.schedule or schedule.keeps_rhythm(tx.now)
+    kept_rhythm = tx.keeps_rule("a release is on a chosen weekday, at the chosen time", is_on_time)
+    proved require kept_rhythm
+
+    // No release day is passed over. This one is only proved.
+    if not tx.skips_proof {
+      proved require schedule == before.schedule or schedule.follows_calendar(tx.now)
+    }
+
     stay_in_place = schedule == before.schedule or before.keeps_chapters_out(schedule.plan, tx.now)
     kept_numbers = tx.keeps_rule("a chapter that's out keeps its number", stay_in_place)
     proved require kept_numbers
@@ -44,6 +53,11 @@ pub State is saved_state.Stored {
 
     kept_only_theirs = tx.keeps_rule("nobody keeps a chapter that they never had", had_them)
     proved require kept_only_theirs
+
+    // No change is ever turned down by the invariants about the schedule.
+    if not tx.skips_proof {
+      proved require if before.schedule.is_sound() { schedule.is_sound() }
+    }
   }
 
   // A release also tests these on the data that it starts with.
@@ -54,10 +68,12 @@ pub State is saved_state.Stored {
       checks.keeps_rule("every tier keeps its lead", is_unchanged or schedule.keeps_leads())
     proved require kept_leads
 
-    releases = schedule.releases
-    in_order =
-      is_unchanged or releases.size.all_below(i => i == 0 or releases[i - 1].at < releases[i].at)
-    checks.guard_rule("releases are in order", in_order)
+    checks.guard_rule("releases are in order", is_unchanged or are_in_order(schedule.releases))
+    checks.guard_rule("nothing is released in a break", is_unchanged or schedule.keeps_breaks())
+    checks.guard_rule(
+      "nothing is released before the start",
+      is_unchanged or schedule.waits_for_start(),
+    )
 
     ids = schedule.plan.chapter_ids
     is_each_once = is_unchanged or Set.of(ids).size == ids.size
@@ -65,8 +81,13 @@ pub State is saved_state.Stored {
 
     are_all_written = ids.all(id => headings.has(id) and bodies.has(id))
     checks.guard_rule("every chapter in the book has its text", are_all_written)
+    checks.guard_rule("no chapter waits without need", is_unchanged or schedule.dates_all_it_can())
+
+    proved require if before.schedule.is_sound() and checks.have_passed() { schedule.is_sound() }
   }
 }
+
+pub proof fn new_state_is_valid() { claim State {}.schedule.is_sound() }
 
 fn has_same_past(before: Schedule, after: Schedule, now: Moment) -> Bool {
   past = before.released(now)

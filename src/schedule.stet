@@ -126,6 +126,31 @@ pub fn Schedule.dates_all_it_can(self) -> Bool {
     and (spare <= 0 or (not @plan.is_finished and @plan.tiers.any(tier => tier.lead >= spare)))
 }
 
+// The rhythm may have been another when the earlier releases went out, so this leaves those out.
+pub fn Schedule.keeps_rhythm(self, now: Moment) -> Bool {
+  @plan.calendar.is_rhythm_of(@releases[@released(now)..])
+}
+
+// These two are about every release, whether it has happened or is still to come.
+pub fn Schedule.keeps_breaks(self) -> Bool {
+  @plan.calendar.breaks.all(
+    pause => @releases.all(it => it.day < pause.first or pause.last < it.day)
+  )
+}
+
+pub fn Schedule.waits_for_start(self) -> Bool {
+  @releases.all(release => @plan.calendar.starts_on is some(start) and start <= release.day)
+}
+
+// What's true of every schedule that the server saves.
+pub spec fn Schedule.is_sound(self) -> Bool {
+  is_in_order(@releases)
+    and @keeps_leads()
+    and @dates_all_it_can()
+    and @keeps_breaks()
+    and @waits_for_start()
+}
+
 // Whether the releases still to come are on the calendar's very next release days, at its time.
 pub spec fn Schedule.follows_calendar(self, now: Moment) -> Bool {
   past = @released(now)
@@ -158,7 +183,9 @@ pub fn Schedule.revised(self, plan: Plan, now: Moment) -> Schedule fails Shortfa
     }
   }
 
-  claim if succeeds { result.dates_all_it_can() and result.follows_calendar(now) }
+  claim if succeeds {
+    result.dates_all_it_can() and result.follows_calendar(now) and result.keeps_rhythm(now)
+  }
 
   var releases = @releases[..@released(now)].list()
   has_start = plan.calendar.starts_on is not none
@@ -187,7 +214,7 @@ pub fn Schedule.carry_over(self, membership: Membership, plan: Plan, now: Moment
 }
 
 // ## What readers can rely on
-// The server saves only schedules that keep their leads and are in order.
+// The server saves only sound schedules, which meet what these require.
 
 // From the first release on, a tier is exactly its lead ahead of free readers. The one exception is
 // a tier that already has the whole of a finished book.

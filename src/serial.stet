@@ -36,6 +36,10 @@ pub fn State.reschedule(edit self, plan: Plan, now: Moment) {
     every id: Text { @reach_of(id, now) >= old @reach_of(id, now) }
   }
 
+  claim if succeeds {
+    @schedule.follows_calendar(now) and @schedule.keeps_rhythm(now)
+  }
+
   if not @keeps_chapters_out(plan, now) {
     fail calls.invalid("Readers already have that chapter, so it has to stay where it is.")
   }

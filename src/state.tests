@@ -1,7 +1,7 @@
 // These tests break each rule in rules.stet on purpose. The mutations never do, so nothing else
 // would notice if a rule were weakened or removed.
 
-import ./calendar { moment }
+import ./calendar { Break, Release, clock, date, moment }
 import ./schedule { plan_with, started }
 
 fn saturday() -> Moment { moment("2027-03-06T00:00") }
@@ -57,7 +57,9 @@ test "only an author can change the serial" {
 
 test "the past is never rescheduled" {
   rule = "the past is never rescheduled"
-  expect broken_rule("author", db => db.schedule.releases[2].at += 1h) is none
+  var an_hour_later = plan_with(14)
+  an_hour_later.calendar.time = clock("10:00")
+  expect broken_rule("author", db => db.reschedule(an_hour_later, saturday())) is none
   expect broken_rule("author", db => db.schedule.releases[1].at += 1h) == rule
   expect broken_rule("author", db => db.schedule.releases[2].at = moment("2027-03-05T12:00"))
     == rule
@@ -77,6 +79,57 @@ test "every tier keeps its lead" {
 
 test "releases are in order" {
   expect broken_rule("author", db => db.schedule.releases.swap(2, 3)) == "releases are in order"
+}
+
+test "there's one release a day at most" {
+  // The second release was on Friday morning, and this would add one that evening.
+  var evenings = under_way()
+  evenings.schedule.plan.calendar.time = clock("18:00")
+  evenings.schedule.releases[2] = Release {
+    day: date("2027-03-05"),
+    at: moment("2027-03-05T18:00"),
+  }
+
+  evenings.schedule.releases[3].at += 9h
+  var tx = saved_state.fake_tx("author", moment("2027-03-05T12:00"), Role.author.rank())
+  saved_state.run_rules(under_way(), evenings, edit tx)
+  expect tx.broken_rule.map(rule => "{rule.text()}") == "releases are in order"
+}
+
+test "a release is on a chosen weekday, at the chosen time" {
+  rule = "a release is on a chosen weekday, at the chosen time"
+  expect broken_rule("author", db => db.schedule.plan.calendar.days.push(:sunday)) is none
+  expect broken_rule("author", db => db.schedule.plan.calendar.days = [:tuesday]) == rule
+  expect broken_rule("author", db => db.schedule.plan.calendar.zone_name = "Asia/Tokyo") == rule
+  expect broken_rule("author", db => db.schedule.releases[2].at += each(1h, 24h)) == rule
+  expect broken_rule("author", db => db.schedule.releases[3].day = date("2027-03-16")) == rule
+}
+
+fn add_break(edit db: State, first: Str, last: Str) {
+  db.schedule.plan.calendar.breaks.push(Break { id: "1", first: date(first), last: date(last) })
+}
+
+// The releases are on March 2 and 5, which have happened, and then on March 9 and 12.
+test "nothing is released in a break, even one that's entered afterward" {
+  rule = "nothing is released in a break"
+  expect broken_rule("author", db => add_break(edit db, "2027-03-06", "2027-03-08")) is none
+  expect broken_rule("author", db => add_break(edit db, "2027-03-06", "2027-03-09")) == rule
+  expect broken_rule("author", db => add_break(edit db, "2027-03-12", "2027-03-20")) == rule
+  expect broken_rule("author", db => add_break(edit db, "2027-03-02", "2027-03-02")) == rule
+}
+
+test "nothing is released before the start" {
+  expect broken_rule("author", db => db.schedule.plan.calendar.starts_on = date("2027-03-02"))
+    is none
+  start = each(some(date("2027-03-03")), none)
+  expect broken_rule("author", db => db.schedule.plan.calendar.starts_on = start)
+    == "nothing is released before the start"
+}
+
+test "no chapter waits without need" {
+  rule = "no chapter waits without need"
+  expect broken_rule("author", db => db.schedule.releases.truncate(3)) == rule
+  expect broken_rule("author", db => db.schedule.plan.is_finished = true) == rule
 }
 
 test "each chapter is in the book once, with its text" {
