@@ -10,6 +10,7 @@ import server/compression
 import server/config
 import server/earlier_pages
 import server/http
+import server/members
 import server/private_rows
 import server/saved_state
 import ./access
@@ -23,6 +24,15 @@ claim never uses private_rows.read_as except [
   access.open_headings,
   access.open_chapter,
 ]
+
+// An account is only removed by withdrawing its invitation, which fails once it has been accepted.
+claim never uses members.remove_account except [members.withdraw_invitation]
+claim never uses members.delete_account
+
+// Nobody else is forgotten.
+claim before state.State.forget_reader(reader_id: forgotten) {
+  members.withdraw_invitation(id: forgotten) returned _
+}
 
 fn main() {
   system.private_file_modes()  // so that this machine's other users can't read what it saves

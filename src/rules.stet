@@ -47,6 +47,18 @@ pub State is saved_state.Stored {
       tx.keeps_rule("nobody loses a chapter that they had", nobody_loses(before, after, tx.now))
     proved require kept_chapters
 
+    // The rule above lets off someone who's forgotten. The prover can't see into the accounts, so
+    // this checks that they have none left, and main.stet claims that they were only invited.
+    only_with_account = names.all_changes(
+      before.names,
+      (id, _, row) => row is not none or tx.members.get(id) is none,
+    )
+      and memberships.all_changes(
+        before.memberships,
+        (id, _, row) => row is not none or tx.members.get(id) is none,
+      )
+    tx.guard_rule("a reader is only forgotten with their account", only_with_account)
+
     had_them = memberships.all_changes(before.memberships, (id, _, membership) => {
       (membership?.kept else 0) <= before.reach_of(id, tx.now)
     })
@@ -95,18 +107,20 @@ fn has_same_past(before: Schedule, after: Schedule, now: Moment) -> Bool {
 }
 
 // A move affects one reader, and a new schedule may affect them all. Those with no membership are
-// free readers, who are covered by the rules about the past and about chapters that are out.
+// free readers.
 fn nobody_loses(before: State, after: State, now: Moment) -> Bool {
-  after.memberships.all_changes(
-    before.memberships,
-    (id, _, _) => loses_nothing(before, after, id, now),
-  )
+  after.schedule.reach(0, now) >= before.schedule.reach(0, now)
+    and after.memberships.all_changes(
+      before.memberships,
+      (id, _, _) => loses_nothing(before, after, id, now),
+    )
     and (after.schedule == before.schedule
       or before.memberships.all().keys().all(id => loses_nothing(before, after, id, now)))
 }
 
-// Someone whose invitation is withdrawn loses their account, and they never signed in to it.
+// Someone whose invitation is withdrawn is forgotten, with their name and their tier. They never
+// signed in, so they never read anything.
 fn loses_nothing(before: State, after: State, reader_id: Str, now: Moment) -> Bool {
-  not after.names.has(reader_id)
-    or after.reach_of(reader_id, now) >= before.reach_of(reader_id, now)
+  is_forgotten = not after.names.has(reader_id) and not after.memberships.has(reader_id)
+  is_forgotten or after.reach_of(reader_id, now) >= before.reach_of(reader_id, now)
 }

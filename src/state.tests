@@ -149,6 +149,30 @@ test "nobody loses a chapter that they had, or keeps one that they never had" {
     == "nobody keeps a chapter that they never had"
 }
 
+test "a reader with no name can't lose a chapter either" {
+  expect broken_rule("author", db => {
+    db.names.remove("pat")
+    db.memberships.put("pat", Membership {})
+  }) == "nobody loses a chapter that they had"
+}
+
+test "a reader is only forgotten with their account" {
+  var tx = saved_state.fake_tx("author", saturday(), Role.author.rank()), before = under_way()
+  id = copy members.add_account(edit tx, "sam@example.com", members.no_password(), database).id
+  before.memberships.put(id, Membership { tier_id: "patron" })
+  way = each("both rows", "their name", "the tier of one with no name")
+  if way != "the tier of one with no name" { before.names.put(id, "Sam") }
+
+  var after = copy before
+  if way == "their name" { after.names.remove(id) } else { after.forget_reader(id) }
+  saved_state.run_rules(before, after, edit tx)
+  expect tx.broken_rule.map(rule => "{rule.text()}")
+    == "a reader is only forgotten with their account"
+
+  // Pat has no account here, as after a withdrawn invitation.
+  expect broken_rule("author", db => db.forget_reader("pat")) is none
+}
+
 test "a reader who is moved down keeps their chapters, and waits for their new tier to catch up" {
   var db = under_way(), plan = plan_with(30)
   match each("moved", "lowered") {

@@ -2,9 +2,10 @@ import test_tabs { css, role }
 import server/scenarios { TestClient, wait }
 import ./account { joined, signed_in }
 import ./main { play }
-import ./people { id_of }
+import ./people { id_of, invited }
 import ./planning { start_on }
 import ./queue { queued, write_chapters }
+import ./reading { last_open }
 
 with scenarios, test_tabs
 
@@ -162,6 +163,18 @@ test "an invitation can be withdrawn from someone who was already given a tier" 
     move_to(author, "cy", "Patron")
     author.send(Server.people.withdraw(id_of(author, "cy")))
     expect author.send(Server.people.list()).size == 1
+  })
+}
+
+test "once an invitation is accepted it can't be withdrawn, so the reader keeps their chapters" {
+  play(() => {
+    (author, (cy, _), di) = (serial_of(14), invited("cy"), joined("di"))
+    wait(25h)
+    for (name, reader) in [("cy", cy), ("di", di)] {
+      move_to(author, name, "Patron")
+      expect author.send(Server.people.withdraw(id_of(author, name))) fails e and e.code == "in_use"
+      expect last_open(reader) == 11
+    }
   })
 }
 
