@@ -66,15 +66,15 @@ pub State is saved_state.Stored {
     kept_only_theirs = tx.keeps_rule("nobody keeps a chapter that they never had", had_them)
     proved require kept_only_theirs
 
-    // No change is ever turned down by the invariants about the schedule.
+    // Every change keeps the data valid, so the invariants that check this never turn one down.
     if not tx.skips_proof {
-      proved require if before.schedule.is_sound() { schedule.is_sound() }
+      proved require if before.is_valid() { after.is_valid() }
     }
   }
 
   // A release also tests these on the data that it starts with.
   fn invariants(before: State, after: State, edit checks: saved_state.Checks) {
-    State { headings, bodies, schedule, .. } = after
+    State { headings, bodies, schedule, memberships, .. } = after
     is_unchanged = schedule == before.schedule
     kept_leads =
       checks.keeps_rule("every tier keeps its lead", is_unchanged or schedule.keeps_leads())
@@ -82,24 +82,52 @@ pub State is saved_state.Stored {
 
     checks.guard_rule("releases are in order", is_unchanged or are_in_order(schedule.releases))
     checks.guard_rule("nothing is released in a break", is_unchanged or schedule.keeps_breaks())
-    checks.guard_rule(
-      "nothing is released before the start",
-      is_unchanged or schedule.waits_for_start(),
-    )
+    is_after_start = is_unchanged or schedule.waits_for_start()
+    checks.guard_rule("nothing is released before the start", is_after_start)
 
     ids = schedule.plan.chapter_ids
     is_each_once = is_unchanged or Set.of(ids).size == ids.size
     checks.guard_rule("no chapter is in the book twice", is_each_once)
-
-    are_all_written = ids.all(id => headings.has(id) and bodies.has(id))
-    checks.guard_rule("every chapter in the book has its text", are_all_written)
+    are_all_written = ids.all(id => headings.has(id))
+      and headings.all_changes(before.headings, (id, _, _) => headings.has(id) == bodies.has(id))
+      and bodies.all_changes(before.bodies, (id, _, _) => headings.has(id) == bodies.has(id))
+    checks.guard_rule("every chapter has its text", are_all_written)
     checks.guard_rule("no chapter waits without need", is_unchanged or schedule.dates_all_it_can())
 
-    proved require if before.schedule.is_sound() and checks.have_passed() { schedule.is_sound() }
+    are_the_books = headings.all_new_values(
+      before.headings,
+      row => row.owner,
+      id => id == chapter_owner,
+    ) and bodies.all_new_values(before.bodies, row => row.owner, id => id == chapter_owner)
+    checks.guard_rule("every chapter belongs to the book", are_the_books)
+
+    only_written = (is_unchanged or after.most_kept() <= ids.size)
+      and memberships.all_new_values(before.memberships, it => it.kept, kept => kept <= ids.size)
+    checks.guard_rule("a chapter that's kept is in the book", only_written)
+
+    proved require if before.is_valid() and checks.have_passed() { after.is_valid() }
   }
 }
 
-pub proof fn new_state_is_valid() { claim State {}.schedule.is_sound() }
+// What the invariants make sure of, so that the claims about a query may take it for granted.
+pub spec fn State.is_valid(self) -> Bool {
+  ids = @schedule.plan.chapter_ids
+  @schedule.is_sound()
+    and (every id in ids { @headings.row(id) is not none })
+    and (every id: Text { @is_whole(id) })
+    and every id: Text { @membership(id).kept <= ids.size }
+}
+
+// A chapter has both its rows or neither, and they can be unlocked.
+spec fn State.is_whole(self, chapter_id: Str) -> Bool {
+  match (@headings.row(chapter_id), @bodies.row(chapter_id)) {
+    (some(heading), some(body)) => heading.owner == chapter_owner and body.owner == chapter_owner
+    (none, none) => true
+    else => false
+  }
+}
+
+pub proof fn new_state_is_valid() { claim State {}.is_valid() }
 
 fn has_same_past(before: Schedule, after: Schedule, now: Moment) -> Bool {
   past = before.released(now)

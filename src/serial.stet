@@ -15,8 +15,15 @@ pub fn State.reach_of(self, reader_id: Str, now: Moment) -> Size {
 pub fn State.chapters_out(self, now: Moment) -> Size {
   claim every id: Text { @reach_of(id, now) <= result }
 
-  most_kept = @memberships.all().values().max_by(membership => membership.kept)?.kept else 0
-  max(most_kept, @schedule.reach(@schedule.plan.top_lead(), now))
+  max(@most_kept(), @schedule.reach(@schedule.plan.top_lead(), now))
+}
+
+fn State.most_kept(self) -> Size {
+  claim every id: Text {
+    if @memberships.row(id) is some(theirs) { theirs.kept <= result }
+  }
+
+  @memberships.all().values().max_by(membership => membership.kept)?.kept else 0
 }
 
 pub fn State.move_reader(edit self, reader_id: Str, tier_id: Text?, now: Moment) {
@@ -38,6 +45,10 @@ pub fn State.reschedule(edit self, plan: Plan, now: Moment) {
 
   claim if succeeds {
     @schedule.follows_calendar(now) and @schedule.keeps_rhythm(now)
+  }
+
+  claim if succeeds {
+    every id: Text { @membership(id).kept <= plan.chapter_ids.size }
   }
 
   if not @keeps_chapters_out(plan, now) {

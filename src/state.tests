@@ -135,8 +135,19 @@ test "no chapter waits without need" {
 test "each chapter is in the book once, with its text" {
   expect broken_rule("author", db => db.schedule.plan.chapter_ids.push("c1"))
     == "no chapter is in the book twice"
-  expect broken_rule("author", db => db.bodies.remove("c14"))
-    == "every chapter in the book has its text"
+  expect broken_rule("author", db => db.bodies.remove("c14")) == "every chapter has its text"
+  expect broken_rule("author", db => db.headings.remove("c14")) == "every chapter has its text"
+}
+
+test "a draft has its text too, and no chapter is saved where nobody could unlock it" {
+  heading = Heading { title: "Title", words: 1, revision: 1 }
+  expect broken_rule("author", db => db.headings.put("draft", Private(chapter_owner, heading)))
+    == "every chapter has its text"
+
+  rule = "every chapter belongs to the book"
+  expect broken_rule("author", db => db.headings.put("c1", Private("author", heading))) == rule
+  body = Private("author", Body { text: "Text.", note: "" })
+  expect broken_rule("author", db => db.bodies.put("c1", body)) == rule
 }
 
 test "nobody loses a chapter that they had, or keeps one that they never had" {
