@@ -1,9 +1,9 @@
 // The book as one reader sees it, at this moment. A visitor sees what a free reader does.
 import calls
 import server/backend { Now, Tx, User }
-import ./access
+import ./access { is_saved_as, may_read }
 import ./calendar { Break }
-import ./state { State }
+import ./state { Body, Heading, State }
 
 // When a reader gets a chapter that they don't have. There's no date while the queue is dry.
 pub type Wait = until(Moment) | no_date | book_ended
@@ -25,6 +25,13 @@ pub data Chapter { title: Text, words: Int, text: Text, note: Text, next: Wait? 
 pub type Opening = open(Chapter) | shut(Wait)
 
 export query standing(user: User?, db: State, now: Now) -> Standing by anyone {
+  claim succeeds
+    and may_read(db, user, result.reach, now)
+    and not may_read(db, user, result.reach + 1, now)
+  claim if db.is_valid() {
+    succeeds and is_true_wait(db, user, result.reach + 1, result.next)
+  }
+
   (plan, tier_id) = (db.schedule.plan, access.membership(db, user).tier_id)
   reach = access.reach(db, user, now)
   Standing {
@@ -39,6 +46,12 @@ export query standing(user: User?, db: State, now: Now) -> Standing by anyone {
 }
 
 export query contents(user: User?, db: State, now: Now) -> List<Listed> by anyone {
+  claim succeeds and may_read(db, user, result.size, now)
+  claim if db.is_valid() { succeeds and not may_read(db, user, result.size + 1, now) }
+  claim succeeds and every i, listed in result {
+    listed.number == i + 1 and has_heading(db, i + 1, listed.title, listed.words)
+  }
+
   headings = access.open_headings(db, user, now)
   List.filled_by(headings.size, i => Listed {
     number: i + 1,
@@ -48,6 +61,25 @@ export query contents(user: User?, db: State, now: Now) -> List<Listed> by anyon
 }
 
 export query chapter(user: User?, db: State, now: Now, number: Int) -> Opening by anyone {
+  claim fails == (number < 1)
+  claim if succeeds and db.is_valid() { (result is :open(_)) == may_read(db, user, number, now) }
+  claim if succeeds and result is :open(sent) {
+    has_heading(db, number, sent.title, sent.words) and any body: Body {
+      is_saved_as(db, db.bodies, number, body) and body.text == sent.text and body.note == sent.note
+    }
+  }
+
+  claim if succeeds and db.is_valid() {
+    match result {
+      :shut(wait) => is_true_wait(db, user, number, wait)
+      :open(sent) => if sent.next is some(wait) {
+        is_true_wait(db, user, number + 1, wait)
+      } else {
+        may_read(db, user, number + 1, now)
+      }
+    }
+  }
+
   if number < 1 { fail calls.not_found("There's no such chapter.") }
   (heading, body) =
     access.open_chapter(db, user, number, now) else return :shut(wait_for(db, user, number))
@@ -71,9 +103,30 @@ export mutation set_bookmark(user: User, edit db: State, edit tx: Tx, number: In
 }
 
 fn wait_for(db: State, user: User?, number: Int) -> Wait {
+  claim if db.is_valid() and number > access.membership(db, user).kept {
+    is_true_wait(db, user, number, result)
+  }
+
   plan = db.schedule.plan
   lead = plan.lead_of(access.membership(db, user).tier_id)
   if db.schedule.release_of(number, lead) is some(release) { return :until(release.at) }
   has_ended = plan.is_finished and number > plan.chapter_ids.size and db.schedule.releases.size > 0
   if has_ended { :book_ended } else { :no_date }
+}
+
+// Unless the author changes something, the chapter opens to this person at the very time that they
+// were told. If they were told of none it stays shut, and the book has only ended if she said so.
+spec fn is_true_wait(db: State, user: User?, number: Int, wait: Wait) -> Bool {
+  plan = db.schedule.plan
+  (every moment: Moment {
+    may_read(db, user, number, moment) == (wait is :until(at) and at <= moment)
+  }) and (wait is not :book_ended or (plan.is_finished and number > plan.chapter_ids.size))
+}
+
+spec fn has_heading(db: State, number: Int, title: Str, words: Int) -> Bool {
+  any heading: Heading {
+    is_saved_as(db, db.headings, number, heading)
+      and heading.title == title
+      and heading.words == words
+  }
 }
