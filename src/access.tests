@@ -1,13 +1,13 @@
 import calls { Edit, Seen }
 import server/access_test { Customer }
-import server/scenarios { anonymous, wait }
-import server/two_worlds
+import server/scenarios { TestClient, anonymous, wait }
+import server/two_worlds { Worlds }
 import ./account { joined, signed_in }
 import ./chapters { Manuscript, draft }
 import ./main { play }
 import ./people { invited }
 import ./queue { queued, write_chapters }
-import ./tiers { move_to, serial_of }
+import ./tiers { move_to, placement, serial_of, tier_named }
 import ./reading
 
 // This fails if a user can see or change what's another's, or use what's only for authors. It
@@ -42,15 +42,63 @@ test "nothing that a reader calls tells them about a chapter beyond their tier" 
     (author, ann, bo) = (signed_in("author"), joined("ann"), joined("bo"))
     move_to(author, "bo", "Friend")
     fifth = author.send(Server.queue.shelves()).out[4].entry.id
-    was = author.send(Server.chapters.manuscript(fifth))
-    butler = Manuscript { title: "The Butler", text: "He did it.", note: "Surprise!" }
-    vicar = Manuscript { title: "The Vicar", text: "She did it, alone.", note: "" }
     for number in 1..=6 { _ = bo.send(Server.reading.chapter(number)) }
+    secretly_rewrite(edit worlds, author, fifth, [ann, bo, anonymous()])
+  })
+}
+
+test "not even the top tier can tell what's in a draft, or in a queued chapter" with scenarios {
+  set_time_limit(5m)
+  is_queued = each(true, false)
+  two_worlds.run(play_under_way, worlds => {
+    (author, cy) = (signed_in("author"), joined("cy"))
+    move_to(author, "cy", "Patron")
+    twelfth = draft(author, "Ebb")
+    if is_queued { author.send(Server.queue.add(Seen.of(twelfth))) }
+    for number in 11..=13 { _ = cy.send(Server.reading.chapter(number)) }
+    secretly_rewrite(edit worlds, author, twelfth.id, [cy, anonymous()])
+  })
+}
+
+fn secretly_rewrite(edit worlds: Worlds, author: TestClient, id: Text, outsiders: [TestClient]) {
+  was = author.send(Server.chapters.manuscript(id))
+  butler = Manuscript { title: "The Butler", text: "He did it.", note: "Surprise!" }
+  vicar = Manuscript { title: "The Vicar", text: "She did it, alone.", note: "" }
+  _ = worlds.secretly_either(
+    owner: author,
+    outsiders: outsiders,
+    () => author.post_call(Server.chapters.update(id, Edit.of(was, butler))),
+    () => author.post_call(Server.chapters.update(id, Edit.of(was, vicar))),
+  )
+}
+
+test "only an author can tell which tier another reader is in" with scenarios {
+  set_time_limit(5m)
+  two_worlds.run(play_under_way, worlds => {
+    (author, _, bo) = (signed_in("author"), joined("ann"), joined("bo"))
+    move_to(author, "bo", "Friend")
+    bo.send(Server.reading.set_bookmark(4))
+    (seen, patron) = (placement(author, "ann"), tier_named(author, "Patron"))
     _ = worlds.secretly_either(
       owner: author,
-      outsiders: [ann, bo, anonymous()],
-      () => author.post_call(Server.chapters.update(fifth, Edit.of(was, butler))),
-      () => author.post_call(Server.chapters.update(fifth, Edit.of(was, vicar))),
+      outsiders: [bo, anonymous()],
+      () => author.post_call(Server.tiers.move_reader(seen, patron.id)),
+      () => author.post_call(Server.tiers.move_reader(seen, none)),
+    )
+  })
+}
+
+test "nobody can tell where another reader's bookmark is, not even an author" with scenarios {
+  set_time_limit(5m)
+  two_worlds.run(play_under_way, worlds => {
+    (author, ann, bo) = (signed_in("author"), joined("ann"), joined("bo"))
+    for name in ["ann", "bo"] { move_to(author, name, "Friend") }
+    bo.send(Server.reading.set_bookmark(3))
+    _ = worlds.secretly_either(
+      owner: ann,
+      outsiders: [author, bo, anonymous()],
+      () => ann.post_call(Server.reading.set_bookmark(2)),
+      () => ann.post_call(Server.reading.set_bookmark(4)),
     )
   })
 }
