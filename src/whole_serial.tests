@@ -1,0 +1,278 @@
+// Takes generated steps on both the real server and the model in by_hand.tests. They have to accept
+// the same steps, and after each one agree on every reader's chapters and on every date.
+import calls { Edit, Seen }
+import time { Date, TimeOfDay }
+import server/scenarios { TestClient, anonymous, checkpoint, wait }
+import ./account { joined, signed_in }
+import ./by_hand { ByHand, Place, Reader }
+import ./calendar { Weekday }
+import ./chapters { Manuscript }
+import ./desk { DrySpell, Runway }
+import ./main { play }
+import ./planning { Rhythm }
+import ./reading { Wait }
+import ./tiers { Terms, move_to, set_lead, tier_named }
+import ./queue
+import ./forecast
+
+with scenarios
+
+type Few = Int where 0 <= it <= 4
+type Person = ann | bo
+
+table Level | label: Str {
+  friend    | "Friend"
+  patron    | "Patron"
+}
+
+table Span  | hours: Int {
+  hour      | 1
+  morning   | 9
+  day       | 24
+  half_week | 87
+  week      | 168
+}
+
+table Hour        | number: Int {
+  midnight        | 0
+  nine            | 9
+  eleven_at_night | 23
+}
+
+// A chapter is picked by how far it is from the end, and a date by how far it is from today.
+type Step =
+  | write
+  | write_two
+  | take_out(Few)
+  | move_last_ahead_of(Few)
+  | set_lead(Level, Few)
+  | remove_tier(Level)
+  | move_reader(Person, Level)
+  | move_to_free(Person)
+  | set_days(Weekday, Weekday)
+  | set_every_day
+  | set_hour(Hour)
+  | set_place(Place)
+  | set_start(Few?)
+  | add_break(Few, Few)
+  | cancel_break(Few)
+  | toggle_finished
+
+// Time passes before half of the steps or so.
+data Turn { pause: Span?, step: Step }
+type Turns = List<Turn> where 12 <= it.size <= 24
+
+test "the server agrees with running the serial by hand" (turns: Turns) {
+  set_time_limit(5m)
+  compare(turns)
+}
+
+fn compare(turns: [Turn]) {
+  play(() => {
+    var author = signed_in("author"), clients = [anonymous(), joined("ann"), joined("bo")]
+    var model = ByHand { readers: ["visitor", "ann", "bo"].map(name => Reader { name }) }
+    for step in launch() { expect take_step(author, edit model, step) }
+    for turn in turns {
+      if turn.pause is some(span) {
+        for _ in 0..span.hours { model.wait_an_hour() }
+        wait(model.now + 30m - Moment.epoch() - Duration.from_ms(checkpoint().at))
+
+        // Their sessions would expire in a long run.
+        author = signed_in("author")
+        clients = [anonymous(), signed_in("ann"), signed_in("bo")]
+        expect_agreement(author, clients, model)
+      }
+
+      if take_step(author, edit model, turn.step) { expect_agreement(author, clients, model) }
+    }
+  })
+}
+
+// There are six chapters. Ann is a Friend, one ahead, and Bo is a Patron, three ahead.
+fn launch() -> List<Step> {
+  [
+    :write_two, :write_two, :write_two, :set_lead(:friend, 0), :set_lead(:patron, 2),
+    :move_reader(:ann, :friend), :move_reader(:bo, :patron), :set_start(0),
+  ]
+}
+
+// Returns whether the step was accepted.
+fn take_step(author: TestClient, edit model: ByHand, step: Step) -> Bool {
+  var changed = copy model, makes_sense = true, is_accepted = true
+  send_step(author, edit changed, step, edit makes_sense) catch refusal {
+    expect refusal.kind is :invalid
+    is_accepted = false
+  }
+
+  expect is_accepted == (makes_sense and model.accepts(changed))
+  if is_accepted {
+    model = changed
+    model.hand_out()
+  }
+
+  is_accepted
+}
+
+// Changes the model, and then asks the server for the same change.
+fn send_step(author: TestClient, edit model: ByHand, step: Step, edit makes_sense: Bool) {
+  match step {
+    :write => write(author, edit model)
+    :write_two => for _ in 0..2 { write(author, edit model) }
+    :take_out(back) => if back < model.titles.size {
+      title = model.titles.remove(model.titles.size - 1 - back)
+      author.send(Server.queue.take_out(chapter_id(author, title)))
+    }
+    :move_last_ahead_of(back) => if back < model.titles.size - 1 {
+      last = model.titles.remove(model.titles.size - 1)
+      place = model.titles.size - 1 - back
+      model.titles.insert(place, last)
+      author.send(
+        Server.queue.move(chapter_id(author, last), chapter_id(author, model.titles[place + 1]))
+      )
+    }
+    :set_lead(level, less_one) => {
+      (is_new, terms) =
+        (not model.leads.has(level.label), Terms { name: level.label, lead: less_one + 1 })
+      model.leads[level.label] = terms.lead
+      if is_new {
+        author.send(Server.tiers.add(terms))
+      } else {
+        set_lead(author, level.label, terms.lead)
+      }
+    }
+    :remove_tier(level) => if model.leads.swap_remove(level.label) is not none {
+      for edit reader in model.readers {
+        if reader.tier == level.label { reader.tier = "Free" }
+      }
+
+      author.send(Server.tiers.remove(Seen.of(tier_named(author, level.label))))
+    }
+    :move_reader(person, level) => if model.leads.has(level.label) {
+      model.readers[Int(person) + 1].tier = level.label
+      move_to(author, person.name, level.label)
+    }
+    :move_to_free(person) => {
+      model.readers[Int(person) + 1].tier = "Free"
+      move_to(author, person.name, "Free")
+    }
+    :set_days(one, other) => {
+      model.days = [one, other]
+      send_rhythm(author, model)
+    }
+    :set_every_day => {
+      model.days = Weekday.all
+      send_rhythm(author, model)
+    }
+    :set_hour(hour) => {
+      model.hour = hour.number
+      send_rhythm(author, model)
+    }
+    :set_place(place) => {
+      model.place = place
+      send_rhythm(author, model)
+    }
+    :set_start(away) => {
+      model.starts_on = away.map(days => days_on(model, days))
+      send_rhythm(author, model)
+    }
+    :add_break(away, length) => {
+      (first, last) = (days_on(model, away), days_on(model, away + 2 * length))
+      makes_sense = model.has_room_for_break(first, last)
+      model.breaks.push((first, last))
+      author.send(Server.planning.add_break(first, last, ""))
+    }
+    :cancel_break(pick) => {
+      coming = author.send(Server.planning.current()).breaks
+      if coming.is_empty() { return }
+      pause = coming[pick % coming.size]
+      model.breaks.retain(((first, _)) => first != pause.first)
+      author.send(Server.planning.cancel_break(pause.id))
+    }
+    :toggle_finished => {
+      model.is_finished = not model.is_finished
+      author.send(Server.planning.set_finished(model.is_finished))
+    }
+  }
+}
+
+fn days_on(model: ByHand, days: Int) -> Date {
+  model.today().plus_days(days) else panic("too late")
+}
+
+fn write(author: TestClient, edit model: ByHand) {
+  model.written += 1
+  title: Text = "Part {model.written}"
+  model.titles.push(title)
+  author.send(Server.chapters.add(Manuscript { title, text: "The text of {title}." }, true))
+}
+
+fn chapter_id(author: TestClient, title: Str) -> Text {
+  shelves = author.send(Server.queue.shelves())
+  placed = (shelves.out + shelves.queued).first_where(it => it.entry.title == title)
+  copy (placed else panic("it isn't in the book")).entry.id
+}
+
+fn send_rhythm(author: TestClient, model: ByHand) {
+  rhythm = Rhythm {
+    days: model.days,
+    time: TimeOfDay.of(model.hour, 0, 0) else panic("no such hour"),
+    zone: model.place.zone_name,
+    starts_on: model.starts_on,
+  }
+
+  was = author.send(Server.planning.current()).rhythm
+  _ = author.send(Server.planning.set_rhythm(Edit.of(was, rhythm)))
+}
+
+fn expect_agreement(author: TestClient, clients: [TestClient], model: ByHand) {
+  (releases, dry_day) = model.future()
+  for i, reader in model.readers {
+    expect clients[i].send(Server.reading.contents()).map(it => it.title)
+      == model.titles[..reader.has]
+
+    has_ended = model.is_finished and reader.has == model.titles.size and model.free > 0
+    next: Wait = match releases.first_where(later => later.readers[i].has > reader.has) {
+      some(later) => :until(later.now)
+      none => if has_ended { :book_ended } else { :no_date }
+    }
+
+    standing = clients[i].send(Server.reading.standing())
+    expect standing.tier_name == reader.tier and standing.next == next
+    expect standing.has_kept == (reader.has > model.reach(reader.tier))
+  }
+
+  expect author.send(Server.desk.runway()) == runway_by_hand(model, releases, dry_day)
+
+  forecast = author.send(Server.forecast.current())
+  expect forecast.rows.map(row => row.title) == model.titles[model.free..]
+  expect forecast.lanes.size == model.leads.size + 1
+  for i, lane in forecast.lanes {
+    tier = lane.rung.name
+    expect lane.rung.reach == model.reach(tier)
+      and lane.dated == (releases.last() else model).reach(tier)
+    for row in forecast.rows {
+      is_out = row.number <= model.reach(tier)
+      day = if is_out {
+        none
+      } else {
+        releases.first_where(later => later.reach(tier) >= row.number)?.today()
+      }
+
+      expect row.dates[i].is_out == is_out and row.dates[i].day == day
+    }
+  }
+}
+
+fn runway_by_hand(model: ByHand, releases: [ByHand], dry_day: Date?) -> Runway {
+  day = dry_day else return :not_scheduled
+  if model.is_finished {
+    return if releases.last() is some(last) { :ends(last.today()) } else { :ended }
+  }
+
+  :runs_dry(DrySpell {
+    day,
+    days_away: time.days_between(model.today(), day),
+    releases_left: releases.size,
+    next_release: releases.first()?.today(),
+  })
+}
