@@ -1,10 +1,12 @@
 // The releases are on Tuesdays and Fridays at 09:00 UTC: March 2, 5, 9, 12, 16, 19 and so on.
+import calls { Edit }
 import test_tabs { css, open_blank_tab, open_tab }
 import server/scenarios { TestClient, anonymous, becomes_true, checkpoint, wait }
 import ./account { joined, sign_in_by_form, signed_in }
 import ./calendar { moment }
 import ./chapters { Manuscript }
 import ./main { play }
+import ./people { id_of }
 import ./planning { start_on, take_break }
 import ./queue { write_chapters }
 import ./tiers { move_to, serial_of, set_lead }
@@ -148,6 +150,36 @@ test "a reader's place is kept for them, on any device" {
     expect ann.open_tab("/").texts(css(".ways-in a")) == ["Start reading"]
     expect ann.send(Server.reading.set_bookmark(each(0, 2))) fails e
       and e.message == "That chapter isn't open to you yet."
+  })
+}
+
+test "readers see a correction to a chapter that they already have" {
+  play(() => {
+    author = serial_of(11)
+    wait_until("2027-03-02T10:00")
+    id = author.send(Server.queue.shelves()).out[0].entry.id
+    was = author.send(Server.chapters.manuscript(id))
+    _ = author.send(Server.chapters.update(id, Edit.of(was, Manuscript {
+      title: "Ebb",
+      text: "Mended.",
+    })))
+
+    expect open_tab("/read/1").texts(css("h1, .prose p")) == ["Ebb", "Mended."]
+  })
+}
+
+test "a disabled supporter reads as a visitor, and has their chapters again once enabled" {
+  play(() => {
+    author = serial_of(14)
+    cy = supporter(author, "cy", "Patron")
+    wait_until("2027-03-02T10:00")
+    author.send(Server.people.set_disabled(id_of(author, "cy"), true))
+    expect last_open(cy) == 1
+
+    // They keep what their tier had, even if it's lowered while they're away.
+    set_lead(author, "Patron", 5)
+    author.send(Server.people.set_disabled(id_of(author, "cy"), false))
+    expect last_open(signed_in("cy")) == 11
   })
 }
 

@@ -67,6 +67,20 @@ test "the author adds, edits and removes a tier" {
   })
 }
 
+test "a tier can't be called Free, or be renamed as another" {
+  play(() => {
+    author = serial_of(12)
+    friend = tier_named(author, "Friend")
+    terms = Terms { name: each("Free", " FREE ", "Patron"), lead: 3 }
+    for call in [
+      author.new_call(Server.tiers.add(terms)),
+      author.new_call(Server.tiers.update(friend.id, Edit.of(friend.terms, terms))),
+    ] {
+      expect call.send().contains("There's already a tier with that name.")
+    }
+  })
+}
+
 test "no change is accepted that would leave a tier short of its lead" {
   play(() => {
     author = serial_of(11)

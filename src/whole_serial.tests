@@ -67,6 +67,24 @@ test "the server agrees with running the serial by hand" (turns: Turns) {
   compare(turns)
 }
 
+// Generated steps seldom line these up.
+test "they agree when a release day comes round again, or the clocks move across the date line" {
+  compare([
+    Turn { pause: none, step: :set_every_day },
+    Turn { pause: :day, step: :set_hour(:eleven_at_night) },
+    Turn { pause: none, step: :set_place(:kiritimati) },
+    Turn { pause: :day, step: :set_place(:honolulu) },
+    Turn { pause: :morning, step: :add_break(0, 0) },
+    Turn { pause: :hour, step: :add_break(1, 0) },
+    Turn { pause: none, step: :cancel_break(0) },
+    Turn { pause: :week, step: :write_two },
+    Turn { pause: :day, step: :set_place(:new_york) },
+    Turn { pause: :week, step: :remove_tier(:patron) },
+    Turn { pause: none, step: :toggle_finished },
+    Turn { pause: :week, step: :write },
+  ])
+}
+
 fn compare(turns: [Turn]) {
   play(() => {
     var author = signed_in("author"), clients = [anonymous(), joined("ann"), joined("bo")]
@@ -238,6 +256,8 @@ fn expect_agreement(author: TestClient, clients: [TestClient], model: ByHand) {
 
     standing = clients[i].send(Server.reading.standing())
     expect standing.tier_name == reader.tier and standing.next == next
+    expect standing.breaks.map(it => (it.first, it.last))
+      == model.breaks.filter(((_, last)) => last >= model.today()).sorted()
     expect standing.has_kept == (reader.has > model.reach(reader.tier))
   }
 
