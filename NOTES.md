@@ -27,6 +27,7 @@ The promises:
 - There's at most one release a day. Days are in the author's time zone, and readers see times in their own.
 - A break pauses every tier. Its dates and its note are public. It can't overlap another, begin in the past, or cover a day whose chapter is already out.
 - A start or a break can be at most five years away.
+- In the ten seconds before a release, a change that would hold it up, swap its chapters or take them from a reader is refused, since someone could open them while that change was being saved.
 - A move up, or a longer lead, opens chapters at once, and so can't be undone. After a move down, the next chapter comes when the new tier reaches it.
 - Someone who joins a tier gets what it has that day, and not what it had before it was lowered.
 - A chapter counts as out once the top tier has reached it, even if nobody is in that tier. It can still be corrected, and readers see the correction.

@@ -1,12 +1,15 @@
 // Scenes run the real main on a simulated network, disk and clock.
 import calls { Edit }
+import sim
 import tasks
 import test_tabs { css, role }
-import server/scenarios { anonymous, kill, power_loss, start, wait }
+import server/scenarios { TestClient, anonymous, kill, power_loss, start, wait }
 import ./account { joined }
+import ./calendar { date, moment }
 import ./people { invited }
-import ./queue { queued }
-import ./reading { last_open, supporter, wait_until }
+import ./planning { take_break }
+import ./queue { queued, write_chapters }
+import ./reading { last_open, supporter, wait_for_moment, wait_until }
 import ./tiers { Terms, move_to, placement, serial_of, tier_named }
 
 // Starts the server and runs a scene. Put any settings that the server needs here, as in "LIMIT=5".
@@ -62,6 +65,67 @@ test "a reader is moved while their tier is lowered and they read on" with scena
       expect replies[1].status() == 200 or replies[1].contains("changed_elsewhere")
       expect last_open(cy) == 11
     })
+  })
+}
+
+// Cy is a Patron. A minute from now, the second release gives that tier chapter 12.
+fn nearly_due() -> (TestClient, TestClient) {
+  author = serial_of(13)
+  cy = supporter(author, "cy", "Patron")
+  wait_until("2027-03-05T08:59")
+  (author, cy)
+}
+
+// Returns a call that would keep chapter 12 from Cy, or make it another chapter.
+fn undoing(author: TestClient) -> scenarios.Call {
+  (twelfth, patron) = (copy queued(author)[0].id, tier_named(author, "Patron"))
+  match each("withdraw", "reorder", "break", "lower", "move") {
+    "withdraw" => author.new_call(Server.queue.take_out(twelfth))
+    "reorder" => author.new_call(Server.queue.move(twelfth, none))
+    "break" =>
+      author.new_call(Server.planning.add_break(date("2027-03-05"), date("2027-03-05"), ""))
+    "lower" => author.new_call(Server.tiers.update(patron.id, Edit.of(patron.terms, Terms {
+      name: "Patron",
+      lead: 9,
+    })))
+    else => author.new_call(Server.tiers.move_reader(placement(author, "cy"), none))
+  }
+}
+
+test "a chapter that's read while a change is being saved isn't taken back" with scenarios {
+  set_time_limit(2m)
+  play(() => {
+    (author, cy) = nearly_due()
+    requests = [undoing(author), cy.new_call(Server.reading.chapter(12))]
+    simulate(only: [:slow], () => {
+      sim.set_max_delay(0ms)
+      replies = tasks.map_index(2, i => {
+        wait_for_moment(moment("2027-03-05T09:00") - if i == 0 { 1ms } else { 0ms })
+        requests[i].send()
+      })
+
+      // A change that gets its turn after the release may be accepted, but Cy keeps the chapter.
+      was_read = replies[1].contains("The text of part 12.")
+      if was_read { expect last_open(cy) == 12 }
+      expect was_read
+    })
+  })
+}
+
+test "a release can be changed until ten seconds before, and other work goes on even then"
+    with scenarios {
+  play(() => {
+    (author, cy) = nearly_due()
+    (change, is_in_time) = (undoing(author), each(true, false))
+    wait_for_moment(moment("2027-03-05T09:00") - if is_in_time { 11s } else { 9s })
+    reply = change.send()
+    expect (reply.status() == 200) == is_in_time
+    expect reply.contains("A chapter is just going out.") == not is_in_time
+
+    write_chapters(author, 14, 14)
+    take_break(author, "2027-03-08", "2027-03-09")
+    move_to(author, "cy", "Patron")
+    cy.send(Server.reading.set_bookmark(11))
   })
 }
 

@@ -13,8 +13,10 @@ import ./tiers { move_to, serial_of, set_lead }
 
 with scenarios, test_tabs
 
-pub fn wait_until(time: Str) {
-  wait(moment(time) - Moment.epoch() - Duration.from_ms(checkpoint().at))
+pub fn wait_until(time: Str) { wait_for_moment(moment(time)) }
+
+pub fn wait_for_moment(at: Moment) {
+  wait(at - Moment.epoch() - Duration.from_ms(checkpoint().at))
 }
 
 pub fn supporter(author: TestClient, name: Str, tier: Str) -> TestClient {

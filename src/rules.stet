@@ -66,6 +66,13 @@ pub State is saved_state.Stored {
     kept_only_theirs = tx.keeps_rule("nobody keeps a chapter that they never had", had_them)
     proved require kept_only_theirs
 
+    // No mutation tests this one, so it has a message for the author.
+    tx.guard_rule(
+      "a release that's about to happen isn't undone",
+      spares_due_release(before, after, tx.now),
+      message: "A chapter is just going out. Try that again in a few seconds.",
+    )
+
     // Every change keeps the data valid, so the invariants that check this never turn one down.
     if not tx.skips_proof {
       proved require if before.is_valid() { after.is_valid() }
@@ -132,6 +139,19 @@ pub proof fn new_state_is_valid() { claim State {}.is_valid() }
 fn has_same_past(before: Schedule, after: Schedule, now: Moment) -> Bool {
   past = before.released(now)
   after.released(now) == past and after.releases[..past] == before.releases[..past]
+}
+
+// Readers are served the old data while a change is being saved, so a release that falls in that
+// time has happened for them, though it hadn't at `now`. A save usually takes a few milliseconds.
+const longest_save = 10s
+
+fn spares_due_release(before: State, after: State, now: Moment) -> Bool {
+  once_saved = now + longest_save
+  if before.schedule.released(once_saved) == before.schedule.released(now) { return true }
+  has_same_past(before.schedule, after.schedule, once_saved)
+    and (after.schedule == before.schedule
+      or before.keeps_chapters_out(after.schedule.plan, once_saved))
+    and nobody_loses(before, after, once_saved)
 }
 
 // A move affects one reader, and a new schedule may affect them all. Those with no membership are

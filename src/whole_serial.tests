@@ -2,7 +2,7 @@
 // the same steps, and after each one agree on every reader's chapters and on every date.
 import calls { Edit, Seen }
 import time { Date, TimeOfDay }
-import server/scenarios { TestClient, anonymous, checkpoint, wait }
+import server/scenarios { TestClient, anonymous }
 import ./account { joined, signed_in }
 import ./by_hand { ByHand, Place, Reader }
 import ./calendar { Weekday }
@@ -10,7 +10,7 @@ import ./chapters { Manuscript }
 import ./desk { DrySpell, Runway }
 import ./main { play }
 import ./planning { Rhythm }
-import ./reading { Wait }
+import ./reading { Wait, wait_for_moment }
 import ./tiers { Terms, move_to, set_lead, tier_named }
 import ./queue
 import ./forecast
@@ -93,7 +93,7 @@ fn compare(turns: [Turn]) {
     for turn in turns {
       if turn.pause is some(span) {
         for _ in 0..span.hours { model.wait_an_hour() }
-        wait(model.now + 30m - Moment.epoch() - Duration.from_ms(checkpoint().at))
+        wait_for_moment(model.now + 30m)
 
         // Their sessions would expire in a long run.
         author = signed_in("author")
