@@ -19,12 +19,13 @@ The promises:
 4. Nobody loses a chapter that they already had, whether they move to a lower tier, or their tier is lowered or removed.
 5. A chapter that anyone has been given keeps its number, and can't be withdrawn or deleted.
 6. The past is never rescheduled. A release that has happened stays, and one that was missed isn't made up.
-7. Nothing is released on a day of a planned break.
+7. Nothing is released on a day of a planned break, or before the start.
+8. From the start on, each release day that isn't in a break has a release, for as long as there are chapters for it.
 
 ## Other rules that someone would notice
 - The first release gives every tier its whole lead at once, so it takes the longest lead plus one chapter. Until then nobody has anything, and the start can be moved or cleared.
 - The queue "runs dry" on the first release day that has no chapter for the top tier. The chapters that other tiers haven't reached are then held back, with no date.
-- There's at most one release a day. Days are in the author's time zone, and readers see times in their own.
+- There's at most one release a day. Days are in the author's time zone, and readers see times in their own. A release keeps the day that it had when it went out, so if she changes her zone, the next release and any new break come on a later date than that.
 - A break pauses every tier. Its dates and its note are public. It can't overlap another, begin in the past, or cover a day whose chapter is already out.
 - A start or a break can be at most five years away.
 - In the ten seconds before a release, a change that would hold it up, swap its chapters or take them from a reader is refused, since someone could open them while that change was being saved.

@@ -16,32 +16,46 @@ Open http://127.0.0.1:8081 and sign in with those, and the desk lists what to do
     stet test --scripts     # runs the tests, and the scripts that try the built server (with Python 3)
 
 ## What's proved
-For every change that the server can make:
+For every change that the server can make (src/rules.stet):
 - From the first release on, each tier is exactly its lead ahead of free readers, unless it has the whole of a finished book.
-- No reader loses a chapter, whether they're moved or their tier is lowered or removed. Nor do they keep one that they never had. This leaves out an account that's removed, which happens only when an invitation is withdrawn.
-- A release that has happened is never changed, none is added in the past, and a chapter that's out keeps its number.
+- No reader loses a chapter that they have when the change begins, whether they're moved or their tier is lowered or removed. Nor do they keep one that they never had. This leaves out someone whose name and tier are both deleted, and the one function for that is only called once their invitation has been withdrawn.
+- A release that has happened is never changed, none is added in the past, and a chapter that's out keeps its number and still has a text.
+- Nothing is released in a break or before the start, and there's one release a day at most, in order.
+- Once there's a start, every release that the chapters are enough for has a date. Each of those to come is on the next chosen weekday that has room for it, at the chosen time in the author's zone. If the clocks skip that time, it's only proved that a release for that day stays on that day.
 - Only an author changes the book, its schedule or anyone's tier, and only its reader moves a bookmark.
 
-For the functions that decide:
-- A chapter's title and text are given out only to an author, or to someone whose tier has reached its number or who has kept it. No other code can look inside a saved chapter.
-- A tier's chapters open in order, each at the time that the schedule gives for it, and stay open as time passes.
-- The scheduler turns a plan down only if it has too few chapters, and puts no new release on a day of a break.
+For what a reader or a visitor is sent (src/reading.stet, src/privacy.stet):
+- They're given a chapter if their tier has reached it or they've kept it, and not otherwise. Its title, text and note are those saved under that number, and their list of contents has just those chapters. Besides the two functions that do this, only one that takes an author can look inside a saved chapter.
+- Unless the author changes something, a chapter opens at the very time that they were told, and one with no date stays shut. Each release after the first gives a tier one more chapter, until it has them all, and time takes none away.
+- No answer to any of their seven queries, not even a refusal, depends on what's in a draft or a locked chapter, or on another reader's name, tier or bookmark. That covers the queries listed in privacy.stet, and not mutations or how long a reply takes.
 
-That the releases are in order, and that each chapter is in the book once and has its text, is checked on every change.
+For the author (src/schedule.stet, src/desk.stet):
+- The day that the desk says her queue runs dry is the first release day to come after the last dated one, and by then the top tier has every chapter. The count of days until then, the count of releases left and the next one's day are right too.
+- If the dates to come are still those that the scheduler would give, one more chapter is dated for that very day, and moves no other.
+- The scheduler turns a plan down only if it has too few chapters.
+
+The proofs are about calls that end without a panic. They trust Stet's store, its accounts, its table of time zones, and the server's clock. If that's set back, the latest chapters close until it catches up.
+
+## What's checked as it runs
+A change that breaks one of these isn't saved:
+- Each chapter is in the book once, and only an author sets someone else's name.
+- A reader's name or tier is only deleted along with their account.
+- No change undoes a release that's due within ten seconds. Readers are served the old data during a save, so one that stalled for longer could still take back a chapter that someone had just opened.
+
+A new build also checks the data that it starts with: the leads, the order of the releases, the breaks and the start, and that each chapter has its text. The proofs about replies rest on that.
 
 ## What's only tested
-- Which days the releases fall on, their times across zones and clock changes, and the day that the queue runs dry. The days are compared with a model that releases by hand.
-- That each query asks about the right person at the right time, and sends the chapter that was asked for. One test changes a locked chapter, and checks that no reply to a reader differs.
-- That only an author sees drafts, readers' names and their addresses.
-- All that the screens show, and what happens with an out-of-date screen, people acting at once, a lost reply or a crash.
+- That each mutation does what was asked, and accepts what it should. The server is compared with a model that runs the serial by hand, hour by hour, while the author changes her days, time, zone, start, breaks, queue and tiers, and moves readers. They have to agree on each reader's chapters and next date, the dry day, and the desk's table of every tier's dates.
+- The time of a release when the clocks skip the chosen one.
+- That only an author can call the author's queries, which show drafts, readers' names and their addresses, or can give anyone a role.
+- That a reader's mutations give nothing away either, and that not even an author sees a bookmark. These tests change a secret, and check that no reply to an outsider differs.
+- All that the screens show, and what happens with an out-of-date screen, people acting at once or just as a release is due, a lost reply or a crash.
 - A book of 1,500 chapters and 200 supporters, on the built server. Many people reading at once hasn't been measured.
-
-The server's clock is trusted. If it's set back, the latest chapters close until it catches up.
 
 ## Finding your way
 - src/calendar.stet finds release days, and src/schedule.stet says who has which chapters when. Start with those.
-- src/state.stet has what's saved, src/serial.stet changes it, and src/rules.stet has what every change has to pass. src/access.stet says who may read what.
-- The other files in src/ export what the screens in site/src/ call. Tests are in the .tests files beside them.
+- src/state.stet has what's saved, src/serial.stet changes it, and src/rules.stet has what every change has to pass. src/access.stet says who may read what, and src/privacy.stet proves that nothing else shows.
+- The other files in src/ export what the screens in site/src/ call. Tests are in the .tests files beside them. src/by_hand.tests is the model, and src/whole_serial.tests compares the server with it.
 
 The page uses Stet's look, data table, sortable list, dialogs, menus, tabs, combobox, toasts and tooltips. It leaves out `panes`, since a preview in a tab gets a reader's full width and works on a phone, `uploads`, since chapters are typed or pasted, and `shortcuts`, so that the keys scroll as usual while someone reads. It also leaves out `relative_time`, which calls Tuesday morning "in 2 days" on Saturday afternoon.
 

@@ -1,5 +1,6 @@
 // The rules that every change has to pass, whichever mutation or sign-up made it. If one is broken,
-// nothing is saved. Those with a `proved require` are also proved never to be broken.
+// nothing is saved. Those with a `proved require` are also proved never to be broken, and so are
+// the invariants that make up `is_valid`.
 part of state
 
 pub State is saved_state.Stored {

@@ -239,7 +239,8 @@ pub proof fn chapters_open_on_time(schedule: Schedule, number: Int, lead: Size, 
     == (schedule.release_of(number, lead) is some(release) and release.at <= now)
 }
 
-// Each release after the first gives a tier just its next chapter, until it has them all.
+// The first release gives a tier its lead too, and each other just its next chapter, if there is
+// one.
 pub proof fn chapters_come_one_by_one(schedule: Schedule, lead: Size, index: Size) {
   require is_in_order(schedule.releases) and index < schedule.releases.size
 
@@ -249,6 +250,7 @@ pub proof fn chapters_come_one_by_one(schedule: Schedule, lead: Size, index: Siz
 
 // ## What the author can rely on
 
+// The desk counts the releases that are left by subtracting those that have happened.
 pub proof fn the_rest_are_to_come(schedule: Schedule, now: Moment) {
   spec (releases, past) = (schedule.releases, schedule.released(now))
   claim if is_in_order(releases) {
