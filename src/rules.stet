@@ -82,7 +82,7 @@ pub State is saved_state.Stored {
 
   // A release also tests these on the data that it starts with.
   fn invariants(before: State, after: State, edit checks: saved_state.Checks) {
-    State { headings, bodies, schedule, memberships, .. } = after
+    State { headings, schedule, .. } = after
     is_unchanged = schedule == before.schedule
     kept_leads =
       checks.keeps_rule("every tier keeps its lead", is_unchanged or schedule.keeps_leads())
@@ -96,46 +96,69 @@ pub State is saved_state.Stored {
     ids = schedule.plan.chapter_ids
     is_each_once = is_unchanged or Set.of(ids).size == ids.size
     checks.guard_rule("no chapter is in the book twice", is_each_once)
-    are_all_written = ids.all(id => headings.has(id))
-      and headings.all_changes(before.headings, (id, _, _) => headings.has(id) == bodies.has(id))
-      and bodies.all_changes(before.bodies, (id, _, _) => headings.has(id) == bodies.has(id))
+    are_all_written = ids.all(id => headings.has(id)) and rows_stay_paired(before, after)
     checks.guard_rule("every chapter has its text", are_all_written)
     checks.guard_rule("no chapter waits without need", is_unchanged or schedule.dates_all_it_can())
 
-    are_the_books = headings.all_new_values(
-      before.headings,
-      row => row.owner,
-      id => id == chapter_owner,
-    ) and bodies.all_new_values(before.bodies, row => row.owner, id => id == chapter_owner)
-    checks.guard_rule("every chapter belongs to the book", are_the_books)
+    checks.guard_rule("every chapter belongs to the book", rows_stay_the_books(before, after))
+    checks.guard_rule("a chapter that's kept is in the book", kept_stay_written(before, after))
 
-    only_written = (is_unchanged or after.most_kept() <= ids.size)
-      and memberships.all_new_values(before.memberships, it => it.kept, kept => kept <= ids.size)
-    checks.guard_rule("a chapter that's kept is in the book", only_written)
-
-    proved require if before.is_valid() and checks.have_passed() { after.is_valid() }
+    // So data that passes is valid. The prover needs that a part at a time.
+    spec has_passed = before.is_valid() and checks.have_passed()
+    prove if has_passed { schedule.is_sound() }
+    prove if has_passed { after.has_paired_rows() }
+    prove if has_passed { after.has_the_books_rows() }
+    prove if has_passed { after.has_all_that_is_kept() }
+    proved require if has_passed { after.is_valid() }
   }
 }
 
 // What the invariants make sure of, so that the claims about a query may take it for granted.
 pub spec fn State.is_valid(self) -> Bool {
-  ids = @schedule.plan.chapter_ids
   @schedule.is_sound()
-    and (every id in ids { @headings.row(id) is not none })
-    and (every id: Text { @is_whole(id) })
-    and every id: Text { @membership(id).kept <= ids.size }
+    and (every id in @schedule.plan.chapter_ids { @headings.row(id) is not none })
+    and @has_paired_rows()
+    and @has_the_books_rows()
+    and @has_all_that_is_kept()
 }
 
-// A chapter has both its rows or neither, and they can be unlocked.
-spec fn State.is_whole(self, chapter_id: Str) -> Bool {
-  match (@headings.row(chapter_id), @bodies.row(chapter_id)) {
-    (some(heading), some(body)) => heading.owner == chapter_owner and body.owner == chapter_owner
-    (none, none) => true
-    else => false
-  }
+spec fn State.has_paired_rows(self) -> Bool {
+  every id: Text { (@headings.row(id) is none) == (@bodies.row(id) is none) }
+}
+
+// A row with another owner couldn't be unlocked.
+spec fn State.has_the_books_rows(self) -> Bool {
+  (every id: Text {
+    if @headings.row(id) is some(row) { row.owner == chapter_owner }
+  })
+    and every id: Text {
+      if @bodies.row(id) is some(row) { row.owner == chapter_owner }
+    }
+}
+
+spec fn State.has_all_that_is_kept(self) -> Bool {
+  every id: Text { @membership(id).kept <= @schedule.plan.chapter_ids.size }
 }
 
 pub proof fn new_state_is_valid() { claim State {}.is_valid() }
+
+// These three check just the rows that changed, which at a start is all of them.
+fn rows_stay_paired(before: State, after: State) -> Bool {
+  State { headings, bodies, .. } = after
+  headings.all_changes(before.headings, (id, _, _) => headings.has(id) == bodies.has(id))
+    and bodies.all_changes(before.bodies, (id, _, _) => headings.has(id) == bodies.has(id))
+}
+
+fn rows_stay_the_books(before: State, after: State) -> Bool {
+  after.headings.all_new_values(before.headings, row => row.owner, id => id == chapter_owner)
+    and after.bodies.all_new_values(before.bodies, row => row.owner, id => id == chapter_owner)
+}
+
+fn kept_stay_written(before: State, after: State) -> Bool {
+  written = after.schedule.plan.chapter_ids.size
+  if written < before.schedule.plan.chapter_ids.size { return after.most_kept() <= written }
+  after.memberships.all_new_values(before.memberships, it => it.kept, kept => kept <= written)
+}
 
 fn has_same_past(before: Schedule, after: Schedule, now: Moment) -> Bool {
   past = before.released(now)
