@@ -101,48 +101,50 @@ pub State is saved_state.Stored {
     checks.guard_rule("no chapter waits without need", is_unchanged or schedule.dates_all_it_can())
 
     checks.guard_rule("every chapter belongs to the book", rows_stay_the_books(before, after))
-    checks.guard_rule("a chapter that's kept is in the book", kept_stay_written(before, after))
 
-    // So data that passes is valid. The prover needs that a part at a time.
-    spec has_passed = before.is_valid() and checks.have_passed()
-    prove if has_passed { schedule.is_sound() }
-    prove if has_passed { after.has_paired_rows() }
-    prove if has_passed { after.has_the_books_rows() }
-    prove if has_passed { after.has_all_that_is_kept() }
-    proved require if has_passed { after.is_valid() }
+    // A start begins from no rows, and then this reads them all.
+    checks.guard_rule("the data is valid", before.headings.size() > 0 or after.is_found_valid())
+    proved require if before.is_valid() and checks.have_passed() { after.is_valid() }
   }
 }
 
 // What the invariants make sure of, so that the claims about a query may take it for granted.
-pub spec fn State.is_valid(self) -> Bool {
-  @schedule.is_sound()
-    and (every id in @schedule.plan.chapter_ids { @headings.row(id) is not none })
-    and @has_paired_rows()
-    and @has_the_books_rows()
-    and @has_all_that_is_kept()
+pub spec fn State.is_valid(self) -> Bool { @schedule.is_sound() and @are_rows_valid() }
+
+spec fn State.are_rows_valid(self) -> Bool {
+  ids = @schedule.plan.chapter_ids
+  (every id in ids { @headings.row(id) is not none })
+    and (every id: Text {
+      if @headings.row(id) is some(row) {
+        row.owner == chapter_owner and @bodies.row(id) is not none
+      }
+    })
+    and (every id: Text {
+      if @bodies.row(id) is some(row) {
+        row.owner == chapter_owner and @headings.row(id) is not none
+      }
+    })
+    and every id: Text { @membership(id).kept <= ids.size }
 }
 
-spec fn State.has_paired_rows(self) -> Bool {
-  every id: Text { (@headings.row(id) is none) == (@bodies.row(id) is none) }
-}
+fn State.is_found_valid(self) -> Bool {
+  claim if result { @is_valid() }
 
-// A row with another owner couldn't be unlocked.
-spec fn State.has_the_books_rows(self) -> Bool {
-  (every id: Text {
-    if @headings.row(id) is some(row) { row.owner == chapter_owner }
-  })
-    and every id: Text {
-      if @bodies.row(id) is some(row) { row.owner == chapter_owner }
-    }
-}
-
-spec fn State.has_all_that_is_kept(self) -> Bool {
-  every id: Text { @membership(id).kept <= @schedule.plan.chapter_ids.size }
+  ids = @schedule.plan.chapter_ids
+  are_in_order(@schedule.releases)
+    and @schedule.keeps_leads()
+    and @schedule.dates_all_it_can()
+    and @schedule.keeps_breaks()
+    and @schedule.waits_for_start()
+    and ids.all(id => @headings.has(id))
+    and @headings.all().to_list().all(((id, row)) => row.owner == chapter_owner and @bodies.has(id))
+    and @bodies.all().to_list().all(((id, row)) => row.owner == chapter_owner and @headings.has(id))
+    and @most_kept() <= ids.size
 }
 
 pub proof fn new_state_is_valid() { claim State {}.is_valid() }
 
-// These three check just the rows that changed, which at a start is all of them.
+// These two check just the rows that changed.
 fn rows_stay_paired(before: State, after: State) -> Bool {
   State { headings, bodies, .. } = after
   headings.all_changes(before.headings, (id, _, _) => headings.has(id) == bodies.has(id))
@@ -152,12 +154,6 @@ fn rows_stay_paired(before: State, after: State) -> Bool {
 fn rows_stay_the_books(before: State, after: State) -> Bool {
   after.headings.all_new_values(before.headings, row => row.owner, id => id == chapter_owner)
     and after.bodies.all_new_values(before.bodies, row => row.owner, id => id == chapter_owner)
-}
-
-fn kept_stay_written(before: State, after: State) -> Bool {
-  written = after.schedule.plan.chapter_ids.size
-  if written < before.schedule.plan.chapter_ids.size { return after.most_kept() <= written }
-  after.memberships.all_new_values(before.memberships, it => it.kept, kept => kept <= written)
 }
 
 fn has_same_past(before: Schedule, after: Schedule, now: Moment) -> Bool {

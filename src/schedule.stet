@@ -151,6 +151,16 @@ pub spec fn Schedule.is_sound(self) -> Bool {
     and @waits_for_start()
 }
 
+// Whether a new calendar leaves the releases that have happened after its start and out of its
+// breaks.
+pub spec fn Schedule.past_fits(self, calendar: Calendar, now: Moment) -> Bool {
+  every release in @releases[..@released(now)] {
+    calendar.starts_on is some(start)
+      and start <= release.day
+      and every pause in calendar.breaks { release.day < pause.first or pause.last < release.day }
+  }
+}
+
 // Whether the releases still to come are on the calendar's very next release days, at its time.
 pub spec fn Schedule.follows_calendar(self, now: Moment) -> Bool {
   past = @released(now)
@@ -185,6 +195,10 @@ pub fn Schedule.revised(self, plan: Plan, now: Moment) -> Schedule fails Shortfa
 
   claim if succeeds {
     result.dates_all_it_can() and result.follows_calendar(now) and result.keeps_rhythm(now)
+  }
+
+  claim if succeeds and is_in_order(@releases) and @past_fits(plan.calendar, now) {
+    result.is_sound()
   }
 
   var releases = @releases[..@released(now)].list()

@@ -28,6 +28,7 @@ fn State.most_kept(self) -> Size {
 
 pub fn State.move_reader(edit self, reader_id: Str, tier_id: Text?, now: Moment) {
   claim @reach_of(reader_id, now) >= old @reach_of(reader_id, now)
+  claim @membership(reader_id) == Membership { tier_id, kept: old @reach_of(reader_id, now) }
 
   @memberships.put(reader_id, Membership { tier_id, kept: @reach_of(reader_id, now) })
 }
@@ -49,6 +50,12 @@ pub fn State.reschedule(edit self, plan: Plan, now: Moment) {
 
   claim if succeeds {
     every id: Text { @membership(id).kept <= plan.chapter_ids.size }
+  }
+
+  claim if succeeds
+      and (old @schedule).is_sound()
+      and (old @schedule).past_fits(plan.calendar, now) {
+    @schedule.is_sound()
   }
 
   if not @keeps_chapters_out(plan, now) {

@@ -150,6 +150,13 @@ test "a draft has its text too, and no chapter is saved where nobody could unloc
   expect broken_rule("author", db => db.bodies.put("c1", body)) == rule
 }
 
+test "data in which a reader has kept a chapter that doesn't exist is refused" {
+  var db = State {}, tx = saved_state.fake_tx("author", saturday(), Role.author.rank())
+  db.memberships.put("pat", Membership { kept: 1 })
+  saved_state.run_rules(db, db, edit tx)
+  expect tx.broken_rule.map(rule => "{rule.text()}") == "the data is valid"
+}
+
 test "nobody loses a chapter that they had, or keeps one that they never had" {
   rule = "nobody loses a chapter that they had"
   expect broken_rule("author", db => db.memberships.put("pat", Membership { kept: 12 })) is none
