@@ -1,11 +1,12 @@
 // A scene begins on Monday, March 1, 2027, just after 09:00 UTC.
 import calls { CallError, Seen }
 import test_tabs { css, open_blank_tab }
-import server/scenarios { TestClient, wait }
+import server/scenarios { TestClient, anonymous, wait }
 import ./account { sign_in_by_form, signed_in }
-import ./calendar { clock, date }
+import ./calendar { clock, date, moment }
 import ./main { play }
 import ./queue { queued, write_chapters }
+import ./reading { last_open, wait_until }
 
 with scenarios, test_tabs
 
@@ -110,6 +111,41 @@ test "a serial can't start in the past, in no known zone, or a second time" {
     expect not author.open_tab("/desk/schedule").is_visible("Start on")
     expect start_on(author, "2027-04-01") fails e
       and e.message == "The serial has already begun. To pause it, plan a break."
+  })
+}
+
+test "a new time or zone that would skip today's chapter has to wait until that's out" {
+  play(() => {
+    author = under_way(3)
+    was = author.send(Server.planning.current()).rhythm
+    earlier = each(Rhythm { ..was, time: clock("08:00") }, Rhythm { ..was, zone: "Europe/Paris" })
+    wait_until("2027-03-05T08:30")
+    expect author.send(Server.planning.set_rhythm(Edit.of(was, earlier))) fails e
+      and e.message.starts_with("That would skip the release on 2027-03-05")
+
+    wait_until("2027-03-05T09:30")
+    _ = author.send(Server.planning.set_rhythm(Edit.of(was, earlier)))
+    expect last_open(anonymous()) == 2
+    expect anonymous().send(Server.reading.standing()).next == :until(moment("2027-03-09T08:00"))
+  })
+}
+
+test "today's release can still be brought forward, or be called off on purpose" {
+  play(() => {
+    author = under_way(3)
+    was = author.send(Server.planning.current()).rhythm
+    wait_until("2027-03-05T08:30")
+    (rhythm, next) = match each("sooner", "other days", "break") {
+      "sooner" => (Rhythm { ..was, time: clock("08:45") }, "2027-03-05T08:45")
+      "other days" => (Rhythm { ..was, time: clock("08:00"), days: [:monday] }, "2027-03-08T08:00")
+      else => {
+        take_break(author, "2027-03-05", "2027-03-05")
+        (Rhythm { ..was, time: clock("08:00") }, "2027-03-09T08:00")
+      }
+    }
+
+    _ = author.send(Server.planning.set_rhythm(Edit.of(was, rhythm)))
+    expect anonymous().send(Server.reading.standing()).next == :until(moment(next))
   })
 }
 
