@@ -35,9 +35,10 @@ pub State is saved_state.Stored {
     kept_rhythm = tx.keeps_rule("a release is on a chosen weekday, at the chosen time", is_on_time)
     proved require kept_rhythm
 
-    // No release day is passed over. This one is only proved.
+    // No release day is passed over, even if its time moves into the past. This is only proved.
     if not tx.skips_proof {
       proved require schedule == before.schedule or schedule.follows_calendar(tx.now)
+      proved require schedule == before.schedule or schedule.keeps_days_of(before.schedule, tx.now)
     }
 
     stay_in_place = schedule == before.schedule or before.keeps_chapters_out(schedule.plan, tx.now)

@@ -167,6 +167,15 @@ pub spec fn Schedule.follows_calendar(self, now: Moment) -> Bool {
   @plan.calendar.lists_in_turn(now, @releases[..past].last(), @releases[past..])
 }
 
+// Whether the next release comes no later than any day that an earlier schedule had promised, and
+// that's still a release day.
+pub spec fn Schedule.keeps_days_of(self, earlier: Schedule, now: Moment) -> Bool {
+  next = @releases.get(@released(now)) else return true
+  every promised in earlier.releases[earlier.released(now)..] {
+    if @plan.calendar.allows(promised.day) { next.day <= promised.day }
+  }
+}
+
 // ## Changing it
 
 // Returns the schedule for a new plan, or fails if some tier wouldn't have its lead.
