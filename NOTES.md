@@ -26,6 +26,7 @@ The promises:
 - The first release gives every tier its whole lead at once, so it takes the longest lead plus one chapter. Until then nobody has anything, and the start can be moved or cleared.
 - The queue "runs dry" on the first release day that has no chapter for the top tier. The chapters that other tiers haven't reached are then held back, with no date.
 - There's at most one release a day. Days are in the author's time zone, and readers see times in their own. A release keeps the day that it had when it went out, so if she changes her zone, the next release and any new break come on a later date than that.
+- A new time or zone is refused if a release that's still to come would then be in the past. She can wait until it's out, or plan a break for that day.
 - A break pauses every tier. Its dates and its note are public. It can't overlap another, begin in the past, or cover a day whose chapter is already out.
 - A start or a break can be at most five years away.
 - In the ten seconds before a release, a change that would hold it up, swap its chapters or take them from a reader is refused, since someone could open them while that change was being saved.

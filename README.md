@@ -22,6 +22,7 @@ For every change that the server can make (src/rules.stet):
 - A release that has happened is never changed, none is added in the past, and a chapter that's out keeps its number and still has a text.
 - Nothing is released in a break or before the start, and there's one release a day at most, in order.
 - Once there's a start, every release that the chapters are enough for has a date. Each of those to come is on the next chosen weekday that has room for it, at the chosen time in the author's zone. If the clocks skip that time, it's only proved that a release for that day stays on that day.
+- No change puts the next release later than a day that had a release to come, and is still a release day. So a new time or zone can't skip today's chapter.
 - Only an author changes the book, its schedule or anyone's tier, and only its reader moves a bookmark.
 
 For what a reader or a visitor is sent (src/reading.stet, src/privacy.stet):

@@ -50,13 +50,15 @@ fn ByHand.has_enough(self, free: Int) -> Bool {
 }
 
 fn ByHand.is_due(self) -> Bool {
-  if time.time_of_day(@wall_clock()).hour != @hour { return false }
-  today = @today()
+  time.time_of_day(@wall_clock()).hour == @hour and @owes_release_on(@today())
+}
+
+fn ByHand.owes_release_on(self, day: Date) -> Bool {
   @starts_on is some(start)
-    and today >= start
-    and (@last_day is not some(last) or today > last)
-    and @days.has(Weekday.all[today.weekday() - 1])
-    and not @breaks.any(((first, last)) => first <= today <= last)
+    and day >= start
+    and (@last_day is not some(last) or day > last)
+    and @days.has(Weekday.all[day.weekday() - 1])
+    and not @breaks.any(((first, last)) => first <= day <= last)
 }
 
 // Nothing is ever taken back.
@@ -82,6 +84,13 @@ pub fn ByHand.accepts(self, changed: ByHand) -> Bool {
     and changed.titles[..out] == @titles[..out]
     and (@free == 0 or changed.starts_on == @starts_on)
     and (changed.starts_on is none or changed.has_enough(max(@free, 1)))
+    and not @loses_a_day_in(changed)
+}
+
+fn ByHand.loses_a_day_in(self, changed: ByHand) -> Bool {
+  (were, are) = (@future().0.map(it => it.today()), changed.future().0.map(it => it.today()))
+  last = are.last() else return false
+  were.any(day => day < last and changed.owes_release_on(day) and not are.has(day))
 }
 
 pub fn ByHand.has_room_for_break(self, first: Date, last: Date) -> Bool {

@@ -64,7 +64,9 @@ fn Calendar.is_usual_day(self, day: Date) -> Bool {
   @days.any(weekday => Int(weekday) + 1 == day.weekday())
 }
 
-fn Calendar.is_release_day(self, day: Date) -> Bool {
+pub fn Calendar.is_release_day(self, day: Date) -> Bool {
+  claim result == @allows(day)
+
   @starts_on is some(start)
     and day >= start
     and @is_usual_day(day)

@@ -4,6 +4,7 @@
 // lead is 3 has n + 3. So a lead is counted in whole chapters, and no break or change of rhythm can
 // wear it down. Everything is read from the list of releases and the clock, so nothing has to run
 // when a release is due.
+import time { Date }
 import ./calendar { Calendar, Release, is_in_order, lists_agree, only_one_is_next }
 
 pub type TierName = Text
@@ -224,6 +225,15 @@ pub fn Schedule.revised(self, plan: Plan, now: Moment) -> Schedule fails Shortfa
   }
 
   Schedule { plan, releases }
+}
+
+// A day that has a release to come, and would lose it only because its new time has already passed.
+pub fn Schedule.day_skipped_by(self, revised: Schedule, now: Moment) -> Date? {
+  claim (result is none) == revised.keeps_days_of(self, now)
+
+  next = try revised.releases.get(revised.released(now))
+  coming = @releases[@released(now)..]
+  coming.first_where(it => it.day < next.day and revised.plan.calendar.is_release_day(it.day))?.day
 }
 
 // Lowering or removing a tier is a move down for everyone in it, so they keep what they have.

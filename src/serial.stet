@@ -48,6 +48,7 @@ pub fn State.reschedule(edit self, plan: Plan, now: Moment) {
     @schedule.follows_calendar(now) and @schedule.keeps_rhythm(now)
   }
 
+  claim if succeeds { @schedule.keeps_days_of(old @schedule, now) }
   claim if succeeds {
     every id: Text { @membership(id).kept <= plan.chapter_ids.size }
   }
@@ -64,6 +65,13 @@ pub fn State.reschedule(edit self, plan: Plan, now: Moment) {
 
   revised = @schedule.revised(plan, now) catch shortfall {
     fail calls.invalid(explain(shortfall, plan))
+  }
+
+  if @schedule.day_skipped_by(revised, now) is some(day) {
+    fail calls.invalid(
+      "That would skip the release on {day}, since its new time has already passed. Wait until "
+        + "it's out, or plan a break for that day."
+    )
   }
 
   @carry_readers_over(plan, now)

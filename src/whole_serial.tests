@@ -85,6 +85,18 @@ test "they agree when a release day comes round again, or the clocks move across
   ])
 }
 
+test "they agree when a new time or zone has already passed on a release day" {
+  compare([
+    Turn { pause: none, step: :set_hour(:eleven_at_night) },
+    Turn { pause: :day, step: :set_hour(:nine) },
+    Turn { pause: none, step: :set_place(:kiritimati) },
+    Turn { pause: none, step: :set_place(:honolulu) },
+    Turn { pause: :morning, step: :set_hour(:midnight) },
+    Turn { pause: none, step: :add_break(0, 0) },
+    Turn { pause: none, step: :set_hour(:midnight) },
+  ])
+}
+
 fn compare(turns: [Turn]) {
   play(() => {
     var author = signed_in("author"), clients = [anonymous(), joined("ann"), joined("bo")]
