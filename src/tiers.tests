@@ -1,11 +1,11 @@
 import test_tabs { css, role }
-import server/scenarios { TestClient, wait }
+import server/scenarios { TestClient, anonymous, wait }
 import ./account { joined, signed_in }
 import ./main { play }
 import ./people { id_of, invited }
 import ./planning { start_on }
 import ./queue { queued, write_chapters }
-import ./reading { last_open }
+import ./reading { last_open, supporter, wait_until }
 
 with scenarios, test_tabs
 
@@ -112,6 +112,23 @@ test "a finished book can be reopened only with enough chapters to restore each 
     write_chapters(author, 12, 12)
     tab.click("Reopen the book")
     expect tab.is_visible("Mark as finished")
+  })
+}
+
+test "taking a chapter back from a finished book doesn't end it early, or wear down a lead" {
+  play(() => {
+    author = serial_of(12)
+    cy = supporter(author, "cy", "Patron")
+    author.send(Server.planning.set_finished(true))
+    wait_until("2027-03-02T10:00")
+    take_out_ending = Server.queue.take_out(queued(author)[0].id)
+    expect author.send(take_out_ending) fails e and e.message.contains("Reopen it first")
+
+    author.send(Server.planning.set_finished(false))
+    author.send(take_out_ending)
+    wait_until("2027-03-16T10:00")
+    expect [anonymous(), cy].map(last_open) == [1, 11]
+    expect cy.send(Server.reading.standing()).next == :no_date
   })
 }
 
