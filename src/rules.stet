@@ -41,6 +41,13 @@ pub State is saved_state.Stored {
       proved require schedule == before.schedule or schedule.keeps_days_of(before.schedule, tx.now)
     }
 
+    // The leads may run out in a finished book, so it has to be the whole book that she finished.
+    if not tx.skips_proof {
+      proved require if before.schedule.plan.is_finished and schedule.plan.is_finished {
+        every id in before.schedule.plan.chapter_ids { schedule.plan.chapter_ids.has(id) }
+      }
+    }
+
     stay_in_place = schedule == before.schedule or before.keeps_chapters_out(schedule.plan, tx.now)
     kept_numbers = tx.keeps_rule("a chapter that's out keeps its number", stay_in_place)
     proved require kept_numbers

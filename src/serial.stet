@@ -40,6 +40,7 @@ pub fn State.forget_reader(edit self, reader_id: Str) {
 
 // Saves a new plan, and works out every date that's still to come.
 pub fn State.reschedule(edit self, plan: Plan, now: Moment) {
+  claim if succeeds { identical(@schedule.plan, plan) }
   claim if succeeds {
     every id: Text { @reach_of(id, now) >= old @reach_of(id, now) }
   }
