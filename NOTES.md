@@ -33,7 +33,7 @@ The promises:
 - A move up, or a longer lead, opens chapters at once, and so can't be undone. After a move down, the next chapter comes when the new tier reaches it.
 - Someone who joins a tier gets what it has that day, and not what it had before it was lowered.
 - A chapter counts as out once the top tier has reached it, even if nobody is in that tier. It can still be corrected, and readers see the correction.
-- A chapter that's added to a finished book opens at once to any tier that it's owed to. The book can be reopened only if there are enough chapters for every lead.
+- A chapter that's added to a finished book opens at once to any tier that it's owed to. None can be taken out until the book is reopened, which takes enough chapters for every lead, or no start.
 - Anyone may learn the date on which a later chapter opens for them, but nothing else about it.
 - In a chapter, each line is a paragraph, `*stars*` make italics and `* * *` breaks a scene. It can have up to 120,000 characters.
 - A lead is 1 to 999 chapters. No two tiers share a name, and none is called Free.

@@ -17,7 +17,7 @@ Open http://127.0.0.1:8081 and sign in with those, and the desk lists what to do
 
 ## What's proved
 For every change that the server can make (src/rules.stet):
-- From the first release on, each tier is exactly its lead ahead of free readers, unless it has the whole of a finished book.
+- From the first release on, each tier is exactly its lead ahead of free readers, unless it has the whole of a finished book. No chapter leaves a book while it's marked as finished.
 - No reader loses a chapter that they have when the change begins, whether they're moved or their tier is lowered or removed. Nor do they keep one that they never had. This leaves out someone whose name and tier are both deleted, and the one function for that is only called once their invitation has been withdrawn.
 - A release that has happened is never changed, none is added in the past, and a chapter that's out keeps its number and still has a text.
 - Nothing is released in a break or before the start, and there's one release a day at most, in order.

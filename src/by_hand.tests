@@ -82,6 +82,7 @@ pub fn ByHand.accepts(self, changed: ByHand) -> Bool {
   out = max(@free, reaches.max() else 0)
   changed.titles.size >= out
     and changed.titles[..out] == @titles[..out]
+    and (not changed.is_finished or @titles.all(title => changed.titles.has(title)))
     and (@free == 0 or changed.starts_on == @starts_on)
     and (changed.starts_on is none or changed.has_enough(max(@free, 1)))
     and not @loses_a_day_in(changed)

@@ -42,6 +42,10 @@ pub fn append(edit db: State, id: Str, now: Moment) {
 // Makes a queued chapter a draft again.
 export mutation take_out(_: Staff, edit db: State, edit tx: Tx, id: Text) {
   var plan = copy db.schedule.plan
+  if plan.is_finished and plan.chapter_ids.has(id) {
+    fail calls.invalid("The book is marked as finished. Reopen it first, under Schedule.")
+  }
+
   plan.chapter_ids.retain(other => other != id)
   db.reschedule(plan, tx.now)
 }
