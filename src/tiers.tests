@@ -186,6 +186,32 @@ test "the author sees what each move would do, and who can read how far" {
   })
 }
 
+test "a supporter isn't made a free reader because the tier that was picked is renamed or removed" {
+  play(() => {
+    author = serial_of(14)
+    (cy, patron) = (supporter(author, "cy", "Friend"), tier_named(author, "Patron"))
+    tab = author.open_tab("/desk/readers")
+    tab.click("Change the tier of cy@example.com")
+    tab.click(role(:radio, "Patron"))
+    is_renamed = each(true, false)
+    if is_renamed {
+      renaming = Edit.of(patron.terms, Terms { ..patron.terms, name: "Muse" })
+      _ = author.send(Server.tiers.update(patron.id, renaming))
+    } else {
+      author.send(Server.tiers.remove(Seen.of(patron)))
+    }
+
+    // The first press is stopped, since the tiers have changed.
+    for _ in 0..2 {
+      wait(5s)
+      tab.click("Move")
+    }
+
+    expect cy.send(Server.reading.standing()).tier_name
+      == if is_renamed { "Muse" } else { "Friend" }
+  })
+}
+
 test "an invitation can be withdrawn from someone who was already given a tier" {
   play(() => {
     author = serial_of(14)
