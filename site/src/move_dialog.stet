@@ -19,7 +19,7 @@ pub view MoveDialog(person: Person, tiers: List<ListedTier>, ladder: List<Rung>,
       }
     >
       <h2>"{person.name}'s tier"</h2>
-      for rung in ladder key rung.name {
+      for rung in ladder key (rung.tier_id else "") {
         <label class="choice">
           <input
             type="radio"
@@ -27,6 +27,7 @@ pub view MoveDialog(person: Person, tiers: List<ListedTier>, ladder: List<Rung>,
             aria-label={rung.name}
             value={rung.tier_id else ""}
             checked={rung.tier_id == person.tier_id}
+            required
           />
           <span>
             <strong>{rung.name}</strong>
