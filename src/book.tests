@@ -24,6 +24,25 @@ test "the author fills in the title page, and a visitor sees it" {
   })
 }
 
+test "a blurb outlasts Escape and a reload, until it's saved or canceled" {
+  play(() => {
+    tab = signed_in("author").open_tab("/")
+    tab.click("Edit title page")
+    tab.type("Blurb", "A map of a drowned country.")
+    if each(true, false) { tab.press("escape") } else { tab.reload() }
+    tab.click("Edit title page")
+    expect tab.value("Blurb") == "A map of a drowned country."
+    tab.click("Save")
+
+    tab.click("Edit title page")
+    tab.type("Blurb", "A second thought.")
+    tab.click("Cancel")
+    expect not tab.screen().contains("A second thought.")
+    tab.click("Edit title page")
+    expect tab.value("Blurb") == "A map of a drowned country."
+  })
+}
+
 test "a reader can't edit the title page" {
   play(() => {
     ann = joined("ann")
