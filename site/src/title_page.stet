@@ -1,4 +1,5 @@
 // The book's title, author and blurb, and the author's form for them.
+import drafts
 import editing { Draft }
 import icons { Icon }
 import widgets/dialog { Dialog }
@@ -38,11 +39,20 @@ view TitlePageForm(page: TitlePage, on.close) {
       }
     >
       <h2>"Title page"</h2>
+      <drafts.Autosave name="title page"/>
       <Field label="Title" value={edit @draft.title} required/>
       <Field label="Pen name" value={edit @draft.pen_name}/>
       <TextArea label="Blurb" value={edit @draft.blurb} rows="5"/>
       <footer>
-        <button type="button" on.click={on.close()}>"Cancel"</button>
+        <button
+          type="button"
+          on.click={
+            form.reset()
+            on.close()
+          }
+        >
+          "Cancel"
+        </button>
         <button class="primary">"Save"</button>
       </footer>
     </form>
