@@ -26,14 +26,15 @@ For every change that the server can make (src/rules.stet):
 - Only an author changes the book, its schedule or anyone's tier, and only its reader moves a bookmark.
 
 For what a reader or a visitor is sent (src/reading.stet, src/privacy.stet):
-- They're given a chapter if their tier has reached it or they've kept it, and not otherwise. Its title, text and note are those saved under that number, and their list of contents has just those chapters. Besides the two functions that do this, only one that takes an author can look inside a saved chapter.
+- They're given a chapter if their tier has reached it or they've kept it, and not otherwise. Its title, text and note are those saved under that number, and their list of contents has just those chapters. Besides the two queries that do this, only a function that takes an author can look inside a saved chapter.
 - Unless the author changes something, a chapter opens at the very time that they were told, and one with no date stays shut. Each release after the first gives a tier one more chapter, until it has them all, and time takes none away.
 - No answer to any of their seven queries, not even a refusal, depends on what's in a draft or a locked chapter, or on another reader's name, tier or bookmark. That covers the queries listed in privacy.stet, and not mutations or how long a reply takes.
 
-For the author (src/schedule.stet, src/desk.stet):
+For the author (src/schedule.stet, src/serial.stet, src/desk.stet):
 - The day that the desk says her queue runs dry is the first release day to come after the last dated one, and by then the top tier has every chapter. The count of days until then, the count of releases left and the next one's day are right too.
 - If the dates to come are still those that the scheduler would give, one more chapter is dated for that very day, and moves no other.
-- The scheduler turns a plan down only if it has too few chapters.
+- Working out the dates fails only if there are too few chapters. A change can still be refused by one of the other rules.
+- Saving a new plan leaves every reader in their tier, unless that tier is removed. A chapter only counts as out if the top tier has reached it, or someone has kept it.
 
 The proofs are about calls that end without a panic. They trust Stet's store, its accounts, its table of time zones, and the server's clock. If that's set back, the latest chapters close until it catches up.
 

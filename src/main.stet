@@ -16,6 +16,7 @@ import server/saved_state
 import ./access
 import ./people
 import ./privacy
+import ./reading
 import ./routes
 import ./state { database }
 
@@ -25,6 +26,10 @@ claim never uses private_rows.read_as except [
   access.open_headings,
   access.open_chapter,
 ]
+
+// Two of those trust their caller to say who's asking, and when. These callers are proved to.
+claim never uses access.open_headings except [reading.contents]
+claim never uses access.open_chapter except [reading.chapter]
 
 // An account is only removed by withdrawing its invitation, which fails once it has been accepted.
 claim never uses members.remove_account except [members.withdraw_invitation]

@@ -14,6 +14,8 @@ pub fn State.reach_of(self, reader_id: Str, now: Moment) -> Size {
 // How many chapters someone may have read. They're the first ones, and can't be moved or withdrawn.
 pub fn State.chapters_out(self, now: Moment) -> Size {
   claim every id: Text { @reach_of(id, now) <= result }
+  claim result == @schedule.reach(@schedule.plan.top_lead(), now)
+    or any id: Text { @membership(id).kept == result }
 
   max(@most_kept(), @schedule.reach(@schedule.plan.top_lead(), now))
 }
@@ -22,6 +24,8 @@ fn State.most_kept(self) -> Size {
   claim every id: Text {
     if @memberships.row(id) is some(theirs) { theirs.kept <= result }
   }
+
+  claim result == 0 or any id: Text { @membership(id).kept == result }
 
   @memberships.all().values().max_by(membership => membership.kept)?.kept else 0
 }
@@ -43,6 +47,14 @@ pub fn State.reschedule(edit self, plan: Plan, now: Moment) {
   claim if succeeds { identical(@schedule.plan, plan) }
   claim if succeeds {
     every id: Text { @reach_of(id, now) >= old @reach_of(id, now) }
+  }
+
+  // Everyone stays in their tier, or is a free reader if it's gone.
+  claim if succeeds {
+    every id: Text {
+      @membership(id).tier_id == old @membership(id).tier_id
+        or (@membership(id).tier_id is none and plan.tier(old @membership(id).tier_id) is none)
+    }
   }
 
   claim if succeeds {
