@@ -25,7 +25,7 @@ test "each route keeps users apart" with scenarios {
 // a secret, and fails if any route then sends an outsider something different.
 test "only an author can tell what a reader's email address is" with scenarios {
   set_time_limit(5m)
-  two_worlds.run(play, worlds => {
+  two_worlds.run(play_under_way, worlds => {
     (author, (bo, _)) = (signed_in("author"), invited("bo"))
     _ = worlds.secretly_either(
       owner: author,
@@ -107,7 +107,11 @@ test "nobody can tell where another reader's bookmark is, not even an author" wi
 // have four.
 fn play_under_way(scene: fn()) {
   play(() => {
-    _ = serial_of(11)
+    author = serial_of(11)
+
+    // The tests can't make up these two calls, and copy them from here.
+    author.send(Server.queue.move(queued(author)[10].id, none))
+    _ = invited("di")
     wait(25h)
     scene()
   })
