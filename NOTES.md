@@ -3,8 +3,13 @@
 ## Open questions
 - **What should happen when the queue runs dry?** Either free readers wait, or supporters lose their lead. The brief says that the lead is kept, so everyone waits until another chapter is queued.
 - **How do free readers ever get the last ten chapters?** Nobody can be ten ahead at the end of a book. Once the author marks it as finished, a tier that has every chapter counts as keeping its lead, and the others catch up.
+- **May she add chapters to a finished book?** She may, since that's how she writes enough to reopen it. Until she does, supporters get each at once, even in a break, and free readers can be less than the promised lead behind. The alternative is to hold new chapters back until there are enough for every lead, which would rule out a lone epilogue.
 - **Are three, ten and two a week fixed?** They're taken as this novelist's choices. She sets her own tiers, and her own release days, which start as Tuesday and Friday.
 - **Does a free reader need an account?** Not to read. An account keeps their place, and lets the author put them in a tier.
+- **Should a disabled reader keep their chapters?** They can't sign in, so they have only the free ones meanwhile. A supporter who has lapsed should be moved to Free instead.
+- **May readers tell how much she has written?** By asking for later chapters' dates, anyone can work out the length of her queue, and where a finished book ends. The alternative is to date only a reader's next chapter.
+- **Should her changes be refused if the server's clock has gone back?** They aren't, so one that's made then can break promises 4 to 6. Refusing them would lock her out for a while after a fast clock was put right.
+- **Are ten seconds enough before a release?** A save that stalls for longer can still swap a chapter that a supporter has just opened. A longer guard would make that rarer, and leave her less time to call a chapter back.
 
 ## Rules that always hold
 Who may do what:
@@ -19,7 +24,7 @@ The promises:
 4. Nobody loses a chapter that they already had, whether they move to a lower tier, or their tier is lowered or removed.
 5. A chapter that anyone has been given keeps its number, and can't be withdrawn or deleted.
 6. The past is never rescheduled. A release that has happened stays, and one that was missed isn't made up.
-7. Nothing is released on a day of a planned break, or before the start.
+7. No release falls on a day of a planned break, or before the start.
 8. From the start on, each release day that isn't in a break has a release, for as long as there are chapters for it.
 
 ## Other rules that someone would notice
@@ -39,4 +44,5 @@ The promises:
 - A lead is 1 to 999 chapters. No two tiers share a name, and none is called Free.
 - A bookmark is the last chapter that was opened.
 - An author sees the front page as her own tier does, and reads the rest in the editor. She can make another author, who can do all that she can, even disable her.
+- A sign-in lasts 30 days. A supporter then reads as a visitor, even partway through a chapter, until they sign in again.
 - A disabled account can't sign in, so it reads as a visitor. Its tier and its chapters are there again once it's enabled.

@@ -18,9 +18,9 @@ Open http://127.0.0.1:8081 and sign in with those, and the desk lists what to do
 ## What's proved
 For every change that the server can make (src/rules.stet):
 - From the first release on, each tier is exactly its lead ahead of free readers, unless it has the whole of a finished book. No chapter leaves a book while it's marked as finished.
-- No reader loses a chapter that they have when the change begins, whether they're moved or their tier is lowered or removed. Nor do they keep one that they never had. This leaves out someone whose name and tier are both deleted, and the one function for that is only called once their invitation has been withdrawn.
+- No reader loses a chapter that they have when the change begins, whether they're moved or their tier is lowered or removed. Nor do they keep one that they never had. This leaves out someone whose name and tier are both deleted, and the one function for that is only called once their invitation has been withdrawn. It says nothing of signing in, so disabling an account does shut its owner out of their early chapters.
 - A release that has happened is never changed, none is added in the past, and a chapter that's out keeps its number and still has a text.
-- Nothing is released in a break or before the start, and there's one release a day at most, in order.
+- No release falls in a break or before the start, and there's one a day at most, in order. A move up, a longer lead or a chapter that's added to a finished book isn't a release, and can open chapters in a break.
 - Once there's a start, every release that the chapters are enough for has a date. Each of those to come is on the next chosen weekday that has room for it, at the chosen time in the author's zone. If the clocks skip that time, it's only proved that a release for that day stays on that day.
 - No change puts the next release later than a day that had a release to come, and is still a release day. So a new time or zone can't skip today's chapter.
 - Only an author changes the book, its schedule or anyone's tier, and only its reader moves a bookmark.
@@ -36,7 +36,7 @@ For the author (src/schedule.stet, src/serial.stet, src/desk.stet):
 - Working out the dates fails only if there are too few chapters. A change can still be refused by one of the other rules.
 - Saving a new plan leaves every reader in their tier, unless that tier is removed. A chapter only counts as out if the top tier has reached it, or someone has kept it.
 
-The proofs are about calls that end without a panic. They trust Stet's store, its accounts, its table of time zones, and the server's clock. If that's set back, the latest chapters close until it catches up.
+The proofs are about calls that end without a panic. They trust Stet's store, its accounts, its table of time zones, and the server's clock. If that's set back past a release, its chapters close until the clock catches up, and a change that the author makes meanwhile treats it as still to come. That can take a chapter away for good, or make up releases that were missed.
 
 ## What's checked as it runs
 A change that breaks one of these isn't saved:
@@ -52,7 +52,9 @@ A new build also checks the data that it starts with: the leads, the order of th
 - That only an author can call the author's queries, which show drafts, readers' names and their addresses, or can give anyone a role.
 - That a reader's mutations give nothing away either, and that not even an author sees a bookmark. These tests change a secret, and check that no reply to an outsider differs.
 - All that the screens show, and what happens with an out-of-date screen, people acting at once or just as a release is due, a lost reply or a crash.
-- A book of 1,500 chapters and 200 supporters, on the built server. Many people reading at once hasn't been measured.
+- A book of 1,500 chapters and 200 supporters, on the built server.
+
+Many readers at once were only measured by hand, on an eight-core machine. With that book, 2,000 open front pages and 20 bookmarks a second, the server used under one core and about 450 MB, and sent a chapter within 70 ms. That rose to 400 ms while one account flooded it with bookmarks.
 
 ## Finding your way
 - src/calendar.stet finds release days, and src/schedule.stet says who has which chapters when. Start with those.
@@ -62,7 +64,7 @@ A new build also checks the data that it starts with: the leads, the order of th
 The page uses Stet's look, data table, sortable list, dialogs, menus, tabs, combobox, toasts and tooltips. It leaves out `panes`, since a preview in a tab gets a reader's full width and works on a phone, `uploads`, since chapters are typed or pasted, and `shortcuts`, so that the keys scroll as usual while someone reads. It also leaves out `relative_time`, which calls Tuesday morning "in 2 days" on Saturday afternoon.
 
 ## Putting it online
-Stet's pages are experimental.
+Stet's pages are experimental. Chapters open by the server's clock, so keep that right.
 
 For a hosting service, run `stet release --verify --target x86_64-linux-gnu` and then `stet deploy docker`, which adds a Dockerfile and out/backup. Ship everything in out/, and give it these settings. `stet doc DEPLOY BACKUPS` has the rest.
 - HOST=0.0.0.0 serves other machines, and PORT is 8080 by default. HOSTS lists the names that people call it by, separated by commas, such as notes.example.com or a router's nas.lan or nas.fritz.box. The server refuses any other, apart from an address or a local name such as localhost.
