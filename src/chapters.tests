@@ -6,6 +6,8 @@ import ./queue
 
 with scenarios, test_tabs
 
+const note_field = "A note to your readers (optional)"
+
 pub fn draft(author: TestClient, title: Title) -> Entry {
   author.send(Server.chapters.add(Manuscript { title, text: "The text of {title}." }, false))
   copy (author.send(Server.queue.shelves()).drafts.last() else panic("it wasn't saved"))
@@ -49,6 +51,45 @@ test "a chapter survives a reload, and is saved once whatever the network does" 
     tab.click("Save as a draft")
     wait(45s)
     expect author.send(Server.queue.shelves()).drafts.map(it => it.title) == ["Low Tide"]
+  })
+}
+
+test "the editor asks before it discards changes, and not if there are none" {
+  play(() => {
+    author = signed_in("author")
+    written = Manuscript { title: "Ebb", text: "The sea left.", note: "Thanks." }
+    author.send(Server.chapters.add(written, false))
+    tab = author.open_tab("/desk/chapters")
+    tab.click("Ebb")
+    tab.type(note_field, "See you on Friday.")
+    tab.click("Discard changes")
+    tab.click("Keep writing")
+    expect tab.value(note_field) == "See you on Friday."
+
+    tab.click("Discard changes")
+    tab.click("Yes, discard")
+    expect tab.address() == "/desk/chapters"
+    tab.click("Ebb")
+    expect tab.value(note_field) == "Thanks."
+    tab.click("Discard changes")
+    expect tab.address() == "/desk/chapters" and tab.count(css("dialog")) == 0
+  })
+}
+
+test "the editor asks before it discards typing that it has brought back" {
+  play(() => {
+    tab = signed_in("author").open_tab("/desk/chapters/new")
+    tab.type("Text", "The sea left.")
+    tab.reload()
+    tab.click("Discard")
+    tab.click("Keep writing")
+    expect tab.value("Text") == "The sea left."
+
+    tab.click("Discard")
+    tab.click("Yes, discard")
+    expect tab.value("Text") == ""
+    tab.reload()
+    expect tab.value("Text") == ""
   })
 }
 
