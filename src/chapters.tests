@@ -93,6 +93,41 @@ test "the editor asks before it discards typing that it has brought back" {
   })
 }
 
+type Detour = stayed | reloaded | came_back | opened_another_tab | deleted_elsewhere
+
+// This finds the buttons on the screen, so it covers Stet's own, and any that are added later.
+test "no button in the editor loses her writing, unless she says yes" {
+  set_time_limit(5m)
+  play(() => {
+    author = signed_in("author")
+    (entry, is_new) = (draft(author, "Ebb"), each(true, false))
+    address: Text = "/desk/chapters/{if is_new { "new" } else { entry.id }}"
+    var tab = author.open_tab(address)
+    tab.type("Title", each("Flood", ""))  // With no title, it can't be saved.
+    tab.type("Text", "It came back.")
+    match each(Detour.all) {
+      :stayed => {}
+      :reloaded => tab.reload()
+      :came_back => {
+        tab.click("Schedule")
+        tab.back()
+      }
+      :opened_another_tab => tab = author.open_tab(address)
+      :deleted_elsewhere => author.send(Server.chapters.delete(Seen.of(entry)))
+    }
+
+    wait(5s)
+    tab.click(css("main button", text: each(tab.texts(css("main button")))))
+    if tab.count(css("dialog")) > 0 { tab.press("escape") }
+
+    shelves = author.send(Server.queue.shelves())
+    entries = shelves.drafts + shelves.queued.map(placed => placed.entry)
+    texts = entries.map(it => author.send(Server.chapters.manuscript(it.id)).text)
+    tab.visit(address)
+    expect texts.has("It came back.") or tab.screen().contains("It came back.")
+  })
+}
+
 test "an out-of-date screen can't overwrite or delete newer work" {
   play(() => {
     author = signed_in("author")
