@@ -26,6 +26,7 @@ The promises:
 6. The past is never rescheduled. A release that has happened stays, and one that was missed isn't made up.
 7. No release falls on a day of a planned break, or before the start.
 8. From the start on, each release day that isn't in a break has a release, for as long as there are chapters for it.
+9. The author's unsaved writing in the chapter editor is only thrown away once she has confirmed it.
 
 ## Other rules that someone would notice
 - The first release gives every tier its whole lead at once, so it takes the longest lead plus one chapter. Until then nobody has anything, and the start can be moved or cleared.
@@ -41,6 +42,7 @@ The promises:
 - A chapter that's added to a finished book opens at once to any tier that it's owed to. None can be taken out until the book is reopened, which takes enough chapters for every lead, or no start.
 - Anyone may learn the date on which a later chapter opens for them, but nothing else about it.
 - In a chapter, each line is a paragraph, `*stars*` make italics and `* * *` breaks a scene. It can have up to 120,000 characters.
+- "Discard changes" asks first if anything differs from the saved chapter. So does "Discard", beside typing that the editor has brought back. Unsaved typing is kept on that device alone, for six months from when it was last opened.
 - A lead is 1 to 999 chapters. No two tiers share a name, and none is called Free.
 - A bookmark is the last chapter that was opened.
 - An author sees the front page as her own tier does, and reads the rest in the editor. She can make another author, who can do all that she can, even disable her.

@@ -76,6 +76,23 @@ test "the editor asks before it discards changes, and not if there are none" {
   })
 }
 
+test "any difference from the saved chapter is a change, and one that's typed back isn't" {
+  play(() => {
+    author = signed_in("author")
+    tab = author.open_tab("/desk/chapters/{draft(author, "Ebb").id}")
+    field = each("Title", "Text", note_field)
+    saved = tab.value(field)
+    tab.type(field, each(" ", "{saved} "))
+    if each(true, false) { tab.reload() }
+    tab.click("Discard changes")
+    tab.click("Keep writing")
+
+    tab.type(field, saved)
+    tab.click("Discard changes")
+    expect tab.address() == "/desk/chapters"
+  })
+}
+
 test "the editor asks before it discards typing that it has brought back" {
   play(() => {
     tab = signed_in("author").open_tab("/desk/chapters/new")

@@ -9,6 +9,7 @@ import ../../src/chapters { Manuscript }
 import ../../src/desk
 import ../../src/queue
 import ./chapter_text { ChapterText }
+import ./discarding { confirm_discard }
 import ./layout { Field, Layout, TextArea }
 import ./runway { RunwayNote }
 
@@ -63,6 +64,7 @@ view EditChapter(id: Text) at "/desk/chapters/{id}" in Layout {
       <button
         type="button"
         on.click={
+          if @draft.value() != @saved and not await confirm_discard() { return }
           form.reset()
           router.push("/desk/chapters")
         }

@@ -7,6 +7,7 @@ import widgets/dialog
 import widgets/toasts
 import widgets/tooltips
 import ../../src/account { Me }
+import ./discarding { DiscardGuard }
 import ./sign_in { SignInAgain }
 
 // Goes around every screen.
@@ -24,6 +25,7 @@ pub view Layout(children: view()) {
     <TopBar me={@me}/>
     <main class="flow">children() <drafts.UnsavedDrafts/></main>
   </div>
+  <DiscardGuard/>
   <dialog.ConfirmDialog/>
   <toasts.ToastList/>
   <tooltips.Tooltips/>
