@@ -1,10 +1,12 @@
 // Scenes get their users from `joined`, `signed_in` and `join_by_form`, and from people.tests.
 import test_tabs { BrowserTab, open_tab }
 import server/scenarios {
-  Checkpoint, Reply, TestClient, anonymous, as_user, becomes_true, checkpoint, last_as_reply,
+  Checkpoint, Reply, TestClient, anonymous, as_user, becomes_true, checkpoint, last_as_reply, wait,
 }
 import ./main { play }
 import ./people { invited }
+import ./reading { last_open, supporter, wait_until }
+import ./tiers { serial_of }
 
 // `Server.FILE.NAME(…)` makes the call that the page would. A client's `send` sends it and returns
 // the result, or fails as it would on the page. `post_call` returns the whole reply.
@@ -78,5 +80,44 @@ test "nobody joins without the code that was mailed to their address" with scena
     refusal = if anyone_may_join { "That code is wrong" } else { "You need an invitation" }
     expect post_join("bo", code).contains(refusal)
     expect anonymous().send(Server.account.sign_in("bo@example.com", "a-password")) fails _
+  })
+}
+
+fn is_signed_in(reader: TestClient) -> Bool { reader.send(Server.account.me()) is not none }
+
+test "a supporter who visits every week stays signed in for a year" with scenarios {
+  play(() => {
+    cy = supporter(serial_of(30), "cy", "Patron")
+    visit_weekly(cy, 4)
+    wait_until("2027-04-01T12:00")
+    expect last_open(cy) == 19
+    visit_weekly(cy, 43)
+    wait_until("2028-02-01T12:00")
+    expect is_signed_in(cy)
+    visit_weekly(cy, 5)
+    wait_until("2028-03-08T12:00")
+    expect not is_signed_in(cy)
+  })
+}
+
+fn visit_weekly(reader: TestClient, weeks: Int) {
+  for _ in 0..weeks {
+    wait(168h)
+    _ = reader.send(Server.reading.standing())
+  }
+}
+
+test "a reader is signed in after 80 days away, and loses nothing else after 100" with scenarios {
+  play(() => {
+    author = serial_of(30)
+    (bo, cy) = (supporter(author, "bo", "Friend"), supporter(author, "cy", "Patron"))
+    wait_until("2027-03-02T10:00")
+    cy.send(Server.reading.set_bookmark(7))
+    wait_until("2027-05-20T10:00")
+    expect is_signed_in(bo)
+    wait_until("2027-06-09T10:00")
+    expect not is_signed_in(cy)
+    standing = signed_in("cy").send(Server.reading.standing())
+    expect standing.tier_name == "Patron" and standing.bookmark == 7
   })
 }
