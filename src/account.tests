@@ -1,7 +1,8 @@
 // Scenes get their users from `joined`, `signed_in` and `join_by_form`, and from people.tests.
 import test_tabs { BrowserTab, open_tab }
 import server/scenarios {
-  Checkpoint, Reply, TestClient, anonymous, as_user, becomes_true, checkpoint, last_as_reply, wait,
+  Checkpoint, Reply, TestClient, anonymous, as_user, becomes_true, checkpoint, last_as_reply, kill,
+  power_loss, start, wait,
 }
 import ./main { play }
 import ./people { invited }
@@ -119,5 +120,49 @@ test "a reader is signed in after 80 days away, and loses nothing else after 100
     expect not is_signed_in(cy)
     standing = signed_in("cy").send(Server.reading.standing())
     expect standing.tier_name == "Patron" and standing.bookmark == 7
+  })
+}
+
+table Absence | days: Int {
+  day         | 1
+  month       | 31
+  just_short  | 89
+  just_over   | 91
+}
+
+type Outage = crash | power_cut
+data Visit { after: Absence, outage: Outage? }
+type Visits = List<Visit> where it.size <= 8
+
+test "a sign-in ends at a year, or after 90 days unused, and no sooner" (visits: Visits)
+    with scenarios {
+  set_time_limit(2m)
+  expect_sign_in_to_last(visits)
+}
+
+// Generated visits seldom keep one going for so long.
+test "a sign-in outlasts restarts, up to the last day of its year" with scenarios {
+  outage = each(none, some(Outage.crash), some(Outage.power_cut))
+  absences = List.filled(4, Absence.just_short) + List.filled(10, Absence.day)
+  expect_sign_in_to_last(absences.map(after => Visit { after, outage }))
+}
+
+fn expect_sign_in_to_last(visits: [Visit]) {
+  play(() => {
+    ann = joined("ann")
+    var age = 0, has_ended = false
+    wait(1h)
+    for visit in visits {
+      if visit.outage is some(outage) {
+        wait(2m)  // The store saves the time of a visit a little after it.
+        if outage is :crash { kill() } else { power_loss() }
+        start([])
+      }
+
+      wait(24h * visit.after.days)
+      age += visit.after.days
+      has_ended = has_ended or age >= 365 or visit.after.days > 90
+      expect is_signed_in(ann) == not has_ended
+    }
   })
 }
