@@ -54,8 +54,8 @@ test "the desk counts down to the day that the queue runs dry" {
     // Four releases have happened, and the other ten take five weeks.
     author.send(Server.planning.set_finished(true))
     expect headline(author)[1] == "Free readers reach the end on Tuesday, April 20, 2027."
-    wait_until("2027-04-20T12:00")  // Her session has expired by then.
-    expect headline(signed_in("author"))[1] == "Every reader has every chapter."
+    wait_until("2027-04-20T12:00")
+    expect headline(author)[1] == "Every reader has every chapter."
   })
 }
 

@@ -58,6 +58,8 @@ pub const store_options: saved_state.Options = saved_state.Options {
   members: members.Options {
     token_transport: :cookie,
     names: :confirmed_emails,
+    lifetime: 24h * 365,
+    idle_timeout: 24h * 90,
     top_role: Role.author.rank(),  // so that an author who leaves can be removed by another
   },
 }

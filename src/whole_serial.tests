@@ -99,17 +99,13 @@ test "they agree when a new time or zone has already passed on a release day" {
 
 fn compare(turns: [Turn]) {
   play(() => {
-    var author = signed_in("author"), clients = [anonymous(), joined("ann"), joined("bo")]
+    (author, clients) = (signed_in("author"), [anonymous(), joined("ann"), joined("bo")])
     var model = ByHand { readers: ["visitor", "ann", "bo"].map(name => Reader { name }) }
     for step in launch() { expect take_step(author, edit model, step) }
     for turn in turns {
       if turn.pause is some(span) {
         for _ in 0..span.hours { model.wait_an_hour() }
         wait_for_moment(model.now + 30m)
-
-        // Their sessions would expire in a long run.
-        author = signed_in("author")
-        clients = [anonymous(), signed_in("ann"), signed_in("bo")]
         expect_agreement(author, clients, model)
       }
 
