@@ -134,6 +134,29 @@ test "readers are told of a break, a dry queue and the end of the book" {
   })
 }
 
+test "before there's a start, readers are told that, however much she has written" {
+  play(() => {
+    author = signed_in("author")
+    write_chapters(author, 1, each(0, 14))
+    if each(true, false) { author.send(Server.planning.set_finished(true)) }
+    (address, number) = each(("/", 1), ("/read/3", 3), ("/read/15", 15))
+    expect open_tab(address).texts(css(".waiting p"))
+      == ["Chapter {number}", "No date yet", "The author hasn't chosen a start date yet."]
+  })
+}
+
+test "once there's a start, a chapter with no date waits for her to write" {
+  play(() => {
+    cy = supporter(serial_of(11), "cy", "Patron")
+    wait_until("2027-03-03T10:00")
+    expect cy.open_tab(each("/", "/read/11", "/read/12")).texts(css(".waiting p")) == [
+      "Chapter 12",
+      "No date yet",
+      "It'll have one as soon as the author has written far enough ahead.",
+    ]
+  })
+}
+
 test "a reader's place is kept for them, on any device" {
   play(() => {
     (author, ann) = (serial_of(14), joined("ann"))
