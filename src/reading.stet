@@ -115,12 +115,24 @@ fn wait_for(db: State, user: User?, number: Int) -> Wait {
 }
 
 // Unless the author changes something, the chapter opens to this person at the very time that they
-// were told. If they were told of none it stays shut, and the book has only ended if she said so.
+// were told. If they were told of none it stays shut, for the reason that they were given.
 spec fn is_true_wait(db: State, user: User?, number: Int, wait: Wait) -> Bool {
-  plan = db.schedule.plan
   (every moment: Moment {
     may_read(db, user, number, moment) == (wait is :until(at) and at <= moment)
-  }) and (wait is not :book_ended or (plan.is_finished and number > plan.chapter_ids.size))
+  }) and is_true_reason(db, user, number, wait)
+}
+
+spec fn is_true_reason(db: State, user: User?, number: Int, wait: Wait) -> Bool {
+  plan = db.schedule.plan
+  (has_start, written) = (plan.calendar.starts_on is not none, plan.chapter_ids.size)
+  lead = plan.lead_of(access.membership(db, user).tier_id)
+  match wait {
+    :until(_) => has_start
+
+    // All that's missing is the chapters that the top tier would have to have by then.
+    :no_date => has_start and not plan.is_finished and written < number - lead + plan.top_lead()
+    :book_ended => has_start and plan.is_finished and number > written
+  }
 }
 
 spec fn has_heading(db: State, number: Int, title: Str, words: Int) -> Bool {

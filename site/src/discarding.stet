@@ -13,8 +13,8 @@ pub fn confirm_discard() -> Bool {
   )
 }
 
-// Stet's `drafts` views put a Discard button beside typing that they've kept, and have no way to ask
-// first. On a chapter's screen, this holds that press back, and repeats it if she says yes.
+// Stet's `drafts` views put a Discard button beside typing that they've kept, and have no way to
+// ask first. On a chapter's screen, this holds that press back, and repeats it if she says yes.
 pub view DiscardGuard() {
   var is_confirmed = false
 
@@ -29,7 +29,10 @@ pub view DiscardGuard() {
 
   fn hold_back(press: browser.PointerEvent) {
     button = press.target?.as<HTMLElement>() else return
-    if @is_confirmed or not button.matches(".draft button") or button.text_content != "Discard" { return }
+    if @is_confirmed or not button.matches(".draft button") or button.text_content != "Discard" {
+      return
+    }
+
     press.stop_propagation()
     ask(button)
   }
