@@ -27,9 +27,11 @@ The promises:
 7. No release falls on a day of a planned break, or before the start.
 8. From the start on, each release day that isn't in a break has a release, for as long as there are chapters for it.
 9. The author's unsaved writing in the chapter editor is only thrown away once she has confirmed it.
+10. A reader is never given a reason for waiting that isn't true.
 
 ## Other rules that someone would notice
 - The first release gives every tier its whole lead at once, so it takes the longest lead plus one chapter. Until then nobody has anything, and the start can be moved or cleared.
+- While there's no start, that's the reason that readers are given for every chapter, however many she has written.
 - The queue "runs dry" on the first release day that has no chapter for the top tier. The chapters that other tiers haven't reached are then held back, with no date.
 - There's at most one release a day. Days are in the author's time zone, and readers see times in their own. A release keeps the day that it had when it went out, so if she changes her zone, the next release and any new break come on a later date than that.
 - A new time or zone is refused if a release that's still to come would then be in the past. She can wait until it's out, or plan a break for that day.

@@ -5,8 +5,8 @@ import ./access { is_saved_as, may_read }
 import ./calendar { Break }
 import ./state { Body, Heading, State }
 
-// When a reader gets a chapter that they don't have. There's no date while the queue is dry.
-pub type Wait = until(Moment) | no_date | book_ended
+// When a reader gets a chapter that they don't have. It's `no_date` while the queue is dry.
+pub type Wait = until(Moment) | no_start | no_date | book_ended
 
 pub data Standing {
   tier_id: Text?,
@@ -108,10 +108,10 @@ fn wait_for(db: State, user: User?, number: Int) -> Wait {
   }
 
   plan = db.schedule.plan
+  if plan.calendar.starts_on is none { return :no_start }
   lead = plan.lead_of(access.membership(db, user).tier_id)
   if db.schedule.release_of(number, lead) is some(release) { return :until(release.at) }
-  has_ended = plan.is_finished and number > plan.chapter_ids.size and db.schedule.releases.size > 0
-  if has_ended { :book_ended } else { :no_date }
+  if plan.is_finished and number > plan.chapter_ids.size { :book_ended } else { :no_date }
 }
 
 // Unless the author changes something, the chapter opens to this person at the very time that they
@@ -128,6 +128,7 @@ spec fn is_true_reason(db: State, user: User?, number: Int, wait: Wait) -> Bool 
   lead = plan.lead_of(access.membership(db, user).tier_id)
   match wait {
     :until(_) => has_start
+    :no_start => not has_start
 
     // All that's missing is the chapters that the top tier would have to have by then.
     :no_date => has_start and not plan.is_finished and written < number - lead + plan.top_lead()

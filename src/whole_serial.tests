@@ -259,6 +259,7 @@ fn expect_agreement(author: TestClient, clients: [TestClient], model: ByHand) {
     has_ended = model.is_finished and reader.has == model.titles.size and model.free > 0
     next: Wait = match releases.first_where(later => later.readers[i].has > reader.has) {
       some(later) => :until(later.now)
+      none if model.starts_on is none => :no_start
       none => if has_ended { :book_ended } else { :no_date }
     }
 

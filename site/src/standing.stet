@@ -34,17 +34,23 @@ pub view Waiting(number: Int, wait: Wait) {
         <p class="when">{locale.moment_date(at, :full)}</p>
         <p class="muted">"at {locale.moment_time(at)}, your time"</p>
       }
-      :no_date => {
-        <p class="eyebrow">"Chapter {number}"</p>
-        <p class="when">"No date yet"</p>
-        <p class="muted">"It'll have one as soon as the author has written far enough ahead."</p>
-      }
+      :no_start => <Undated number={number} reason="The author hasn't chosen a start date yet."/>
+      :no_date => <Undated
+        number={number}
+        reason="It'll have one as soon as the author has written far enough ahead."
+      />
       :book_ended => {
         <p class="when">"The end"</p>
         <p class="muted">"This book is complete."</p>
       }
     }
   </div>
+}
+
+view Undated(number: Int, reason: Str) {
+  <p class="eyebrow">"Chapter {number}"</p>
+  <p class="when">"No date yet"</p>
+  <p class="muted">{reason}</p>
 }
 
 pub view Ladder(rungs: List<Rung>, own_tier_id: Text?, is_visitor: Bool, ...aside) {
