@@ -16,10 +16,19 @@ export query manuscript(author: Staff, db: State, id: Text) -> Manuscript {
   read_manuscript(db, author, id)
 }
 
-export mutation add(_: Staff, edit db: State, edit tx: Tx, written: Manuscript, is_finished: Bool) {
+export mutation add(
+  _: Staff,
+  edit db: State,
+  edit tx: Tx,
+  written: Manuscript,
+  is_finished: Bool,
+  agreed: List<Text> = [],
+) {
+  claim if succeeds and (old db).is_valid() { queue.opens_only_to(agreed, old db, db, tx.now) }
+
   id = tx.new_id()
   save(edit db, id, written, 1)
-  if is_finished { queue.append(edit db, id, tx.now) }
+  if is_finished { queue.append(edit db, id, agreed, tx.now) }
 }
 
 export mutation update(

@@ -3,6 +3,7 @@ import calls { Seen }
 import time { Date }
 import server/backend { Now, Staff, Tx }
 import ./chapters { Entry }
+import ./schedule { Tier }
 import ./state { State }
 
 // `first_day` is when the tier that's furthest ahead gets it.
@@ -27,16 +28,38 @@ export query shelves(author: Staff, db: State, now: Now) -> Shelves {
   }
 }
 
-export mutation add(author: Staff, edit db: State, edit tx: Tx, seen: Seen<Entry>) {
-  seen.check_unchanged(chapters.entry(db, author, seen.value.id))
-  append(edit db, seen.value.id, tx.now)
+// The tiers that would get a chapter at once, if one were queued now.
+export query tiers_owed(_: Staff, db: State, now: Now) -> List<Tier> {
+  db.schedule.tiers_owed(db.schedule.plan.chapter_ids.size + 1, now)
 }
 
-pub fn append(edit db: State, id: Str, now: Moment) {
+// This is refused unless `agreed` has the id of each of those tiers.
+export mutation add(
+  author: Staff,
+  edit db: State,
+  edit tx: Tx,
+  seen: Seen<Entry>,
+  agreed: List<Text> = [],
+) {
+  claim if succeeds and (old db).is_valid() { opens_only_to(agreed, old db, db, tx.now) }
+
+  seen.check_unchanged(chapters.entry(db, author, seen.value.id))
+  append(edit db, seen.value.id, agreed, tx.now)
+}
+
+pub fn append(edit db: State, id: Str, agreed: [Text], now: Moment) {
   var plan = copy db.schedule.plan
   if plan.chapter_ids.has(id) { return }
   plan.chapter_ids.push(id)
-  db.reschedule(plan, now)
+  db.reschedule(plan, now, agreed: agreed)
+}
+
+// Nobody can read any more than before, unless the author said yes to their tier.
+pub spec fn opens_only_to(agreed: [Text], before: State, after: State, now: Moment) -> Bool {
+  every id: Text {
+    after.reach_of(id, now) == before.reach_of(id, now)
+      or (before.membership(id).tier_id is some(tier_id) and agreed.has(tier_id))
+  }
 }
 
 // Makes a queued chapter a draft again.

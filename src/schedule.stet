@@ -102,6 +102,12 @@ pub fn Schedule.last_dated(self, lead: Size) -> Size {
   if @releases.is_empty() { 0 } else { min(@releases.size + lead, @plan.chapter_ids.size) }
 }
 
+// The tiers whose lead has reached this chapter, even if it hasn't been written, lowest first.
+pub fn Schedule.tiers_owed(self, number: Int, now: Moment) -> List<Tier> {
+  released = @released(now)
+  @plan.tiers_by_lead().filter(tier => released > 0 and released + tier.lead >= number)
+}
+
 // When the queue runs dry: the first release still to come that there's no chapter for.
 pub fn Schedule.first_missed_release(self, now: Moment) -> Release? {
   claim (result is none) == (@plan.is_finished or @plan.calendar.starts_on is none)
@@ -292,6 +298,22 @@ pub proof fn the_rest_are_to_come(schedule: Schedule, now: Moment) {
 
   prove releases == releases[..past] + releases[past..]
   prove releases[..past].count(release => release.at > now) == 0
+}
+
+// The tiers that she's asked about are just those that get the chapter as soon as it's queued.
+pub proof fn owed_tiers_get_the_next_chapter(
+  schedule: Schedule,
+  longer: Schedule,
+  tier: Tier,
+  now: Moment,
+) {
+  spec number = schedule.plan.chapter_ids.size + 1
+
+  require longer.plan == Plan { ..schedule.plan, chapter_ids: longer.plan.chapter_ids }
+  require longer.plan.chapter_ids.size == number and schedule.revised(longer.plan, now) == longer
+
+  claim schedule.tiers_owed(number, now).has(tier)
+    == (longer.plan.tiers.has(tier) and longer.reach(tier.lead, now) == number)
 }
 
 // The queue isn't called dry too soon. By then, the tier that's furthest ahead has every chapter.

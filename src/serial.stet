@@ -42,11 +42,23 @@ pub fn State.forget_reader(edit self, reader_id: Str) {
   @memberships.remove(reader_id)
 }
 
-// Saves a new plan, and works out every date that's still to come.
-pub fn State.reschedule(edit self, plan: Plan, now: Moment) {
+// Saves a new plan, and works out every date that's still to come. `agreed` has the ids of the
+// tiers that the author has said may have a new chapter at once.
+pub fn State.reschedule(edit self, plan: Plan, now: Moment, agreed: [Text] = []) {
   claim if succeeds { identical(@schedule.plan, plan) }
   claim if succeeds {
     every id: Text { @reach_of(id, now) >= old @reach_of(id, now) }
+  }
+
+  // No other tier gets a new chapter at once, and nor do free readers.
+  claim if succeeds {
+    every tier in plan.tiers {
+      agreed.has(tier.id) or @schedule.reach(tier.lead, now) <= old @schedule.plan.chapter_ids.size
+    }
+  }
+
+  claim if succeeds and (old @schedule).keeps_leads() {
+    @schedule.reach(0, now) <= old @schedule.plan.chapter_ids.size
   }
 
   // Everyone stays in their tier, or is a free reader if it's gone.
@@ -85,6 +97,13 @@ pub fn State.reschedule(edit self, plan: Plan, now: Moment) {
       "That would skip the release on {day}, since its new time has already passed. Wait until "
         + "it's out, or plan a break for that day."
     )
+  }
+
+  first_new = @schedule.plan.chapter_ids.size + 1
+  if plan.chapter_ids.size >= first_new
+      and revised.tiers_owed(first_new, now).any(tier => not agreed.has(tier.id)) {
+    fail calls.invalid("That chapter would go out at once, so it wasn't queued without your yes.")
+      .with_code(queuing.needs_a_yes)
   }
 
   @carry_readers_over(plan, now)

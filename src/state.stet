@@ -8,6 +8,7 @@ import server/members
 import server/private_rows { Private }
 import server/saved_state
 import server/store
+import ../share/queuing
 import ./calendar { are_in_order }
 import ./roles { Role }
 import ./schedule { Membership, Plan, Schedule, Shortfall }

@@ -1,6 +1,7 @@
 import test_tabs { css, role }
 import server/scenarios { TestClient, anonymous, wait }
 import ./account { joined, signed_in }
+import ./chapters { draft }
 import ./main { play }
 import ./people { id_of, invited }
 import ./planning { start_on }
@@ -109,7 +110,8 @@ test "a finished book can be reopened only with enough chapters to restore each 
     tab = author.open_tab("/desk/schedule")
     tab.click("Reopen the book")
     expect tab.has_text(css("body"), "takes 12 finished chapters, and you'd have 11.")
-    write_chapters(author, 12, 12)
+    twelfth = Seen.of(draft(author, "Part 12"))
+    author.send(Server.queue.add(twelfth, agreed: [tier_named(author, "Patron").id]))
     tab.click("Reopen the book")
     expect tab.is_visible("Mark as finished")
   })

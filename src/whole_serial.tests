@@ -97,6 +97,20 @@ test "they agree when a new time or zone has already passed on a release day" {
   ])
 }
 
+test "they agree as chapters are added to a finished book, until it can be reopened" {
+  compare([
+    Turn { pause: none, step: :toggle_finished },
+    Turn { pause: :week, step: :write },
+    Turn { pause: :week, step: :write },
+    Turn { pause: :week, step: :add_break(0, 4) },
+    Turn { pause: :day, step: :cancel_break(0) },
+    Turn { pause: :week, step: :write_two },
+    Turn { pause: none, step: :toggle_finished },
+    Turn { pause: none, step: :write },
+    Turn { pause: none, step: :toggle_finished },
+  ])
+}
+
 fn compare(turns: [Turn]) {
   play(() => {
     (author, clients) = (signed_in("author"), [anonymous(), joined("ann"), joined("bo")])
@@ -229,7 +243,20 @@ fn write(author: TestClient, edit model: ByHand) {
   model.written += 1
   title: Text = "Part {model.written}"
   model.titles.push(title)
-  author.send(Server.chapters.add(Manuscript { title, text: "The text of {title}." }, true))
+  written = Manuscript { title, text: "The text of {title}." }
+
+  // She's asked about just the tiers that get it at once, and has to agree to each of them.
+  owed = author.send(Server.queue.tiers_owed())
+  expect owed.map(tier => tier.name).sorted()
+    == model.leads.keys().filter(tier => model.reach(tier) == model.titles.size).sorted()
+  agreed = owed.map(tier => tier.id)
+  for left_out in agreed {
+    others = agreed.filter(id => id != left_out)
+    expect author.send(Server.chapters.add(written, true, agreed: others)) fails e
+      and e.code == "needs_a_yes"
+  }
+
+  author.send(Server.chapters.add(written, true, agreed: agreed))
 }
 
 fn chapter_id(author: TestClient, title: Str) -> Text {

@@ -7,6 +7,7 @@ import ../../src/chapters { Entry }
 import ../../src/desk
 import ../../src/queue { Placed }
 import ./layout { Layout }
+import ./queuing { ask_to_put_out }
 import ./runway { RunwayNote }
 import ./words
 
@@ -120,7 +121,17 @@ view DraftRow(entry: Entry) {
     <button
       class="small"
       aria-label="Queue {entry.title}"
-      on.click={await Server.queue.add(@decision.seen)}
+      on.click={
+        var agreed = List<Text>()
+        loop {
+          await Server.queue.add(@decision.seen, agreed: agreed) catch refusal {
+            agreed = await ask_to_put_out(refusal) else return
+            continue
+          }
+
+          break
+        }
+      }
     >
       "Queue"
     </button>

@@ -11,6 +11,7 @@ import ../../src/queue
 import ./chapter_text { ChapterText }
 import ./discarding { confirm_discard }
 import ./layout { Field, Layout, TextArea }
+import ./queuing { ask_to_put_out }
 import ./runway { RunwayNote }
 
 view NewChapter() at "/desk/chapters/new" in Layout {
@@ -24,7 +25,16 @@ view NewChapter() at "/desk/chapters/new" in Layout {
     edits={edit @draft}
     key={1}
     on.submit={
-      await Server.chapters.add(form)
+      var agreed = List<Text>()
+      loop {
+        await Server.chapters.add(form, agreed: agreed) catch refusal {
+          agreed = await ask_to_put_out(refusal) else return
+          continue
+        }
+
+        break
+      }
+
       form.reset()
       leave("Your chapter is saved.")
     }
