@@ -88,6 +88,13 @@ pub fn ByHand.accepts(self, changed: ByHand) -> Bool {
     and not @loses_a_day_in(changed)
 }
 
+// Adds chapters one at a time, until reopening the book would be accepted.
+pub fn ByHand.chapters_to_reopen(self) -> Int {
+  var reopened = ByHand { ..self, is_finished: false }
+  while not @accepts(reopened) { reopened.titles.push("Another") }
+  reopened.titles.size - @titles.size
+}
+
 fn ByHand.loses_a_day_in(self, changed: ByHand) -> Bool {
   (were, are) = (@future().0.map(it => it.today()), changed.future().0.map(it => it.today()))
   last = are.last() else return false

@@ -7,11 +7,12 @@ import ./state { State }
 // `day` is the first release day that has no chapter for it.
 pub data DrySpell { day: Date, days_away: Int, releases_left: Int, next_release: Date? }
 
+// For a finished book, `to_reopen` is how many more chapters that would take.
 pub type Runway =
   | not_scheduled
   | runs_dry(DrySpell)
-  | ends(Date)  // The book is finished, and free readers get its last chapter on this day.
-  | ended
+  | ends(day: Date, to_reopen: Int)  // Free readers get the last chapter on this day.
+  | ended(to_reopen: Int)
 
 export query runway(_: Staff, db: State, now: Now) -> Runway {
   claim if db.schedule.is_sound() { succeeds and describes(result, db.schedule, now) }
@@ -26,8 +27,12 @@ spec fn describes(runway: Runway, schedule: Schedule, now: Moment) -> Bool {
   last = releases.last() else return runway is :not_scheduled
   match runway {
     :not_scheduled => false
-    :ends(day) => plan.is_finished and last.at > now and day == last.day
-    :ended => plan.is_finished and last.at <= now
+    :ends(day, to_reopen) => plan.is_finished
+      and last.at > now
+      and day == last.day
+      and to_reopen == schedule.chapters_to_reopen(now)
+    :ended(to_reopen) =>
+      plan.is_finished and last.at <= now and to_reopen == schedule.chapters_to_reopen(now)
     :runs_dry(dry) => not plan.is_finished
       and dry.day == schedule.first_missed_release(now)?.day
       and dry.days_away == dry.day.day_number() - plan.calendar.date_at(now).day_number()
@@ -41,7 +46,8 @@ fn runway_of(schedule: Schedule, now: Moment) -> Runway {
   released = schedule.released(now)
   releases_left = schedule.releases.size - released
   dry = schedule.first_missed_release(now) else {
-    return if releases_left > 0 { :ends(last.day) } else { :ended }
+    to_reopen = schedule.chapters_to_reopen(now)
+    return if releases_left > 0 { :ends(last.day, to_reopen) } else { :ended(to_reopen) }
   }
 
   :runs_dry(DrySpell {

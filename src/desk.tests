@@ -2,9 +2,10 @@
 import test_tabs { css, open_tab }
 import server/scenarios { TestClient, becomes_true }
 import ./account { joined, sign_in_by_form, signed_in }
+import ./chapters { draft }
 import ./main { play }
 import ./planning { take_break }
-import ./queue { write_chapters }
+import ./queue { finished_book, write_chapters }
 import ./reading { wait_until }
 import ./tiers { Terms, serial_of }
 
@@ -88,5 +89,54 @@ test "the date turns into a warning when it's under two weeks away" {
   play(() => {
     tab = serial_of(13).open_tab("/desk/chapters")
     expect tab.texts(css(".runway-note.warning")) == ["Your queue runs dry on Fri, Mar 12, 2027."]
+  })
+}
+
+// What her notice says on each screen that has one.
+fn notice(author: TestClient) -> Text {
+  notes = ["/desk/chapters", "/desk/chapters/new", "/desk/schedule"].flat_map(address => {
+    tab = author.open_tab(address)
+    shown = tab.texts(css(".runway-note"))
+    tab.close()
+    shown
+  })
+
+  expect notes == List.filled(3, notes[0])
+  copy notes[0]
+}
+
+fn reopening_takes(more: Str) -> Text {
+  " As of now, reopening the book takes {more}. You can keep new ones as drafts until you have enough."
+}
+
+const still_going = "The book is marked as finished, and ends on Fri, Apr 16, 2027. A chapter that you add may open to supporters at once."
+
+test "her notice says how many more chapters reopening takes, once it takes any" {
+  play(() => {
+    author = finished_book()
+    for day in ["03", "15"] {
+      wait_until("2027-03-{day}T12:00")
+      expect notice(author) == still_going
+    }
+
+    wait_until("2027-03-16T12:00")
+    expect notice(author) == still_going + reopening_takes("1 more chapter")
+    wait_until("2027-05-01T12:00")
+    expect notice(author)
+      == "The book has ended. A chapter that you add opens to supporters at once."
+        + reopening_takes("10 more chapters")
+  })
+}
+
+test "a draft counts toward reopening once it's queued" {
+  play(() => {
+    author = finished_book()
+    wait_until("2027-03-24T12:00")
+    _ = draft(author, "Ebb")
+    expect notice(author) == still_going + reopening_takes("3 more chapters")
+    tab = author.open_tab("/desk/chapters")
+    tab.click("Queue Ebb")
+    tab.click("Yes, put it out")
+    expect tab.has_text(css(".runway-note"), reopening_takes("2 more chapters"))
   })
 }

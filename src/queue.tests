@@ -144,6 +144,7 @@ test "a chapter that wouldn't go out at once is queued with no question" {
     expect tab.count(css("dialog")) == 0
     expect tab.texts(css("#queue li:last-child :is(.chapter-number, .first-day)"))
       == ["15", "Tue, Mar 16, 2027"]
+    expect not tab.has_text(css(".runway-note"), "reopening")
   })
 }
 

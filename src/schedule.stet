@@ -117,6 +117,12 @@ pub fn Schedule.first_missed_release(self, now: Moment) -> Release? {
   @plan.calendar.releases_after(now, @releases.last(), 1).first()
 }
 
+// How many more chapters a finished book needs before it can be reopened.
+pub fn Schedule.chapters_to_reopen(self, now: Moment) -> Int {
+  if @plan.calendar.starts_on is none { return 0 }
+  max(0, max(@released(now), 1) + @plan.top_lead() - @plan.chapter_ids.size)
+}
+
 // Whether there are enough chapters for every tier to stay ahead, up to the last release.
 pub fn Schedule.keeps_leads(self) -> Bool {
   spare = @plan.chapter_ids.size - @releases.size
@@ -314,6 +320,25 @@ pub proof fn owed_tiers_get_the_next_chapter(
 
   claim schedule.tiers_owed(number, now).has(tier)
     == (longer.plan.tiers.has(tier) and longer.reach(tier.lead, now) == number)
+}
+
+// Reopening the book is refused with fewer chapters than she's told it takes, and not with that
+// many.
+pub fn reopening_takes_what_she_is_told(
+  schedule: Schedule,
+  chapter_ids: List<Text>,
+  now: Moment,
+) -> ProofOnly<Bool> {
+  claim result
+
+  added = chapter_ids.size - schedule.plan.chapter_ids.size
+  if added < 0 or not schedule.waits_for_start() { return proof_only(true) }
+  var is_accepted = true
+  _ = schedule.revised(Plan { ..schedule.plan, chapter_ids, is_finished: false }, now) catch _ {
+    is_accepted = false
+  }
+
+  proof_only(is_accepted == (added >= schedule.chapters_to_reopen(now)))
 }
 
 // The queue isn't called dry too soon. By then, the tier that's furthest ahead has every chapter.

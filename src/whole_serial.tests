@@ -322,7 +322,12 @@ fn expect_agreement(author: TestClient, clients: [TestClient], model: ByHand) {
 fn runway_by_hand(model: ByHand, releases: [ByHand], dry_day: Date?) -> Runway {
   day = dry_day else return :not_scheduled
   if model.is_finished {
-    return if releases.last() is some(last) { :ends(last.today()) } else { :ended }
+    to_reopen = model.chapters_to_reopen()
+    return if releases.last() is some(last) {
+      :ends(last.today(), to_reopen)
+    } else {
+      :ended(to_reopen)
+    }
   }
 
   :runs_dry(DrySpell {

@@ -15,11 +15,11 @@ pub view RunwayHeadline(runway: Runway) {
         <p>"Nobody can read anything until you've chosen a day to start."</p>
       }
       :runs_dry(dry) => <DryHeadline dry={dry}/>
-      :ends(day) => {
+      :ends(day, _) => {
         <h1>"The book is finished"</h1>
         <p>"Free readers reach the end on {locale.date(day, :full)}."</p>
       }
-      :ended => {
+      :ended(_) => {
         <h1>"The book is finished"</h1>
         <p>"Every reader has every chapter."</p>
       }
@@ -49,12 +49,23 @@ pub view RunwayNote(runway: Runway) {
       :not_scheduled => "Nothing goes out until you choose a day to start."
       :runs_dry(dry) if dry.releases_left > 0 => "Your queue runs dry on {words.day(dry.day)}."
       :runs_dry(dry) => "Your queue is empty. The next release day is {words.day(dry.day)}."
-      :ends(
-        day
-      ) => "The book is marked as finished, and ends on {words.day(day)}. A chapter that you add may open to supporters at once."
-      :ended => "The book has ended. A chapter that you add opens to supporters at once."
+      :ends(day, to_reopen) => {
+        "The book is marked as finished, and ends on {words.day(day)}. A chapter that you add may open to supporters at once."
+        <Reopening chapters={to_reopen}/>
+      }
+      :ended(to_reopen) => {
+        "The book has ended. A chapter that you add opens to supporters at once."
+        <Reopening chapters={to_reopen}/>
+      }
     }
   </p>
+}
+
+view Reopening(chapters: Int) {
+  if chapters > 0 {
+    " As of now, reopening the book takes {chapters.with_noun("more chapter", "more chapters")}."
+    " You can keep new ones as drafts until you have enough."
+  }
 }
 
 fn tone(runway: Runway) -> Literal {
