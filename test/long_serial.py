@@ -67,6 +67,15 @@ def launch_in_five_seconds(author):
     author("planning/set_rhythm", change={"was": author("planning/current")["rhythm"], "now": rhythm})
 
 
+def add_to_the_finished_book(author):
+    author("planning/set_finished", is_finished=True)
+    author("chapters/add", written={"title": "Epilogue", "text": "a " * 60_000}, is_finished=False)
+    assert author("queue/tiers_owed") == []
+    author("queue/add", seen=author("queue/shelves")["drafts"][0], agreed=[])
+    _, to_reopen = author("desk/runway")["ends"]
+    assert to_reopen == 0
+
+
 def run():
     author, visitor = client(), client()
     wait_for("the server", lambda: visitor("book/title_page"))
@@ -79,6 +88,7 @@ def run():
     assert len(author("reading/contents")) == LEAD + 1
     assert len(author("forecast/current")["rows"]) == CHAPTERS - 1
     assert len(author("queue/shelves")["queued"]) == CHAPTERS - LEAD - 1
+    add_to_the_finished_book(author)
 
     author("tiers/remove", seen=author("tiers/list")[0])
     assert [person["reach"] for person in author("people/list")] == [LEAD + 1] * (SUPPORTERS + 1)
