@@ -28,9 +28,12 @@ For every change that the server can make (src/rules.stet):
 For what a reader or a visitor is sent (src/reading.stet, src/privacy.stet):
 - They're given a chapter if their tier has reached it or they've kept it, and not otherwise. Its title, text and note are those saved under that number, and their list of contents has just those chapters. Besides the two queries that do this, only a function that takes an author can look inside a saved chapter.
 - Unless the author changes something, a chapter opens at the very time that they were told, and one with no date stays shut. Each release after the first gives a tier one more chapter, until it has them all, and time takes none away.
+- The reason that comes with a missing date is true. Either no start is chosen, or too few chapters are queued in an unfinished book, or the book has ended before that chapter. The words that the page uses for each are only tested.
 - No answer to any of their seven queries, not even a refusal, depends on what's in a draft or a locked chapter, or on another reader's name, tier or bookmark. That covers the queries listed in privacy.stet, and not mutations or how long a reply takes.
 
-For the author (src/schedule.stet, src/serial.stet, src/desk.stet):
+For the author (src/schedule.stet, src/serial.stet, src/queue.stet, src/desk.stet):
+- Queuing a draft or a new chapter opens nothing at once to any reader, unless the call names their tier as one that she agreed to. The tiers that are owed a chapter are just those that would get it at once. That the page names those, and only sends them after her yes, is only tested.
+- The number of chapters that she's told reopening takes is the fewest that the scheduler would accept at that moment.
 - The day that the desk says her queue runs dry is the first release day to come after the last dated one, and by then the top tier has every chapter. The count of days until then, the count of releases left and the next one's day are right too.
 - If the dates to come are still those that the scheduler would give, one more chapter is dated for that very day, and moves no other.
 - Working out the dates fails only if there are too few chapters. A change can still be refused by one of the other rules.
@@ -47,10 +50,12 @@ A change that breaks one of these isn't saved:
 A new build also checks the data that it starts with: the leads, the order of the releases, the breaks and the start, and that each chapter has its text. The proofs about replies rest on that.
 
 ## What's only tested
-- That each mutation does what was asked, and accepts what it should. The server is compared with a model that runs the serial by hand, hour by hour, while the author changes her days, time, zone, start, breaks, queue and tiers, and moves readers. They have to agree on each reader's chapters and next date, the dry day, and the desk's table of every tier's dates.
+- That each mutation does what was asked, and accepts what it should. The server is compared with a model that runs the serial by hand, hour by hour, while the author changes her days, time, zone, start, breaks, queue and tiers, and moves readers. They have to agree on each reader's chapters and next date, the dry day, the desk's table of every tier's dates, the tiers that she's asked about, and what reopening takes.
 - The time of a release when the clocks skip the chosen one.
 - That only an author can call the author's queries, which show drafts, readers' names and their addresses, or can give anyone a role.
 - That a reader's mutations give nothing away either, and that not even an author sees a bookmark. These tests change a secret, and check that no reply to an outsider differs.
+- That a sign-in lasts a year, or 90 days unused, even across restarts. A visit is saved up to a minute later, so after a crash in that minute the 90 days count from the one before.
+- That no button in the chapter editor throws away her writing without a yes. Until it's saved it's only in that browser, so clearing its data loses it, and Stet erases it once it hasn't been opened for six months.
 - All that the screens show, and what happens with an out-of-date screen, people acting at once or just as a release is due, a lost reply or a crash.
 - A book of 1,500 chapters and 200 supporters, on the built server.
 
@@ -61,7 +66,7 @@ Many readers at once were only measured by hand, on an eight-core machine. With 
 - src/state.stet has what's saved, src/serial.stet changes it, and src/rules.stet has what every change has to pass. src/access.stet says who may read what, and src/privacy.stet proves that nothing else shows.
 - The other files in src/ export what the screens in site/src/ call. Tests are in the .tests files beside them. src/by_hand.tests is the model, and src/whole_serial.tests compares the server with it.
 
-The page uses Stet's look, data table, sortable list, dialogs, menus, tabs, combobox, toasts and tooltips. It leaves out `panes`, since a preview in a tab gets a reader's full width and works on a phone, `uploads`, since chapters are typed or pasted, and `shortcuts`, so that the keys scroll as usual while someone reads. It also leaves out `relative_time`, which calls Tuesday morning "in 2 days" on Saturday afternoon.
+The page uses Stet's look, data table, sortable list, dialogs, menus, tabs, combobox, toasts and tooltips. It leaves out `panes`, since a preview in a tab gets a reader's full width and works on a phone, `uploads`, since chapters are typed or pasted, and `shortcuts`, so that the keys scroll as usual while someone reads. It also leaves out `relative_time`, which calls Tuesday morning "in 2 days" on Saturday afternoon. The Discard button in Stet's `drafts` views can't ask first, so site/src/discarding.stet catches its press, and finds it by its class and its label.
 
 ## Putting it online
 Stet's pages are experimental. Chapters open by the server's clock, so keep that right.
