@@ -47,5 +47,5 @@ The promises:
 - A lead is 1 to 999 chapters. No two tiers share a name, and none is called Free.
 - A bookmark is the last chapter that was opened.
 - An author sees the front page as her own tier does, and reads the rest in the editor. She can make another author, who can do all that she can, even disable her.
-- A sign-in lasts 365 days, unless it goes unused for 90. Signing out, a password reset and disabling end it sooner. A supporter then reads as a visitor, even partway through a chapter, until they sign in again.
+- A sign-in lasts 365 days, unless it goes unused for 90. Signing out, a password reset and disabling end it sooner, and an account keeps only the 20 that were used last. A supporter then reads as a visitor, even partway through a chapter, until they sign in again.
 - A disabled account can't sign in, so it reads as a visitor. Its tier and its chapters are there again once it's enabled. A supporter who has lapsed should be moved to Free instead.
