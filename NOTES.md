@@ -1,12 +1,13 @@
 # Notes
 
 ## Open questions
-There are none.
+- Should readers be told that their support ended when their tier is removed? The ticket says that removal works as it does today, so they simply become Free, and a last day that was still to come is dropped.
+- Should a pasted list be able to make people Free? For now it takes a real tier, and she ends support by a last day or a single move.
 
 ## Rules that always hold
 Who may do what:
 - A **visitor** can read what free readers have, and see the tiers, the planned breaks and the date of the next free chapter.
-- A **reader** can also read what their tier has, and see the date of their own next chapter. Nobody else sees or moves their bookmark.
+- A **reader** can also read what their tier has, and see the date of their own next chapter. Nobody else sees or moves their bookmark, and only they and the authors can learn their last day.
 - Only an **author** can write, queue or schedule chapters, set the tiers, put readers in them, or see who the readers are.
 
 The promises:
@@ -21,6 +22,9 @@ The promises:
 9. The author's unsaved writing in the chapter editor is only thrown away once she has confirmed it.
 10. A reader is never given a reason for waiting that isn't true.
 11. Queuing a chapter never puts it out at once unless the author has said yes to that, even from a screen that's out of date.
+12. Nobody gets a chapter through a tier after their support has ended, and nobody loses one when it ends.
+13. Unless she changes something, a chapter opens for a reader at the very time that they were told, whether or not their support ends first.
+14. A pasted list is saved whole or not at all, and changes nobody who isn't on it. It never changes an existing name or role, or enables an account.
 
 ## Other rules that someone would notice
 - The author sets her own tiers, and her own release days, which start as Tuesday and Friday.
@@ -37,6 +41,17 @@ The promises:
 - The server's clock is trusted, so her changes aren't refused if it has gone back. README.md says what that can do.
 - A move up, or a longer lead, opens chapters at once, and so can't be undone. After a move down, the next chapter comes when the new tier reaches it.
 - Someone who joins a tier gets what it has that day, and not what it had before it was lowered.
+- A reader in a tier may have a last day, from today to the same date in five years. With none, their support doesn't end. She can change or clear it until it has passed, and a free reader can't have one.
+- Support ends when its last day does, in the zone that she had when she set that day, even if she later saves the same day again. A release at that very midnight is too late. Breaks and a dry queue don't extend it.
+- Once it has ended, they're a free reader who keeps what they had. Nothing that later happens to their old tier reaches them, not even a new name. Putting them in a tier again is an ordinary move.
+- The front page shows a supporter's tier and last day. Once that has passed it says when their support ended, until they're moved again, even to Free.
+- While support lasts, a wait also gives the date on renewing, if that's earlier or is the only one.
+- The link to where people pay is optional, and has to be https. It's shown beside the tiers, and wherever readers are told of renewing.
+- On Readers, someone whose support has ended shows as Free, with their old tier and last day, and isn't in the tier's count. The desk names those who are still supporters and whose last day is at most six days from her today.
+- A pasted list has 1 to 1,000 people, one to a line, as an address or as `Name <address>`. Blank lines, surrounding spaces, an address's letter case and repeats are ignored, and so are quotes round a name. Any other line refuses the list, by its number, and so does one with two addresses or a name of over 100 characters.
+- A list's preview puts first, and marks, anyone who'd get a shorter lead, or whose support would end sooner. That includes a supporter who has no last day and would get one.
+- An address with no account is invited as a reader, under the first name that the list gives it, or else the part before the @. Nobody else is mailed, not even someone whose invitation has expired.
+- A move or a list is refused if a tier, or one of its readers' tier or last day, has changed since she saw it. That includes support that has ended meanwhile, and an account that has been made or withdrawn. A release in between doesn't stop it.
 - A chapter counts as out once the top tier has reached it, even if nobody is in that tier. It can still be corrected, and readers see the correction.
 - A chapter that's added to a finished book opens at once to any tier that it's owed to, even in a break. None can be taken out until the book is reopened, which takes enough chapters for every lead, or no start.
 - If queuing a draft or a new chapter would put it out at once, she's asked first, and told which tiers would get it, even one that has nobody in it. After a no, nothing is queued, and her draft or her typing stays. If another tier is owed it by the time that she says yes, she's asked again. Otherwise she isn't asked, however soon its release is.
@@ -48,4 +63,4 @@ The promises:
 - A bookmark is the last chapter that was opened.
 - An author sees the front page as her own tier does, and reads the rest in the editor. She can make another author, who can do all that she can, even disable her.
 - A sign-in lasts 365 days, unless it goes unused for 90. Signing out, a password reset and disabling end it sooner, and an account keeps only the 20 that were used last. A supporter then reads as a visitor, even partway through a chapter, until they sign in again.
-- A disabled account can't sign in, so it reads as a visitor. Its tier and its chapters are there again once it's enabled. A supporter who has lapsed should be moved to Free instead.
+- A disabled account can't sign in, so it reads as a visitor. Its tier and its chapters are there again once it's enabled. Disabling doesn't put off a last day. A supporter who has stopped paying should be given one, or be moved to Free, instead.
