@@ -134,6 +134,19 @@ test "readers are told of a break, a dry queue and the end of the book" {
   })
 }
 
+test "each of a break's dates stays on one line, however wide the window is" {
+  play(() => {
+    author = serial_of(11)
+    take_break(author, "2027-12-21", "2028-01-21")
+    tab = author.open_tab(each("/", "/desk/schedule"))
+    expect tab.texts(css("time")) == ["Dec 21, 2027", "Jan 21, 2028"]
+    for width in [240, 280, 320, 360, 1280] {
+      tab.resize(width, 800)
+      expect tab.bounding_boxes(css("time")).all(box => box.height < 25.0)
+    }
+  })
+}
+
 test "before there's a start, readers are told that, however much she has written" {
   play(() => {
     author = signed_in("author")

@@ -2,6 +2,7 @@
 import icons { Icon }
 import ../../src/calendar { Break }
 import ../../src/planning
+import ./break_dates { BreakDates }
 import ./words
 import ./layout { Field }
 
@@ -20,7 +21,7 @@ view BreakRow(pause: Break) {
 
   <li>
     <Icon name={icons.coffee}/>
-    <div><span>{@days}</span><small>{pause.note}</small></div>
+    <div><span><BreakDates pause={pause}/></span><small>{pause.note}</small></div>
     <button
       class="small"
       aria-label="Cancel the break of {@days}"

@@ -3,6 +3,7 @@ import icons { Icon }
 import locale
 import ../../src/reading { Standing, Wait }
 import ../../src/tiers { Rung }
+import ./break_dates { BreakDates }
 import ./words
 
 pub view NextChapter(standing: Standing, ...aside) {
@@ -17,7 +18,7 @@ pub view NextChapter(standing: Standing, ...aside) {
       <p class="break">
         <Icon name={icons.coffee}/>
         <span>
-          "Planned break: {words.span(pause.first, pause.last)}"
+          <span>"Planned break: " <BreakDates pause={pause}/></span>
           <small class="muted">{pause.note}</small>
         </span>
       </p>

@@ -6,10 +6,12 @@ import time { Date }
 pub fn day(date: Date) -> Text { "{locale.date(date, :short_weekday)}, {locale.date(date)}" }
 
 // "Mar 2 – Mar 9, 2027"
-pub fn span(first: Date, last: Date) -> Text {
-  if first == last { return locale.date(last) }
+pub fn span(first: Date, last: Date) -> Text { span_dates(first, last).join(" – ") }
+
+pub fn span_dates(first: Date, last: Date) -> List<Text> {
+  if first == last { return [locale.date(last)] }
   start = locale.date(first, if first.year == last.year { :month_and_day } else { :medium })
-  "{start} – {locale.date(last)}"
+  [start, locale.date(last)]
 }
 
 pub fn chapters(count: Int) -> Text { count.with_noun("chapter", "chapters") }
