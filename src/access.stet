@@ -19,8 +19,9 @@ pub fn reach(db: State, user: User?, now: Moment) -> Size {
   db.schedule.reach_of(membership(db, user), now)
 }
 
-// Nobody reads ahead of their tier, apart from what they've kept. This says so from the saved rows,
-// and not by `reach`, so that a slip there would be caught.
+// Nobody reads ahead of their tier, or of where it was when their support ended, apart from what
+// they've kept. This says so from the saved rows, and not by `reach`, so that a slip there would be
+// caught.
 pub spec fn may_read(db: State, user: User?, number: Int, now: Moment) -> Bool {
   if number <= db.schedule.reach(0, now) { return true }
   reader = user else return false
@@ -28,6 +29,7 @@ pub spec fn may_read(db: State, user: User?, number: Int, now: Moment) -> Bool {
   if number <= theirs.kept { return true }
   tier = db.schedule.plan.tiers.first_where(it => it.id == theirs.tier_id) else return false
   number <= db.schedule.reach(tier.lead, now)
+    and (theirs.ends is not some(end) or number <= db.schedule.reach(tier.lead, end.last_moment))
 }
 
 // Whether this is what's saved for the chapter with that number.

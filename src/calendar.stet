@@ -50,6 +50,18 @@ fn Break.covers(self, day: Date) -> Bool { @first <= day <= @last }
 
 pub fn Calendar.date_at(self, moment: Moment) -> Date { @zone().to_local(moment).date }
 
+// The instant before the next day begins.
+pub fn Calendar.last_moment_of(self, day: Date) -> Moment {
+  // The zone library makes no promises about the years 0 and 9999.
+  claim if 0 < day.year < 9998 {
+    @date_at(result + 1us) > day and every moment: Moment {
+      if moment <= result { @date_at(moment) <= day }
+    }
+  }
+
+  @zone().start_of_day(day_after(day)) - 1us
+}
+
 // The breaks that haven't ended, soonest first.
 pub fn Calendar.coming_breaks(self, now: Moment) -> List<Break> {
   today = @date_at(now)

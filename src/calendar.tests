@@ -65,6 +65,17 @@ test "a release doesn't slip into the next day when the clocks skip midnight" {
   expect times(nuuk, "2027-03-25T00:00", 1).map(at => nuuk.date_at(at)) == [date("2027-03-27")]
 }
 
+test "a day ends when the next begins, even if the clocks change then" {
+  (zone_name, day, next_begins) = each(
+    ("UTC", "2027-03-31", "2027-04-01T00:00"),
+    ("America/New_York", "2027-03-14", "2027-03-15T04:00"),
+    ("America/Santiago", "2027-04-03", "2027-04-04T04:00"),  // Its last hour comes twice.
+    ("America/Santiago", "2027-09-04", "2027-09-05T04:00"),  // Midnight is skipped.
+  )
+
+  expect Calendar { zone_name }.last_moment_of(date(day)) + 1us == moment(next_begins)
+}
+
 test "no free day is passed over, however breaks overlap" (
   days: ReleaseDays,
   spans: List<(u8, u8)>,

@@ -2,6 +2,7 @@
 // even to a count or a refusal. Nothing calls this code.
 import calls
 import error
+import time { Date }
 import server/backend { Now, User }
 import server/private_rows { Private }
 import ./access { may_read }
@@ -72,7 +73,11 @@ pub fn locked_chapter_changes_no_answer(
   proof_only(not is_locked or identical(before, after))
 }
 
-pub type ReaderChange = named(UserName) | moved(tier_id: Text?) | bookmarked(Int) | forgotten
+pub type ReaderChange =
+  | named(UserName)
+  | moved(tier_id: Text?, last_day: Date?)
+  | bookmarked(Int)
+  | forgotten
 
 pub fn other_reader_changes_no_answer(
   edit db: State,
@@ -88,7 +93,7 @@ pub fn other_reader_changes_no_answer(
   before = answer(db, user, now, question)
   match change {
     :named(name) => db.names.put(other_id, name)
-    :moved(tier_id) => db.move_reader(other_id, tier_id, now)
+    :moved(tier_id, last_day) => db.move_reader(other_id, tier_id, last_day, now)
     :bookmarked(number) => db.bookmarks.put(other_id, number)
     :forgotten => db.forget_reader(other_id)
   }

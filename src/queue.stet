@@ -58,7 +58,7 @@ pub fn append(edit db: State, id: Str, agreed: [Text], now: Moment) {
 pub spec fn opens_only_to(agreed: [Text], before: State, after: State, now: Moment) -> Bool {
   every id: Text {
     after.reach_of(id, now) == before.reach_of(id, now)
-      or (before.membership(id).tier_id is some(tier_id) and agreed.has(tier_id))
+      or (before.membership_at(id, now).tier_id is some(tier_id) and agreed.has(tier_id))
   }
 }
 

@@ -75,6 +75,11 @@ pub State is saved_state.Stored {
     kept_only_theirs = tx.keeps_rule("nobody keeps a chapter that they never had", had_them)
     proved require kept_only_theirs
 
+    is_out_of_reach = schedule == before.schedule or leaves_lapsed_alone(before, after, tx.now)
+    kept_ends =
+      tx.keeps_rule("a tier gives nothing to someone whose support has ended", is_out_of_reach)
+    proved require kept_ends
+
     // No mutation tests this one, so it has a message for the author.
     tx.guard_rule(
       "a release that's about to happen isn't undone",
@@ -180,6 +185,17 @@ fn spares_due_release(before: State, after: State, now: Moment) -> Bool {
     and (after.schedule == before.schedule
       or before.keeps_chapters_out(after.schedule.plan, once_saved))
     and nobody_loses(before, after, once_saved)
+}
+
+// A new schedule finds them out of their tier, with just what they had.
+fn leaves_lapsed_alone(before: State, after: State, now: Moment) -> Bool {
+  before.memberships.all()
+    .keys()
+    .all(
+      id => before.membership(id).lasts_until(now)
+        or (after.membership(id).tier_id is none
+          and after.reach_of(id, now) == before.reach_of(id, now))
+    )
 }
 
 // A move affects one reader, and a new schedule may affect them all. Those with no membership are

@@ -3,7 +3,7 @@
 // All the tiers move in step. After the nth release, free readers have n chapters, and a tier whose
 // lead is 3 has n + 3. So a lead is counted in whole chapters, and no break or change of rhythm can
 // wear it down. Everything is read from the list of releases and the clock, so nothing has to run
-// when a release is due.
+// when a release is due, or when someone's support ends.
 import time { Date }
 import ./calendar { Calendar, Release, is_in_order, lists_agree, only_one_is_next }
 
@@ -29,7 +29,19 @@ pub data Plan {
 pub data Schedule { plan: Plan = Plan {}, releases: List<Release> = [] }
 
 // A reader's tier, and how many chapters they had when their lead last changed. Those stay theirs.
-pub data Membership { tier_id: Text? = none, kept: Size = 0 }
+// One that was saved may have ended since, so `Schedule.membership_at` says what it is now.
+pub data Membership {
+  tier_id: Text? = none,
+  kept: Size = 0,
+  ends: LastDay? = none,  // With none, their support goes on.
+  lapse: Lapse? = none,   // This stays until they're moved again.
+}
+
+// The moment is worked out when she sets the day, so that a new time zone doesn't move it.
+pub data LastDay { day: Date, last_moment: Moment }
+
+// Support that has ended. It has the tier's name, since the tier itself may be removed.
+pub data Lapse { tier_name: Text, last_day: Date }
 
 // Why a plan was refused: it takes this many finished chapters to keep every lead.
 pub data Shortfall { needed: Int }
@@ -66,6 +78,14 @@ pub fn Plan.lead_of(self, tier_id: Text?) -> Size {
 
 pub fn Plan.tiers_by_lead(self) -> List<Tier> { @tiers.sorted_by(tier => tier.lead) }
 
+pub fn Membership.lasts_until(self, moment: Moment) -> Bool {
+  @ends is not some(end) or moment <= end.last_moment
+}
+
+pub spec fn Membership.is_in(self, tier_id: Text?, last_day: Date?) -> Bool {
+  @tier_id == tier_id and @ends?.day == last_day and @lapse is none
+}
+
 // ## Reading a schedule
 
 // How many releases have happened.
@@ -88,7 +108,18 @@ pub fn Schedule.reach(self, lead: Size, now: Moment) -> Size {
 
 // The same for one reader, who may have kept more than their tier has now.
 pub fn Schedule.reach_of(self, membership: Membership, now: Moment) -> Size {
-  max(membership.kept, @reach(@plan.lead_of(membership.tier_id), now))
+  current = @membership_at(membership, now)
+  max(current.kept, @reach(@plan.lead_of(current.tier_id), now))
+}
+
+// Once their last day is over, they're a free reader who keeps what they had at its end.
+pub fn Schedule.membership_at(self, membership: Membership, now: Moment) -> Membership {
+  end = membership.ends else return membership
+  if now <= end.last_moment { return membership }
+  Membership {
+    kept: max(membership.kept, @reach(@plan.lead_of(membership.tier_id), end.last_moment)),
+    lapse: Lapse { tier_name: @plan.name_of(membership.tier_id), last_day: end.day },
+  }
 }
 
 // Returns the release that opens a chapter to a tier with this lead, or none if it has no date yet.
@@ -249,13 +280,38 @@ pub fn Schedule.day_skipped_by(self, revised: Schedule, now: Moment) -> Date? {
 }
 
 // Lowering or removing a tier is a move down for everyone in it, so they keep what they have.
+// Someone whose support has ended leaves their tier here, so that the new plan can't reach them.
 pub fn Schedule.carry_over(self, membership: Membership, plan: Plan, now: Moment) -> Membership {
+  claim result.lasts_until(now)
   claim result.kept == @reach_of(membership, now)
-    or (result == membership and plan.lead_of(result.tier_id) >= @plan.lead_of(result.tier_id))
+    or (result == @membership_at(membership, now)
+      and plan.lead_of(result.tier_id) >= @plan.lead_of(result.tier_id))
 
-  tier_id = membership.tier_id
-  if plan.lead_of(tier_id) >= @plan.lead_of(tier_id) { return membership }
-  Membership { tier_id: plan.tier(tier_id)?.id, kept: @reach_of(membership, now) }
+  current = @membership_at(membership, now)
+  if plan.lead_of(current.tier_id) >= @plan.lead_of(current.tier_id) { return current }
+  kept = @reach_of(membership, now)
+  if plan.tier(current.tier_id) is none {
+    Membership { kept }
+  } else {
+    Membership { ..current, kept }
+  }
+}
+
+// What a membership becomes when she puts its reader in a tier. A last day that she leaves as it is
+// still ends in the zone that it was set in.
+pub fn Schedule.moved(
+  self,
+  membership: Membership,
+  tier_id: Text?,
+  last_day: Date?,
+  now: Moment,
+) -> Membership {
+  var ends = @membership_at(membership, now).ends
+  if ends?.day != last_day {
+    ends = last_day.map(day => LastDay { day, last_moment: @plan.calendar.last_moment_of(day) })
+  }
+
+  Membership { tier_id, kept: @reach_of(membership, now), ends }
 }
 
 // ## What readers can rely on
@@ -275,6 +331,30 @@ pub proof fn tiers_stay_ahead(schedule: Schedule, tier: Tier, now: Moment) {
 
 pub proof fn time_takes_nothing_away(schedule: Schedule, lead: Size, now: Moment, later: Moment) {
   claim if now <= later { schedule.reach(lead, now) <= schedule.reach(lead, later) }
+}
+
+// Nor does the end of someone's support.
+pub proof fn nobody_loses_by_waiting(
+  schedule: Schedule,
+  membership: Membership,
+  now: Moment,
+  later: Moment,
+) {
+  claim if now <= later {
+    schedule.reach_of(membership, now) <= schedule.reach_of(membership, later)
+  }
+}
+
+// After its last moment, all that they get is what free readers do.
+pub proof fn ended_support_opens_nothing(
+  schedule: Schedule,
+  membership: Membership,
+  later: Moment,
+) {
+  claim if membership.ends is some(end) and later > end.last_moment {
+    schedule.reach_of(membership, later)
+      == max(schedule.reach_of(membership, end.last_moment), schedule.reach(0, later))
+  }
 }
 
 // A chapter opens at the very time that's given for it, and one with no date stays shut.

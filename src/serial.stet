@@ -1,9 +1,14 @@
 // The only ways to change the schedule, or to move a reader between tiers.
 part of state
 
-// Anyone who has never been put in a tier is a free reader, and so is a visitor.
+// The one that's saved. Anyone who has never been put in a tier is a free reader.
 pub fn State.membership(self, reader_id: Str) -> Membership {
   @memberships.get(reader_id) else Membership {}
+}
+
+// The same, allowing for a last day that has passed.
+pub fn State.membership_at(self, reader_id: Str, now: Moment) -> Membership {
+  @schedule.membership_at(@membership(reader_id), now)
 }
 
 // The number of the last chapter that this reader may open.
@@ -30,11 +35,12 @@ fn State.most_kept(self) -> Size {
   @memberships.all().values().max_by(membership => membership.kept)?.kept else 0
 }
 
-pub fn State.move_reader(edit self, reader_id: Str, tier_id: Text?, now: Moment) {
+pub fn State.move_reader(edit self, reader_id: Str, tier_id: Text?, last_day: Date?, now: Moment) {
   claim @reach_of(reader_id, now) >= old @reach_of(reader_id, now)
-  claim @membership(reader_id) == Membership { tier_id, kept: old @reach_of(reader_id, now) }
+  claim @membership(reader_id).is_in(tier_id, last_day)
+  claim @membership(reader_id).kept == old @reach_of(reader_id, now)
 
-  @memberships.put(reader_id, Membership { tier_id, kept: @reach_of(reader_id, now) })
+  @memberships.put(reader_id, @schedule.moved(@membership(reader_id), tier_id, last_day, now))
 }
 
 pub fn State.forget_reader(edit self, reader_id: Str) {
@@ -61,11 +67,12 @@ pub fn State.reschedule(edit self, plan: Plan, now: Moment, agreed: [Text] = [])
     @schedule.reach(0, now) <= old @schedule.plan.chapter_ids.size
   }
 
-  // Everyone stays in their tier, or is a free reader if it's gone.
+  // Everyone stays in their tier with the same last day, or is a free reader if it's gone.
   claim if succeeds {
     every id: Text {
-      @membership(id).tier_id == old @membership(id).tier_id
-        or (@membership(id).tier_id is none and plan.tier(old @membership(id).tier_id) is none)
+      @membership(id) == Membership { ..old @membership_at(id, now), kept: @membership(id).kept }
+        or (@membership(id) == Membership { kept: @membership(id).kept }
+          and plan.tier(old @membership_at(id, now).tier_id) is none)
     }
   }
 

@@ -4,6 +4,7 @@ part rules
 part serial
 
 import calls
+import time { Date }
 import server/members
 import server/private_rows { Private }
 import server/saved_state

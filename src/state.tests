@@ -194,7 +194,7 @@ test "a reader is only forgotten with their account" {
 test "a reader who is moved down keeps their chapters, and waits for their new tier to catch up" {
   var db = under_way(), plan = plan_with(30)
   match each("moved", "lowered") {
-    "moved" => db.move_reader("pat", "friend", saturday())
+    "moved" => db.move_reader("pat", "friend", none, saturday())
     else => plan.tiers[0].lead = 3
   }
 
@@ -212,4 +212,65 @@ test "chapters that were kept from a removed tier stay in place" {
   expect db.membership("pat") == Membership { tier_id: none, kept: 12 }
   plan.chapter_ids.swap(11, 12)
   expect db.reschedule(plan, saturday()) fails _
+}
+
+// ## Last days
+
+// Pat has 12 chapters when their support ends, and two more releases follow.
+fn lapsed() -> (State, Moment) {
+  var db = under_way()
+  db.move_reader("pat", "patron", date("2027-03-08"), saturday())
+  (db, moment("2027-03-13T00:00"))
+}
+
+test "a tier gives nothing to someone whose support has ended" {
+  (before, now) = lapsed()
+  var after = copy before, tx = saved_state.fake_tx("author", now, Role.author.rank())
+  after.schedule.plan.tiers[1].lead = 4
+  match each("left in it", "no last day") {
+    "left in it" => {}
+    else => after.memberships.put("pat", Membership { tier_id: "patron", kept: 12 })
+  }
+
+  saved_state.run_rules(before, after, edit tx)
+  expect tx.broken_rule.map(rule => "{rule.text()}")
+    == "a tier gives nothing to someone whose support has ended"
+}
+
+test "nothing that happens to their old tier reaches someone whose support has ended" {
+  (before, now) = lapsed()
+  var db = copy before, plan = plan_with(30)
+  match each("raised", "lowered", "renamed", "removed") {
+    "raised" => plan.tiers[0].lead = 12
+    "lowered" => plan.tiers[0].lead = 1
+    "renamed" => plan.tiers[0].name = "Muse"
+    else => _ = plan.tiers.remove(0)
+  }
+
+  db.reschedule(plan, now, agreed: ["patron"])
+  lapse = schedule.Lapse { tier_name: "Patron", last_day: date("2027-03-08") }
+  expect db.membership_at("pat", now) == Membership { kept: 12, lapse }
+
+  // Free readers get chapter 13 at the thirteenth release.
+  expect db.reach_of("pat", moment("2027-04-13T08:59")) == 12
+  expect db.reach_of("pat", moment("2027-04-13T09:00")) == 13
+}
+
+test "a last day outlasts a shorter lead, and goes with a tier that's removed" {
+  var db = lapsed().0, plan = plan_with(14)
+  plan.tiers[0].lead = 5
+  db.reschedule(plan, saturday())
+  expect db.membership("pat").ends?.day == date("2027-03-08")
+  db.reschedule(Plan { ..plan, tiers: [] }, saturday())
+  expect db.membership("pat") == Membership { kept: 12 }
+}
+
+test "a last day ends in the zone that it was set in, even if it's saved again" {
+  var db = lapsed().0, plan = plan_with(14)
+  plan.calendar.zone_name = "Pacific/Honolulu"
+  db.reschedule(plan, saturday())
+  (day, midnight) = each(("2027-03-08", "2027-03-09T00:00"), ("2027-03-09", "2027-03-10T10:00"))
+  db.move_reader("pat", "patron", date(day), saturday())
+  expect db.membership_at("pat", moment(midnight) - 1us).tier_id == "patron"
+  expect db.membership_at("pat", moment(midnight)).tier_id is none
 }

@@ -80,7 +80,7 @@ export mutation move_reader(
     tiers: plan.tiers_by_lead().map(listed),
   })
 
-  db.move_reader(reader_id, tier_id, tx.now)
+  db.move_reader(reader_id, tier_id, none, tx.now)
 }
 
 fn position(plan: Plan, id: Str) -> Int {
