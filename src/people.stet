@@ -4,6 +4,7 @@
 // Nothing here sets a password or an address, since whoever can do that can sign in as anyone, and
 // read what's private to them. People choose their own passwords, by a link that's mailed to them.
 import fields
+import time { Date }
 import server/backend { After, Now, Staff, Tx }
 import server/members
 import server/password_reset
@@ -33,6 +34,8 @@ pub data Person {
   role: Role,
   tier_id: Text?,
   tier_name: Text,
+  last_day: Date?,
+  old_tier_name: Text?,  // if that day has passed
   reach: Int,
   has_kept: Bool,  // whether they have more than their tier does, from a higher one
   is_invited: Bool,
@@ -47,8 +50,8 @@ export query list(staff: Staff, now: Now) -> List<Person> {
 }
 
 fn person(db: State, member: members.Member, staff: Staff, now: Moment) -> Person {
-  (plan, tier_id) = (db.schedule.plan, db.membership(member.id).tier_id)
-  reach = db.reach_of(member.id, now)
+  (plan, membership) = (db.schedule.plan, db.membership_at(member.id, now))
+  (tier_id, reach) = (membership.tier_id, db.reach_of(member.id, now))
   Person {
     id: member.id,
     name: account.name_of(db, member.id),
@@ -56,6 +59,8 @@ fn person(db: State, member: members.Member, staff: Staff, now: Moment) -> Perso
     role: roles.with_rank(member.role),
     tier_id,
     tier_name: plan.name_of(tier_id),
+    last_day: membership.last_day(),
+    old_tier_name: membership.lapse?.tier_name,
     reach,
     has_kept: reach > db.schedule.reach(plan.lead_of(tier_id), now),
     is_invited: member.invited,

@@ -11,7 +11,7 @@ pub data Rhythm { days: ReleaseDays, time: TimeOfDay, zone: Text?, starts_on: Da
 pub data Planning { rhythm: Rhythm, breaks: List<Break>, has_begun: Bool, is_finished: Bool }
 
 // A date that's further off than this is taken for a slip of the finger.
-const max_years_ahead = 5
+pub const max_years_ahead = 5
 
 fn Rhythm.new(calendar: Calendar) -> Rhythm {
   Rhythm {

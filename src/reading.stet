@@ -1,5 +1,6 @@
 // The book as one reader sees it, at this moment. A visitor sees what a free reader does.
 import calls
+import time { Date }
 import server/backend { Now, Tx, User }
 import ./access { is_saved_as, may_read }
 import ./calendar { Break }
@@ -8,39 +9,55 @@ import ./state { Body, Heading, State }
 // When a reader gets a chapter that they don't have. It's `no_date` while the queue is dry.
 pub type Wait = until(Moment) | no_start | no_date | book_ended
 
+// Wherever there's a wait, `on_renewal` is when that chapter would open if their support didn't
+// end. It's none unless that's sooner, or is its only date.
 pub data Standing {
   tier_id: Text?,
   tier_name: Text,
+  last_day: Date?,  // It has passed if they have no tier.
   reach: Int,
   has_kept: Bool,  // whether they have more than their tier does, from a higher one
   bookmark: Int?,
   next: Wait,
+  on_renewal: Moment?,
   breaks: List<Break>,
 }
 
 pub data Listed { key number: Int, title: Text, words: Int }
 
 // `next` is none if the following chapter is open too.
-pub data Chapter { title: Text, words: Int, text: Text, note: Text, next: Wait? }
-pub type Opening = open(Chapter) | shut(Wait)
+pub data Chapter {
+  title: Text,
+  words: Int,
+  text: Text,
+  note: Text,
+  next: Wait?,
+  on_renewal: Moment?,
+}
+
+pub type Opening = open(Chapter) | shut(wait: Wait, on_renewal: Moment?)
 
 export query standing(user: User?, db: State, now: Now) -> Standing by anyone {
   claim succeeds
     and may_read(db, user, result.reach, now)
     and not may_read(db, user, result.reach + 1, now)
   claim if db.is_valid() {
-    succeeds and is_true_wait(db, user, result.reach + 1, result.next)
+    succeeds
+      and is_true_wait(db, user, result.reach + 1, result.next)
+      and is_true_renewal(db, user, result.reach + 1, now, result.on_renewal)
   }
 
-  (plan, tier_id) = (db.schedule.plan, access.membership(db, user).tier_id)
-  reach = access.reach(db, user, now)
+  (plan, membership) = (db.schedule.plan, access.membership_at(db, user, now))
+  (tier_id, reach) = (membership.tier_id, access.reach(db, user, now))
   Standing {
     tier_id,
     tier_name: plan.name_of(tier_id),
+    last_day: membership.last_day(),
     reach,
     has_kept: reach > db.schedule.reach(plan.lead_of(tier_id), now),
     bookmark: access.bookmark(db, user),
     next: wait_for(db, user, reach + 1),
+    on_renewal: date_on_renewal(db, user, reach + 1, now),
     breaks: plan.calendar.coming_breaks(now),
   }
 }
@@ -71,9 +88,11 @@ export query chapter(user: User?, db: State, now: Now, number: Int) -> Opening b
 
   claim if succeeds and db.is_valid() {
     match result {
-      :shut(wait) => is_true_wait(db, user, number, wait)
+      :shut(wait, on_renewal) =>
+        is_true_wait(db, user, number, wait) and is_true_renewal(db, user, number, now, on_renewal)
       :open(sent) => if sent.next is some(wait) {
         is_true_wait(db, user, number + 1, wait)
+          and is_true_renewal(db, user, number + 1, now, sent.on_renewal)
       } else {
         may_read(db, user, number + 1, now)
       }
@@ -81,8 +100,8 @@ export query chapter(user: User?, db: State, now: Now, number: Int) -> Opening b
   }
 
   if number < 1 { fail calls.not_found("There's no such chapter.") }
-  (heading, body) =
-    access.open_chapter(db, user, number, now) else return :shut(wait_for(db, user, number))
+  (heading, body) = access.open_chapter(db, user, number, now)
+    else return :shut(wait_for(db, user, number), date_on_renewal(db, user, number, now))
 
   is_latest = number == access.reach(db, user, now)
   :open(Chapter {
@@ -91,6 +110,7 @@ export query chapter(user: User?, db: State, now: Now, number: Int) -> Opening b
     text: body.text,
     note: body.note,
     next: if is_latest { wait_for(db, user, number + 1) } else { none },
+    on_renewal: if is_latest { date_on_renewal(db, user, number + 1, now) } else { none },
   })
 }
 
@@ -107,11 +127,21 @@ fn wait_for(db: State, user: User?, number: Int) -> Wait {
     is_true_wait(db, user, number, result)
   }
 
-  plan = db.schedule.plan
+  (plan, membership) = (db.schedule.plan, access.membership(db, user))
   if plan.calendar.starts_on is none { return :no_start }
-  lead = plan.lead_of(access.membership(db, user).tier_id)
-  if db.schedule.release_of(number, lead) is some(release) { return :until(release.at) }
+  if db.schedule.release_for(membership, number) is some(release) { return :until(release.at) }
   if plan.is_finished and number > plan.chapter_ids.size { :book_ended } else { :no_date }
+}
+
+fn date_on_renewal(db: State, user: User?, number: Int, now: Moment) -> Moment? {
+  claim if db.is_valid() and number > access.membership(db, user).kept {
+    is_true_renewal(db, user, number, now, result)
+  }
+
+  membership = access.membership(db, user)
+  if not membership.lasts_until(now) { return none }
+  renewed = try db.schedule.release_of(number, db.schedule.plan.lead_of(membership.tier_id))
+  if db.schedule.release_for(membership, number) == renewed { none } else { renewed.at }
 }
 
 // Unless the author changes something, the chapter opens to this person at the very time that they
@@ -122,10 +152,32 @@ spec fn is_true_wait(db: State, user: User?, number: Int, wait: Wait) -> Bool {
   }) and is_true_reason(db, user, number, wait)
 }
 
+// While their support lasts, they're given the very time that their tier gets the chapter, unless
+// they'd have it by then anyway.
+spec fn is_true_renewal(db: State, user: User?, number: Int, now: Moment, given: Moment?) -> Bool {
+  membership = access.membership(db, user)
+  if membership.ends is some(end) and end.last_moment < now { return given is none }
+  lead = db.schedule.plan.lead_of(membership.tier_id)
+  at = given else return every moment: Moment {
+    if number <= db.schedule.reach(lead, moment) { may_read(db, user, number, moment) }
+  }
+
+  not may_read(db, user, number, at) and every moment: Moment {
+    (number <= db.schedule.reach(lead, moment)) == (at <= moment)
+  }
+}
+
 spec fn is_true_reason(db: State, user: User?, number: Int, wait: Wait) -> Bool {
   plan = db.schedule.plan
   (has_start, written) = (plan.calendar.starts_on is not none, plan.chapter_ids.size)
-  lead = plan.lead_of(access.membership(db, user).tier_id)
+  membership = access.membership(db, user)
+  tier_lead = plan.lead_of(membership.tier_id)
+
+  // If their tier only gets it once their support has ended, they wait as free readers do.
+  is_too_late = membership.ends is some(end)
+    and db.schedule.release_of(number, tier_lead) is some(release)
+    and release.at > end.last_moment
+  lead = if is_too_late { 0 } else { tier_lead }
   match wait {
     :until(_) => has_start
     :no_start => not has_start

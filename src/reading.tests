@@ -19,9 +19,9 @@ pub fn wait_for_moment(at: Moment) {
   wait(at - Moment.epoch() - Duration.from_ms(checkpoint().at))
 }
 
-pub fn supporter(author: TestClient, name: Str, tier: Str) -> TestClient {
+pub fn supporter(author: TestClient, name: Str, tier: Str, through: Str = "") -> TestClient {
   reader = joined(name)
-  move_to(author, name, tier)
+  move_to(author, name, tier, through: through)
   reader
 }
 

@@ -82,6 +82,11 @@ pub fn Membership.lasts_until(self, moment: Moment) -> Bool {
   @ends is not some(end) or moment <= end.last_moment
 }
 
+// Whether it's still to come or has passed.
+pub fn Membership.last_day(self) -> Date? {
+  if @ends is some(end) { end.day } else { @lapse?.last_day }
+}
+
 pub spec fn Membership.is_in(self, tier_id: Text?, last_day: Date?) -> Bool {
   @tier_id == tier_id and @ends?.day == last_day and @lapse is none
 }
@@ -126,6 +131,12 @@ pub fn Schedule.membership_at(self, membership: Membership, now: Moment) -> Memb
 pub fn Schedule.release_of(self, number: Int, lead: Size) -> Release? {
   if number < 1 or number > @plan.chapter_ids.size { return none }
   @releases.get(max(0, number - lead - 1))
+}
+
+// The same for one reader. If their support ends before their tier's, it's that of free readers.
+pub fn Schedule.release_for(self, membership: Membership, number: Int) -> Release? {
+  release = try @release_of(number, @plan.lead_of(membership.tier_id))
+  if membership.lasts_until(release.at) { release } else { @release_of(number, 0) }
 }
 
 // The last chapter that has a date, or is out, for a tier with this lead.

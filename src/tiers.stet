@@ -1,7 +1,9 @@
 // The leads that the author promises, and who she has promised them to.
 import calls { Edit, Seen }
+import time { Date }
 import unicode
 import server/backend { Now, Staff, Tx }
+import ./planning { max_years_ahead }
 import ./schedule { Lead, Plan, Tier, TierName }
 import ./state { State }
 
@@ -9,8 +11,8 @@ pub data Terms { name: TierName, lead: Lead }
 pub data ListedTier { key id: Text, terms: Terms }
 
 // What the author saw when she chose to move a reader. A move up can't be taken back, so it's
-// refused if their tier or any lead has changed since.
-pub data Placement { reader_id: Text, tier_id: Text?, tiers: List<ListedTier> }
+// refused if their tier, their last day or any lead has changed since.
+pub data Placement { reader_id: Text, tier_id: Text?, last_day: Date?, tiers: List<ListedTier> }
 
 // Where a tier has got to. Free readers have a rung too, with no `tier_id`.
 pub data Rung { tier_id: Text?, name: Text, lead: Int, reach: Int }
@@ -63,24 +65,44 @@ export mutation remove(_: Staff, edit db: State, edit tx: Tx, seen: Seen<ListedT
   db.reschedule(plan, tx.now)
 }
 
-// A `tier_id` of none makes them a free reader.
+// A `tier_id` of none makes them a free reader. With no `last_day`, their support doesn't end.
 export mutation move_reader(
   _: Staff,
   edit db: State,
   edit tx: Tx,
   seen: Seen<Placement>,
   tier_id: Text?,
+  last_day: Date? = none,
 ) {
   (plan, reader_id) = (db.schedule.plan, seen.value.reader_id)
   if not db.names.has(reader_id) { fail calls.not_found("That reader is no longer here.") }
   if tier_id is some(id) { _ = position(plan, id) }
+  current = db.membership_at(reader_id, tx.now)
   seen.check_unchanged(Placement {
     reader_id,
-    tier_id: db.membership(reader_id).tier_id,
+    tier_id: current.tier_id,
+    last_day: current.last_day(),
     tiers: plan.tiers_by_lead().map(listed),
   })
 
-  db.move_reader(reader_id, tier_id, none, tx.now)
+  if tier_id is none and last_day is not none {
+    fail calls.invalid("A free reader has no last day.", field: "last_day")
+  }
+
+  check_last_day(plan, last_day, tx.now)
+  db.move_reader(reader_id, tier_id, last_day, tx.now)
+}
+
+fn check_last_day(plan: Plan, last_day: Date?, now: Moment) {
+  day = last_day else return
+  today = plan.calendar.date_at(now)
+  if day < today {
+    fail calls.invalid("That day has already passed.", field: "last_day")
+  }
+
+  if today.plus_months(12 * max_years_ahead) is some(latest) and day > latest {
+    fail calls.invalid("Choose a day in the next {max_years_ahead} years.", field: "last_day")
+  }
 }
 
 fn position(plan: Plan, id: Str) -> Int {

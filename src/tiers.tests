@@ -35,12 +35,19 @@ pub fn placement(author: TestClient, reader: Str) -> Seen<Placement> {
   reader_id = id_of(author, reader)
   person =
     author.send(Server.people.list()).first_where(it => it.id == reader_id) else panic("not listed")
-  Seen.of(Placement { reader_id, tier_id: person.tier_id, tiers: author.send(Server.tiers.list()) })
+  Seen.of(Placement {
+    reader_id,
+    tier_id: person.tier_id,
+    last_day: person.last_day,
+    tiers: author.send(Server.tiers.list()),
+  })
 }
 
-pub fn move_to(author: TestClient, reader: Str, tier: Str) {
+pub fn move_to(author: TestClient, reader: Str, tier: Str, through: Str = "") {
   tier_id = if tier == "Free" { none } else { some(tier_named(author, tier).id) }
-  author.send(Server.tiers.move_reader(placement(author, reader), tier_id))
+  author.send(
+    Server.tiers.move_reader(placement(author, reader), tier_id, last_day: Date.parse(through))
+  )
 }
 
 test "the author adds, edits and removes a tier" {

@@ -7,8 +7,12 @@ import ../../src/tiers { ListedTier, Placement, Rung }
 import ./words
 
 pub view MoveDialog(person: Person, tiers: List<ListedTier>, ladder: List<Rung>, on.close) {
-  live decision =
-    calls.deciding_on(Placement { reader_id: person.id, tier_id: person.tier_id, tiers })
+  live decision = calls.deciding_on(Placement {
+    reader_id: person.id,
+    tier_id: person.tier_id,
+    last_day: person.last_day,
+    tiers,
+  })
 
   <Dialog aria-label="Change tier" on.close={on.close()}>
     <form

@@ -34,7 +34,7 @@ view ReadingScreen(number: Int) at "/read/{number}" in Layout {
     </div>
     match @opening {
       :open(chapter) => <OpenChapter number={number} chapter={chapter}/>
-      :shut(wait) => {
+      :shut(wait, _) => {
         <div class="card stack shut">
           <Icon name={icons.lock_keyhole}/>
           <Waiting number={number} wait={wait}/>

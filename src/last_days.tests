@@ -1,0 +1,184 @@
+// Support that runs out. The releases are on Tuesdays and Fridays at 09:00 UTC from March 2, so the
+// ninth is on March 30, and the tenth on April 2.
+import calls { Edit, Seen }
+import server/scenarios { TestClient, kill, start }
+import ./calendar { clock, date, moment }
+import ./chapters { Manuscript }
+import ./main { play }
+import ./planning { Rhythm, take_break }
+import ./queue { finished_book }
+import ./reading { Wait, last_open, supporter, wait_for_moment, wait_until }
+import ./tiers { move_to, placement, serial_of, set_lead, tier_named }
+
+with scenarios
+
+// Returns the author and Cy, a Patron whose last day is March 31.
+pub fn with_cy(chapters: Int = 40) -> (TestClient, TestClient) {
+  author = serial_of(chapters)
+  (author, supporter(author, "cy", "Patron", through: "2027-03-31"))
+}
+
+pub fn noon(day: Str) { wait_until("2027-{day}T12:00") }
+
+fn nine(day: Str) -> Moment { moment("2027-{day}T09:00") }
+
+// Their tier, how many chapters they can open, and the next one's date without and with renewing.
+fn told(reader: TestClient) -> (Text, Int, Wait, Moment?) {
+  standing = reader.send(Server.reading.standing())
+  expect last_open(reader) == standing.reach
+  expect reader.send(Server.reading.chapter(standing.reach + 1))
+    == :shut(standing.next, standing.on_renewal)
+  (standing.tier_name, standing.reach, standing.next, standing.on_renewal)
+}
+
+fn patron_reach(author: TestClient) -> Int { author.send(Server.tiers.ladder())[2].reach }
+
+test "support ends by itself while the server is off, and the dates allowed for it" {
+  play(() => {
+    (author, cy) = with_cy()
+    noon("03-26")
+    expect told(cy) == ("Patron", 18, :until(nine("03-30")), none)
+    expect cy.send(Server.reading.chapter(21)) == :shut(:until(nine("05-11")), nine("04-06"))
+    noon("03-31")
+    expect told(cy) == ("Patron", 19, :until(nine("05-07")), nine("04-02"))
+    kill()
+    noon("04-10")
+    start([])
+    expect patron_reach(author) == 22 and told(cy) == ("Free", 19, :until(nine("05-07")), none)
+    expect cy.send(Server.reading.standing()).last_day == date("2027-03-31")
+
+    wait_until("2027-05-07T08:59")
+    expect last_open(cy) == 19
+    wait_until("2027-05-07T09:01")
+    expect last_open(cy) == 20
+  })
+}
+
+test "a last day can be put off or cleared until it has passed" {
+  play(() => {
+    (author, cy) = with_cy()
+    noon("03-31")
+    is_cleared = each(true, false)
+    move_to(author, "cy", "Patron", through: if is_cleared { "" } else { "2027-04-30" })
+    expect told(cy) == ("Patron", 19, :until(nine("04-02")), none)
+    noon("05-05")
+    expect told(cy)
+      == if is_cleared {
+        ("Patron", 29, :until(nine("05-07")), none)
+      } else {
+        ("Free", 28, :until(nine("06-08")), none)
+      }
+  })
+}
+
+test "a last day is from today to five years away, and only for someone in a tier" {
+  play(() => {
+    (author, cy) = with_cy()
+    noon("04-10")
+    for (tier, day, reason) in [
+      ("Patron", "2027-04-09", "That day has already passed."),
+      ("Patron", "2032-04-11", "Choose a day in the next 5 years."),
+      ("Patron", "9999-12-31", "Choose a day in the next 5 years."),
+      ("Free", "2027-04-30", "A free reader has no last day."),
+    ] {
+      expect move_to(author, "cy", tier, through: day) fails e and e.message == reason
+    }
+
+    expect last_open(cy) == 19
+    move_to(author, "cy", "Patron", through: each("2027-04-10", "2032-04-10"))
+    expect last_open(cy) == 22
+  })
+}
+
+test "a release at the very midnight is too late, and a new zone doesn't bring support back" {
+  play(() => {
+    author = serial_of(40)
+    was = author.send(Server.planning.current()).rhythm
+    auckland = Rhythm { ..was, time: clock("00:00"), zone: "Pacific/Auckland" }
+    _ = author.send(Server.planning.set_rhythm(Edit.of(was, auckland)))
+    ann = supporter(author, "ann", "Patron", through: "2027-04-01")
+    bo = supporter(author, "bo", "Patron", through: "2027-04-02")
+    wait_until("2027-04-02T23:00")  // This is noon on April 3 in Auckland.
+    expect [ann, bo].map(last_open) == [19, 20]
+
+    honolulu = Rhythm { ..auckland, zone: "Pacific/Honolulu" }
+    _ = author.send(Server.planning.set_rhythm(Edit.of(auckland, honolulu)))
+    expect [ann, bo].map(reader => (told(reader).0, last_open(reader)))
+      == [("Free", 19), ("Free", 20)]
+  })
+}
+
+test "once it has ended, neither a longer lead nor the tier's removal reaches them" {
+  play(() => {
+    (author, cy) = with_cy()
+    noon("04-10")
+    set_lead(author, "Patron", 12)
+    expect patron_reach(author) == 24 and last_open(cy) == 19
+    author.send(Server.tiers.remove(Seen.of(tier_named(author, "Patron"))))
+    expect told(cy) == ("Free", 19, :until(nine("05-07")), none)
+    expect cy.send(Server.reading.standing()).last_day == date("2027-03-31")
+  })
+}
+
+test "nor does a chapter that their old tier is owed in a finished book" {
+  play(() => {
+    author = finished_book()
+    cy = supporter(author, "cy", "Patron", through: "2027-03-24")
+    noon("03-26")
+    written = Manuscript { title: "Part 15", text: "The text of part 15." }
+    author.send(Server.chapters.add(written, true, agreed: [tier_named(author, "Patron").id]))
+    expect patron_reach(author) == 15 and told(cy) == ("Free", 14, :until(nine("04-20")), none)
+  })
+}
+
+test "a break doesn't extend support" {
+  play(() => {
+    (author, cy) = with_cy()
+    take_break(author, "2027-03-22", "2027-03-28")
+    noon("04-10")
+    expect told(cy) == ("Free", 17, :until(nine("05-07")), none)
+  })
+}
+
+test "with a short queue, a chapter's only date may be the one on renewing" {
+  play(() => {
+    (_, cy) = with_cy(chapters: 20)
+    noon("03-31")
+    expect told(cy) == ("Patron", 19, :no_date, nine("04-02"))
+  })
+}
+
+test "a move is refused if the last day has changed, or has passed, since it was shown" {
+  play(() => {
+    (author, cy) = with_cy()
+    noon("03-31")
+    seen = placement(author, "cy")
+    match each("changed", "cleared", "passed") {
+      "changed" => move_to(author, "cy", "Patron", through: "2027-04-01")
+      "cleared" => move_to(author, "cy", "Patron")
+      else => noon("04-03")
+    }
+
+    had = last_open(cy)
+    expect author.send(
+      Server.tiers.move_reader(seen, seen.value.tier_id, last_day: date("2027-04-30"))
+    ) fails e and e.code == "changed_elsewhere"
+    expect last_open(cy) == had
+  })
+}
+
+test "a last day can't be given just before a release that it would take away" {
+  play(() => {
+    author = serial_of(40)
+    was = author.send(Server.planning.current()).rhythm
+    _ = author.send(Server.planning.set_rhythm(Edit.of(was, Rhythm {
+      ..was,
+      time: clock("00:00"),
+    })))
+
+    _ = supporter(author, "cy", "Patron")
+    wait_for_moment(moment("2027-03-05T00:00") - 5s)
+    expect move_to(author, "cy", "Patron", through: "2027-03-04") fails e
+      and e.message.starts_with("A chapter is just going out.")
+  })
+}
