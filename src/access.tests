@@ -3,6 +3,7 @@ import server/access_test { Customer }
 import server/scenarios { TestClient, anonymous, wait }
 import server/two_worlds { Worlds }
 import ./account { joined, signed_in }
+import ./calendar { date }
 import ./chapters { Manuscript, draft }
 import ./main { play }
 import ./people { invited }
@@ -84,6 +85,25 @@ test "only an author can tell which tier another reader is in" with scenarios {
       outsiders: [bo, anonymous()],
       () => author.post_call(Server.tiers.move_reader(seen, patron.id)),
       () => author.post_call(Server.tiers.move_reader(seen, none)),
+    )
+  })
+}
+
+test "only an author can tell another reader's last day" with scenarios {
+  set_time_limit(5m)
+  two_worlds.run(play_under_way, worlds => {
+    (author, _, bo) = (signed_in("author"), joined("ann"), joined("bo"))
+    move_to(author, "bo", "Patron", through: "2027-03-20")
+    (seen, patron) = (placement(author, "ann"), tier_named(author, "Patron"))
+    _ = worlds.secretly_either(
+      owner: author,
+      outsiders: [bo, anonymous()],
+      () => author.post_call(
+        Server.tiers.move_reader(seen, patron.id, last_day: date("2027-03-02"))
+      ),
+      () => author.post_call(
+        Server.tiers.move_reader(seen, patron.id, last_day: date("2028-01-31"))
+      ),
     )
   })
 }

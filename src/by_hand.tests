@@ -1,5 +1,6 @@
 // A slow, plain model of the serial, written from SPEC.md and NOTES.md. It keeps no schedule. It
-// wakes every hour, releases a chapter if it should, and hands the chapters to each reader.
+// wakes every hour, ends any support that has run out, releases a chapter if it should, and hands
+// the chapters to each reader.
 import time { Date }
 import ./calendar { Weekday, date, moment }
 
@@ -10,7 +11,13 @@ pub table Place | zone_name: Str {
   new_york      | "America/New_York"
 }
 
-pub data Reader { name: Text, tier: Text = "Free", has: Int = 0 }
+pub data Reader {
+  name: Text,
+  tier: Text = "Free",
+  has: Int = 0,
+  last_day: Date? = none,  // This stays once it has passed.
+  set_in: Place = :greenwich,
+}
 
 pub data ByHand {
   now: Moment = moment("2027-03-01T09:00"),
@@ -28,10 +35,10 @@ pub data ByHand {
   last_day: Date? = none,  // of the latest release
 }
 
-fn ByHand.wall_clock(self) -> Moment {
+fn ByHand.wall_clock(self, place: Place) -> Moment {
   is_summer = moment("2027-03-14T07:00") <= @now < moment("2027-11-07T06:00")
     or moment("2028-03-12T07:00") <= @now < moment("2028-11-05T06:00")
-  match @place {
+  match place {
     :greenwich => @now
     :honolulu => @now - 10h
     :kiritimati => @now + 14h
@@ -39,7 +46,7 @@ fn ByHand.wall_clock(self) -> Moment {
   }
 }
 
-pub fn ByHand.today(self) -> Date { time.date(@wall_clock()) }
+pub fn ByHand.today(self) -> Date { time.date(@wall_clock(@place)) }
 
 pub fn ByHand.reach(self, tier: Str) -> Int {
   if @free == 0 { 0 } else { min(@free + (@leads.get(tier) else 0), @titles.size) }
@@ -50,7 +57,7 @@ fn ByHand.has_enough(self, free: Int) -> Bool {
 }
 
 fn ByHand.is_due(self) -> Bool {
-  time.time_of_day(@wall_clock()).hour == @hour and @owes_release_on(@today())
+  time.time_of_day(@wall_clock(@place)).hour == @hour and @owes_release_on(@today())
 }
 
 fn ByHand.owes_release_on(self, day: Date) -> Bool {
@@ -68,8 +75,20 @@ pub fn ByHand.hand_out(edit self) {
   }
 }
 
+pub fn ByHand.move(edit self, index: Int, tier: Str, last_day: Date?) {
+  was = copy @readers[index]
+  set_in = if was.tier != "Free" and was.last_day == last_day { was.set_in } else { @place }
+  @readers[index] = Reader { ..was, tier, last_day, set_in }
+}
+
 pub fn ByHand.wait_an_hour(edit self) {
   @now += 1h
+  for i in 0..@readers.size {
+    if @readers[i].last_day is some(day) and time.date(@wall_clock(@readers[i].set_in)) > day {
+      @readers[i].tier = "Free"
+    }
+  }
+
   if not @is_due() or not @has_enough(@free + 1) { return }
   @free += 1
   @last_day = @today()

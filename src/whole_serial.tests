@@ -48,6 +48,7 @@ type Step =
   | set_lead(Level, Few)
   | remove_tier(Level)
   | move_reader(Person, Level)
+  | move_until(Person, Level, Few)
   | move_to_free(Person)
   | set_days(Weekday, Weekday)
   | set_every_day
@@ -108,6 +109,24 @@ test "they agree as chapters are added to a finished book, until it can be reope
     Turn { pause: none, step: :toggle_finished },
     Turn { pause: none, step: :write },
     Turn { pause: none, step: :toggle_finished },
+  ])
+}
+
+test "they agree as support runs out, around a midnight release and changes of zone and tier" {
+  compare([
+    Turn { pause: none, step: :write_two },
+    Turn { pause: none, step: :set_every_day },
+    Turn { pause: :hour, step: :set_hour(:midnight) },
+    Turn { pause: none, step: :move_until(:bo, :patron, 1) },
+    Turn { pause: none, step: :move_until(:ann, :friend, 2) },
+    Turn { pause: :day, step: :set_place(:honolulu) },
+    Turn { pause: none, step: :move_until(:ann, :patron, 1) },
+    Turn { pause: :day, step: :set_lead(:patron, 3) },
+    Turn { pause: :day, step: :write_two },
+    Turn { pause: none, step: :move_until(:bo, :friend, 0) },
+    Turn { pause: :morning, step: :remove_tier(:friend) },
+    Turn { pause: :week, step: :remove_tier(:patron) },
+    Turn { pause: none, step: :move_to_free(:ann) },
   ])
 }
 
@@ -182,17 +201,21 @@ fn send_step(author: TestClient, edit model: ByHand, step: Step, edit makes_sens
     }
     :remove_tier(level) => if model.leads.swap_remove(level.label) is not none {
       for edit reader in model.readers {
-        if reader.tier == level.label { reader.tier = "Free" }
+        if reader.tier == level.label { reader = Reader { ..reader, tier: "Free", last_day: none } }
       }
 
       author.send(Server.tiers.remove(Seen.of(tier_named(author, level.label))))
     }
     :move_reader(person, level) => if model.leads.has(level.label) {
-      model.readers[Int(person) + 1].tier = level.label
+      model.move(Int(person) + 1, level.label, none)
       move_to(author, person.name, level.label)
     }
+    :move_until(person, level, away) => if model.leads.has(level.label) {
+      model.move(Int(person) + 1, level.label, days_on(model, away))
+      move_to(author, person.name, level.label, through: "{days_on(model, away)}")
+    }
     :move_to_free(person) => {
-      model.readers[Int(person) + 1].tier = "Free"
+      model.move(Int(person) + 1, "Free", none)
       move_to(author, person.name, "Free")
     }
     :set_days(one, other) => {
@@ -292,6 +315,8 @@ fn expect_agreement(author: TestClient, clients: [TestClient], model: ByHand) {
 
     standing = clients[i].send(Server.reading.standing())
     expect standing.tier_name == reader.tier and standing.next == next
+    expect standing.last_day == reader.last_day
+    expect standing.on_renewal == sooner_on_renewal(model, i, next)
     expect standing.breaks.map(it => (it.first, it.last))
       == model.breaks.filter(((_, last)) => last >= model.today()).sorted()
     expect standing.has_kept == (reader.has > model.reach(reader.tier))
@@ -317,6 +342,15 @@ fn expect_agreement(author: TestClient, clients: [TestClient], model: ByHand) {
       expect row.dates[i].is_out == is_out and row.dates[i].day == day
     }
   }
+}
+
+fn sooner_on_renewal(model: ByHand, index: Int, next: Wait) -> Moment? {
+  if model.readers[index].last_day is none { return none }
+  var renewed = copy model
+  renewed.readers[index].last_day = none
+  opening =
+    try renewed.future().0.first_where(it => it.readers[index].has > model.readers[index].has)
+  if next is :until(at) and at <= opening.now { none } else { opening.now }
 }
 
 fn runway_by_hand(model: ByHand, releases: [ByHand], dry_day: Date?) -> Runway {
