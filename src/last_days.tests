@@ -1,7 +1,9 @@
 // Support that runs out. The releases are on Tuesdays and Fridays at 09:00 UTC from March 2, so the
 // ninth is on March 30, and the tenth on April 2.
 import calls { Edit, Seen }
-import server/scenarios { TestClient, kill, start }
+import test_tabs { css, role }
+import time
+import server/scenarios { TestClient, kill, start, wait }
 import ./calendar { clock, date, moment }
 import ./chapters { Manuscript }
 import ./main { play }
@@ -9,8 +11,9 @@ import ./planning { Rhythm, take_break }
 import ./queue { finished_book }
 import ./reading { Wait, last_open, supporter, wait_for_moment, wait_until }
 import ./tiers { move_to, placement, serial_of, set_lead, tier_named }
+import ./people
 
-with scenarios
+with scenarios, test_tabs
 
 // Returns the author and Cy, a Patron whose last day is March 31.
 pub fn with_cy(chapters: Int = 40) -> (TestClient, TestClient) {
@@ -180,5 +183,83 @@ test "a last day can't be given just before a release that it would take away" {
     wait_for_moment(moment("2027-03-05T00:00") - 5s)
     expect move_to(author, "cy", "Patron", through: "2027-03-04") fails e
       and e.message.starts_with("A chapter is just going out.")
+  })
+}
+
+// ## What she sees
+
+const last_day_field = "Last day of support"
+
+test "she gives a last day with a move, and can change it, clear it or end it" {
+  play(() => {
+    author = serial_of(40)
+    _ = supporter(author, "cy", "Free")
+    tab = author.open_tab("/desk/readers")
+    tab.click("Change the tier of cy@example.com")
+    expect not tab.is_visible(last_day_field)
+    tab.click(role(:radio, "Patron"))
+    tab.type(last_day_field, "2027-02-28")
+    tab.click("Move")
+    expect tab.is_visible("That day has already passed.")
+    tab.type(last_day_field, "2027-03-31")
+    tab.click("Move")
+    expect tab.texts(css(".last-day")) == ["Wed, Mar 31, 2027"]
+
+    tab.click("Change the tier of cy@example.com")
+    expect tab.value(last_day_field) == "2027-03-31"
+    (tier, day) =
+      each(("Patron", "2027-04-30"), ("Patron", ""), ("Friend", "2027-03-31"), ("Free", ""))
+    if tier == "Patron" { tab.type(last_day_field, day) } else { tab.click(role(:radio, tier)) }
+    tab.click(if tier == "Patron" { "Save" } else { "Move" })
+    cy = author.send(Server.people.list())[1]
+    expect cy.tier_name == tier and cy.last_day == time.Date.parse(day)
+  })
+}
+
+test "someone whose support has ended shows as Free, and she's told what moving them back opens" {
+  play(() => {
+    (author, cy) = with_cy()
+    _ = supporter(author, "di", "Patron")
+    noon("04-10")
+    tab = author.open_tab("/desk/readers")
+    expect tab.texts(css("td button.small")) == ["Free", "Free", "Patron"]
+    expect tab.texts(css(".last-day")) == ["Wed, Mar 31, 2027 Ended, was Patron"]
+    expect tab.texts(css(".tier-cards h3 + p"))[1] == "10 chapters ahead · 1 reader"
+
+    tab.click("Change the tier of cy@example.com")
+    expect tab.texts(css(".effect"))[2] == "Opens chapters 20–22 at once, and for good."
+    tab.click(role(:radio, "Patron"))
+    expect tab.value(last_day_field) == ""
+    tab.type(last_day_field, "2027-04-30")
+    tab.click("Move")
+    expect last_open(cy) == 22 and tab.texts(css(".last-day")) == ["Fri, Apr 30, 2027"]
+  })
+}
+
+test "the Readers table sorts by last day" {
+  play(() => {
+    (author, _) = with_cy()
+    for (name, day) in [("ann", "2027-12-01"), ("bo", "2028-01-02"), ("di", "2027-04-30")] {
+      _ = supporter(author, name, "Friend", through: day)
+    }
+
+    tab = author.open_tab("/desk/readers")
+    tab.click("Last day")
+    expect tab.texts(css("tbody tr > :nth-child(2)")).map(email => Text(email.cut('@').0))
+      == ["cy", "di", "ann", "bo", "author"]
+  })
+}
+
+test "her save is stopped if support ends while the dialog is open" {
+  play(() => {
+    (author, cy) = with_cy()
+    wait_until("2027-03-31T23:59")
+    tab = author.open_tab("/desk/readers")
+    tab.click("Change the tier of cy@example.com")
+    tab.type(last_day_field, "2027-04-30")
+    wait(2m)
+    tab.click("Save")
+    expect tab.has_text(css("dialog"), "changed since")
+    expect cy.send(Server.reading.standing()).last_day == date("2027-03-31")
   })
 }

@@ -75,6 +75,16 @@ view NavLink(to: Href, children: view()) {
 // the div.
 pub view Field(label: Str, ...input) {<div><label>{label} <input .../></label></div>}
 
+pub view LastDayField(...input) {
+  <div>
+    <label>
+      "Last day (optional)"
+      <input name="last_day" type="date" aria-label="Last day of support" .../>
+      <small>"Support ends when this day does, in your time zone. If it's blank, it goes on."</small>
+    </label>
+  </div>
+}
+
 pub view TextArea(label: Str, ...textarea) {
   <div><label>{label} <textarea ...></textarea></label></div>
 }

@@ -1,9 +1,10 @@
-// Where the author moves a reader to another tier, having seen what that does.
+// Where the author moves a reader to another tier, having seen what that does, or sets their last day.
 import calls
 import widgets/dialog { Dialog }
 import widgets/toasts
 import ../../src/people { Person }
 import ../../src/tiers { ListedTier, Placement, Rung }
+import ./layout { LastDayField }
 import ./words
 
 pub view MoveDialog(person: Person, tiers: List<ListedTier>, ladder: List<Rung>, on.close) {
@@ -13,6 +14,8 @@ pub view MoveDialog(person: Person, tiers: List<ListedTier>, ladder: List<Rung>,
     last_day: person.last_day,
     tiers,
   })
+  var picked: Rung? = none
+  live tier_id = if @picked is some(rung) { rung.tier_id } else { person.tier_id }
 
   <Dialog aria-label="Change tier" on.close={on.close()}>
     <form
@@ -32,6 +35,7 @@ pub view MoveDialog(person: Person, tiers: List<ListedTier>, ladder: List<Rung>,
             value={rung.tier_id else ""}
             checked={rung.tier_id == person.tier_id}
             required
+            on.change={@picked = rung}
           />
           <span>
             <strong>{rung.name}</strong>
@@ -39,9 +43,12 @@ pub view MoveDialog(person: Person, tiers: List<ListedTier>, ladder: List<Rung>,
           </span>
         </label>
       }
+      if @tier_id is not none {
+        <LastDayField value={if person.tier_id is not none { person.last_day }}/>
+      }
       <footer>
         <button type="button" on.click={on.close()}>"Cancel"</button>
-        <button class="primary">"Move"</button>
+        <button class="primary">if @tier_id == person.tier_id { "Save" } else { "Move" }</button>
       </footer>
     </form>
   </Dialog>

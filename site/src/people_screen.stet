@@ -10,6 +10,7 @@ import ./invite_dialog { InviteDialog }
 import ./layout { Layout }
 import ./move_dialog { MoveDialog }
 import ./tier_cards { TierCards }
+import ./words
 
 view PeopleScreen() at "/desk/readers" in Layout {
   live everyone = await Server.people.list()
@@ -40,6 +41,7 @@ view PeopleTable(people: List<Person>, ladder: List<Rung>, on.move: Text) {
     data_table.column("name", "Name"),
     data_table.column("email", "Email"),
     data_table.column("tier_name", "Tier", options: @tier_names),
+    data_table.column("last_day", "Last day", searchable: false),
     data_table.column("reach", "Can read up to", searchable: false),
     data_table.actions_column("Account"),
   ]
@@ -59,6 +61,7 @@ view PeopleTable(people: List<Person>, ladder: List<Rung>, on.move: Text) {
             <Icon name={icons.chevrons_up_down}/>
           </button>
         }
+        "last_day" => <LastDayCell person={person}/>
         "reach" => <ReachCell person={person}/>
         "actions" => if person.may_change { <AccountMenu person={person}/> }
         else => "{@table.cell_text(person, field)}"
@@ -74,6 +77,14 @@ view NameCell(person: Person) {
     if person.role is :author { <span class="badge primary">"Author"</span> }
     if person.is_invited { <span class="badge">"Invited"</span> }
     if person.is_disabled { <span class="badge danger">"Disabled"</span> }
+  </span>
+}
+
+view LastDayCell(person: Person) {
+  day = person.last_day else return
+  <span class="last-day">
+    {words.day(day)}
+    if person.old_tier_name is some(tier) { <small class="muted">" Ended, was {tier}"</small> }
   </span>
 }
 
