@@ -186,6 +186,77 @@ test "a last day can't be given just before a release that it would take away" {
   })
 }
 
+// ## What readers see
+
+// What a page says of the wait and of their support. Its times are left out.
+fn shown(reader: TestClient, address: Str) -> List<Text> {
+  tab = reader.open_tab(address)
+  lines = tab.texts(css(".waiting .eyebrow, .when, .renewal, .support"))
+  tab.close()
+  lines.map(line => Text(line.cut_text(" at 9:00").0))
+}
+
+const through_march = "Your tier is Patron. Your last day is Wednesday, March 31, 2027."
+const renewing = "If you renew your support, it opens on Friday, April 2, 2027"
+
+test "the front page has their tier and last day, and then when it ended, until they're moved" {
+  play(() => {
+    (author, cy) = with_cy()
+    noon("03-26")
+    expect shown(cy, "/") == ["Chapter 19 opens for you", "Tuesday, March 30, 2027", through_march]
+    noon("03-31")
+    wait_for_20: List<Text> = ["Chapter 20 opens for you", "Friday, May 7, 2027"]
+    expect shown(cy, "/") == wait_for_20 + [renewing, through_march]
+    for address in ["/read/19", "/read/20"] {
+      expect shown(cy, address) == wait_for_20 + [renewing]
+    }
+
+    noon("04-10")
+    expect shown(cy, "/") == wait_for_20 + ["Your support ended on Wednesday, March 31, 2027."]
+    expect shown(cy, "/read/20") == wait_for_20
+    move_to(author, "cy", "Free")
+    expect shown(cy, "/") == wait_for_20
+    move_to(author, "cy", "Friend")
+    expect shown(cy, "/").last() == "Your tier is Friend."
+  })
+}
+
+test "a chapter with no date says why, and gives the one on renewing" {
+  play(() => {
+    (_, cy) = with_cy(chapters: 20)
+    noon("03-31")
+    address = each("/", "/read/19", "/read/20")
+    expect shown(cy, address)[..3] == ["Chapter 20", "No date yet", renewing]
+    expect cy.open_tab(address)
+      .is_visible("It'll have one as soon as the author has written far enough ahead.")
+  })
+}
+
+test "someone who has kept chapters isn't promised their tier's next one past their last day" {
+  play(() => {
+    (author, cy) = with_cy()
+    noon("03-26")
+    move_to(author, "cy", "Friend", through: "2027-03-31")
+    expect cy.open_tab("/").has_text(
+      css("aside.card"),
+      "New ones follow when Friend readers catch up, or Free readers once your support has ended.",
+    )
+  })
+}
+
+test "support ends on a page that's already open" {
+  play(() => {
+    (_, cy) = with_cy()
+    wait_until("2027-03-31T23:59")
+    tab = cy.open_tab("/")
+    wait(50s)
+    expect tab.texts(css(".ladder span:has(.badge)")) == ["Patron You"]
+    wait(15s)
+    expect tab.texts(css(".ladder span:has(.badge)")) == ["Free You"]
+    expect tab.count(css(".renewal")) == 0 and tab.count(css("#contents li")) == 19
+  })
+}
+
 // ## What she sees
 
 const last_day_field = "Last day of support"

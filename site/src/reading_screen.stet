@@ -34,10 +34,10 @@ view ReadingScreen(number: Int) at "/read/{number}" in Layout {
     </div>
     match @opening {
       :open(chapter) => <OpenChapter number={number} chapter={chapter}/>
-      :shut(wait, _) => {
+      :shut(wait, on_renewal) => {
         <div class="card stack shut">
           <Icon name={icons.lock_keyhole}/>
-          <Waiting number={number} wait={wait}/>
+          <Waiting number={number} wait={wait} on_renewal={on_renewal}/>
           if @me is none {
             <a href="/sign-in?chapter={number}">"Supporters can sign in to read ahead"</a>
           }
@@ -78,7 +78,7 @@ view OpenChapter(number: Int, chapter: Chapter) {
   </hgroup>
   <ChapterText text={chapter.text} note={chapter.note}/>
   if chapter.next is some(wait) {
-    <div class="card shut"><Waiting number={number + 1} wait={wait}/></div>
+    <div class="card shut"><Waiting number={number + 1} wait={wait} on_renewal={chapter.on_renewal}/></div>
   }
   <nav class="row" aria-label="Chapters">
     if number > 1 {

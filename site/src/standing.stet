@@ -8,12 +8,18 @@ import ./words
 
 pub view NextChapter(standing: Standing, ...aside) {
   <aside class="card stack" aria-label="Your next chapter" ...>
-    <Waiting number={standing.reach + 1} wait={standing.next}/>
+    <Waiting number={standing.reach + 1} wait={standing.next} on_renewal={standing.on_renewal}/>
     if standing.has_kept and standing.next is not :book_ended {
       <p class="muted">
-        "You keep {words.chapter_range(1, standing.reach)} from before. New ones follow when {standing.tier_name} readers catch up."
+        "You keep {words.chapter_range(1, standing.reach)} from before. "
+        if standing.tier_id is not none and standing.last_day is not none {
+          "New ones follow when {standing.tier_name} readers catch up, or Free readers once your support has ended."
+        } else {
+          "New ones follow when {standing.tier_name} readers catch up."
+        }
       </p>
     }
+    <Support standing={standing}/>
     for pause in standing.breaks {
       <p class="break">
         <Icon name={icons.coffee}/>
@@ -26,8 +32,21 @@ pub view NextChapter(standing: Standing, ...aside) {
   </aside>
 }
 
-// The time is shown in the reader's own zone.
-pub view Waiting(number: Int, wait: Wait) {
+view Support(standing: Standing) {
+  live last_day = standing.last_day.map(day => locale.date(day, :full))
+
+  if standing.tier_id is not none {
+    <p class="support">
+      "Your tier is " <strong>{standing.tier_name}</strong> "."
+      if @last_day is some(day) { " Your last day is {day}." }
+    </p>
+  } else if @last_day is some(day) {
+    <p class="support">"Your support ended on {day}."</p>
+  }
+}
+
+// The times are shown in the reader's own zone.
+pub view Waiting(number: Int, wait: Wait, on_renewal: Moment?) {
   <div class="waiting">
     match wait {
       :until(at) => {
@@ -44,6 +63,12 @@ pub view Waiting(number: Int, wait: Wait) {
         <p class="when">"The end"</p>
         <p class="muted">"This book is complete."</p>
       }
+    }
+    if on_renewal is some(at) {
+      <p class="renewal">
+        <strong>"If you renew your support,"</strong>
+        " it opens on {locale.moment_date(at, :full)} at {locale.moment_time(at)}, your time."
+      </p>
     }
   </div>
 }
