@@ -1,6 +1,7 @@
 import test_tabs { css, open_tab }
-import server/scenarios { becomes_true }
+import server/scenarios { TestClient, anonymous, becomes_true }
 import ./account { join_by_form, joined, signed_in }
+import ./last_days { noon, with_cy }
 import ./main { play }
 
 with scenarios, test_tabs
@@ -41,6 +42,45 @@ test "a blurb outlasts Escape and a reload, until it's saved or canceled" {
     tab.click("Edit title page")
     expect tab.value("Blurb") == "A map of a drowned country."
   })
+}
+
+const link_field = "Link to where people pay (optional)"
+
+test "her https link is shown beside the tiers and wherever renewing is, until she clears it" {
+  play(() => {
+    (author, cy) = with_cy()
+    noon("03-31")
+    desk = author.open_tab("/")
+    desk.click("Edit title page")
+    desk.type(link_field, each("http://pay.example", "javascript:alert(1)"))
+    desk.click("Save")
+    expect desk.texts(css(".field-error")) == ["Enter a link that begins with https://."]
+    link = "https://pay.example/imogen?for=salt"
+    desk.type(link_field, link)
+    desk.click("Save")
+    desk.close()
+
+    expect pay_links(anonymous(), "/", ".tiers") == [link]
+    for address in ["/", "/read/19", "/read/20"] {
+      expect pay_links(cy, address, ".renewal") == [link]
+    }
+
+    noon("04-10")
+    expect pay_links(cy, "/", ".support") == [link]
+
+    later = author.open_tab("/")
+    later.click("Edit title page")
+    later.type(link_field, "")
+    later.click("Save")
+    expect pay_links(cy, "/", "main").is_empty()
+  })
+}
+
+fn pay_links(reader: TestClient, address: Str, within: Str) -> List<Text> {
+  (tab, target) = (reader.open_tab(address, browser: "reader's"), css("{within} .pay"))
+  links = tab.texts(target).filter_map(_ => tab.attribute(target, "href"))
+  tab.close()
+  links
 }
 
 test "a reader can't edit the title page" {

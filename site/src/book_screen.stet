@@ -28,7 +28,7 @@ view BookScreen() at "/" in Layout {
     <WaysIn bookmark={@standing.bookmark} reach={@standing.reach}/>
   }
   <div class="book">
-    <NextChapter standing={@standing} class="next"/>
+    <NextChapter standing={@standing} pay_link={@page.pay_link} class="next"/>
     <section id="contents">
       <h2>"Contents"</h2>
       if @contents.is_empty() { <p class="empty">"The first chapter isn't out yet."</p> }
@@ -43,6 +43,7 @@ view BookScreen() at "/" in Layout {
         rungs={@ladder}
         own_tier_id={@standing.tier_id}
         is_visitor={@me is none}
+        pay_link={@page.pay_link}
         class="tiers"
       />
     }

@@ -33,11 +33,11 @@ view ReadingScreen(number: Int) at "/read/{number}" in Layout {
       if @opening is :open(_) { <TextSizeButtons/> }
     </div>
     match @opening {
-      :open(chapter) => <OpenChapter number={number} chapter={chapter}/>
+      :open(chapter) => <OpenChapter number={number} chapter={chapter} pay_link={@page.pay_link}/>
       :shut(wait, on_renewal) => {
         <div class="card stack shut">
           <Icon name={icons.lock_keyhole}/>
-          <Waiting number={number} wait={wait} on_renewal={on_renewal}/>
+          <Waiting number={number} wait={wait} on_renewal={on_renewal} pay_link={@page.pay_link}/>
           if @me is none {
             <a href="/sign-in?chapter={number}">"Supporters can sign in to read ahead"</a>
           }
@@ -70,7 +70,7 @@ view TextSizeButtons() {
   </button>
 }
 
-view OpenChapter(number: Int, chapter: Chapter) {
+view OpenChapter(number: Int, chapter: Chapter, pay_link: Text?) {
   <hgroup>
     <p class="eyebrow">"Chapter {number}"</p>
     <h1>{chapter.title}</h1>
@@ -78,7 +78,7 @@ view OpenChapter(number: Int, chapter: Chapter) {
   </hgroup>
   <ChapterText text={chapter.text} note={chapter.note}/>
   if chapter.next is some(wait) {
-    <div class="card shut"><Waiting number={number + 1} wait={wait} on_renewal={chapter.on_renewal}/></div>
+    <div class="card shut"><Waiting number={number + 1} wait={wait} on_renewal={chapter.on_renewal} pay_link={pay_link}/></div>
   }
   <nav class="row" aria-label="Chapters">
     if number > 1 {

@@ -6,3 +6,4 @@
 .break { display: flex; gap: 0.6rem; padding-top: 0.9rem; border-top: 1px solid var(--border) }
 .break > :global(svg) { flex: none; margin-top: 0.15rem }
 .break > span { display: grid; overflow-wrap: anywhere }
+.pay { justify-self: start; align-self: start; white-space: nowrap }

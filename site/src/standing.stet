@@ -1,14 +1,15 @@
 // Where a reader stands: the date of their next chapter, and how far each tier has got.
 import icons { Icon }
 import locale
+import ../../share/paying
 import ../../src/reading { Standing, Wait }
 import ../../src/tiers { Rung }
 import ./break_dates { BreakDates }
 import ./words
 
-pub view NextChapter(standing: Standing, ...aside) {
+pub view NextChapter(standing: Standing, pay_link: Text?, ...aside) {
   <aside class="card stack" aria-label="Your next chapter" ...>
-    <Waiting number={standing.reach + 1} wait={standing.next} on_renewal={standing.on_renewal}/>
+    <Waiting number={standing.reach + 1} wait={standing.next} on_renewal={standing.on_renewal} pay_link={pay_link}/>
     if standing.has_kept and standing.next is not :book_ended {
       <p class="muted">
         "You keep {words.chapter_range(1, standing.reach)} from before. "
@@ -19,7 +20,7 @@ pub view NextChapter(standing: Standing, ...aside) {
         }
       </p>
     }
-    <Support standing={standing}/>
+    <Support standing={standing} pay_link={pay_link}/>
     for pause in standing.breaks {
       <p class="break">
         <Icon name={icons.coffee}/>
@@ -32,7 +33,7 @@ pub view NextChapter(standing: Standing, ...aside) {
   </aside>
 }
 
-view Support(standing: Standing) {
+view Support(standing: Standing, pay_link: Text?) {
   live last_day = standing.last_day.map(day => locale.date(day, :full))
 
   if standing.tier_id is not none {
@@ -41,12 +42,16 @@ view Support(standing: Standing) {
       if @last_day is some(day) { " Your last day is {day}." }
     </p>
   } else if @last_day is some(day) {
-    <p class="support">"Your support ended on {day}."</p>
+    <p class="support">"Your support ended on {day}." <PayLink link={pay_link} label="Renew your support"/></p>
   }
 }
 
+view PayLink(link: Text?, label: Str) {
+  if link is some(text) and paying.href(text) is some(href) { " " <a class="pay" href={href}>{label}</a> }
+}
+
 // The times are shown in the reader's own zone.
-pub view Waiting(number: Int, wait: Wait, on_renewal: Moment?) {
+pub view Waiting(number: Int, wait: Wait, on_renewal: Moment?, pay_link: Text?) {
   <div class="waiting">
     match wait {
       :until(at) => {
@@ -68,6 +73,7 @@ pub view Waiting(number: Int, wait: Wait, on_renewal: Moment?) {
       <p class="renewal">
         <strong>"If you renew your support,"</strong>
         " it opens on {locale.moment_date(at, :full)} at {locale.moment_time(at)}, your time."
+        <PayLink link={pay_link} label="Renew your support"/>
       </p>
     }
   </div>
@@ -79,7 +85,7 @@ view Undated(number: Int, reason: Str) {
   <p class="muted">{reason}</p>
 }
 
-pub view Ladder(rungs: List<Rung>, own_tier_id: Text?, is_visitor: Bool, ...aside) {
+pub view Ladder(rungs: List<Rung>, own_tier_id: Text?, is_visitor: Bool, pay_link: Text?, ...aside) {
   <aside class="stack" ...>
     <h2>"Reading ahead"</h2>
     <ul class="list ladder">
@@ -96,6 +102,7 @@ pub view Ladder(rungs: List<Rung>, own_tier_id: Text?, is_visitor: Bool, ...asid
         </li>
       }
     </ul>
+    <PayLink link={pay_link} label="Support this book"/>
     if own_tier_id is none {
       <p class="muted">
         "The author adds supporters to their tiers by hand. "

@@ -1,4 +1,4 @@
-// The book's title, author and blurb, and the author's form for them.
+// The book's title, author, blurb and link for paying, and the author's form for them.
 import drafts
 import editing { Draft }
 import icons { Icon }
@@ -43,6 +43,7 @@ view TitlePageForm(page: TitlePage, on.close) {
       <Field label="Title" value={edit @draft.title} required/>
       <Field label="Pen name" value={edit @draft.pen_name}/>
       <TextArea label="Blurb" value={edit @draft.blurb} rows="5"/>
+      <Field label="Link to where people pay (optional)" value={edit @draft.pay_link} inputmode="url" placeholder="https://"/>
       <footer>
         <button
           type="button"
