@@ -334,3 +334,19 @@ test "her save is stopped if support ends while the dialog is open" {
     expect cy.send(Server.reading.standing()).last_day == date("2027-03-31")
   })
 }
+
+test "the desk names a supporter from six days before their last day until it's over" {
+  play(() => {
+    (author, _) = with_cy()
+    _ = supporter(author, "ann", "Friend", through: "2027-04-06")
+    _ = supporter(author, "bo", "Friend")
+    cy = "cy | cy@example.com | Patron | Wed, Mar 31, 2027"
+    ann = "ann | ann@example.com | Friend | Tue, Apr 6, 2027"
+    for (day, rows) in [("03-24", ""), ("03-25", cy), ("03-31", "{cy} | {ann}"), ("04-01", ann)] {
+      noon(day)
+      tab = author.open_tab("/desk")
+      expect tab.texts(css("#ending tbody tr > *")).join(" | ") == rows
+      tab.close()
+    }
+  })
+}

@@ -49,6 +49,14 @@ export query list(staff: Staff, now: Now) -> List<Person> {
   database.members().list().items.map(member => person(database.state(), member, staff, now))
 }
 
+// The supporters whose last day is today or in the next six days.
+export query ending_soon(staff: Staff, now: Now) -> List<Person> {
+  today = database.state().schedule.plan.calendar.date_at(now)
+  list(staff, now).filter(
+    it => it.tier_id is not none and it.last_day is some(day) and time.days_between(today, day) <= 6
+  )
+}
+
 fn person(db: State, member: members.Member, staff: Staff, now: Moment) -> Person {
   (plan, membership) = (db.schedule.plan, db.membership_at(member.id, now))
   (tier_id, reach) = (membership.tier_id, db.reach_of(member.id, now))

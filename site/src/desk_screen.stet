@@ -2,6 +2,8 @@
 import icons { Icon }
 import ../../src/desk { Preparations, Runway }
 import ../../src/forecast { Forecast }
+import ../../src/people
+import ./ending_soon { EndingSoon }
 import ./lanes { Lanes }
 import ./layout { Layout }
 import ./months { Months }
@@ -13,12 +15,14 @@ view DeskScreen() at "/desk" in Layout {
   live runway = await Server.desk.runway()
   live preparations = await Server.desk.preparations()
   live outlook = await Server.forecast.current()
+  live ending = await Server.people.ending_soon()
 
   <title>"Desk"</title>
   <header>
     <RunwayHeadline runway={@runway}/>
     <a class="button primary" href="/desk/chapters/new"><Icon name={icons.plus}/>"New chapter"</a>
   </header>
+  if not @ending.is_empty() { <EndingSoon people={@ending}/> }
   if @runway is :not_scheduled {
     <Checklist done={@preparations}/>
   } else {

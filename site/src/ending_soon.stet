@@ -1,0 +1,33 @@
+// The supporters whose last day is coming up, soonest first.
+import extra/data_table { Query }
+import ../../src/people { Person }
+import ./words
+
+pub view EndingSoon(people: List<Person>) {
+  // A whole month's supporters may share a day, and they mustn't crowd out the rest of the desk.
+  var query = Query { page_size: 10 }
+  live columns = [
+    data_table.column("name", "Name"),
+    data_table.column("email", "Email"),
+    data_table.column("tier_name", "Tier"),
+    data_table.column("last_day", "Last day"),
+  ]
+  live table = data_table.table(people, person => person.id, @columns, @query, default_sort: "last_day", on.query: @query = value)
+
+  <section id="ending">
+    <hgroup>
+      <h2>"Support that ends within a week"</h2>
+      <p><a href="/desk/readers">"Change a last day"</a></p>
+    </hgroup>
+    <data_table.Table table={@table} label="Support that ends within a week">
+      view cell(person, field) {
+        if field == "last_day" and person.last_day is some(day) {
+          {words.day(day)}
+        } else {
+          "{@table.cell_text(person, field)}"
+        }
+      }
+    </data_table.Table>
+    if @table.page_count > 1 { <data_table.Footer table={@table}/> }
+  </section>
+}
