@@ -1,0 +1,53 @@
+// Reads a pasted list of people, one to a line, each as an address or as `Name <address>`.
+import unicode
+import server/account { is_email }
+import ./state { UserName }
+
+pub const max_people = 1_000
+
+pub data Addressee { email: Text, name: UserName? }
+
+// Lines count from 1, and blank ones count too.
+pub type BadList = not_an_address(line: Int) | name_too_long(line: Int) | nobody | too_many
+
+// Returns each person once, where they first appear, with the first name that they're given.
+pub fn read(text: Str) -> List<Addressee> fails BadList {
+  var people = Map<Text, Addressee>()
+  for index, untrimmed in text.lines() {
+    line = unicode.trim(untrimmed)
+    if line.is_empty() { continue }
+    found = read_line(line, index + 1)
+
+    // Accounts ignore case in the same way.
+    edit person = people.get_or_insert(unicode.fold_simple(found.email), found)
+    if person.name is none { person.name = found.name }
+    if people.size > max_people { fail BadList.too_many }
+  }
+
+  if people.is_empty() { fail BadList.nobody }
+  people.values()
+}
+
+pub fn Addressee.name_or_default(self) -> UserName {
+  @name else UserName.of(@email.cut('@').0) else panic("an address has 1 to 64 bytes before its @")
+}
+
+fn read_line(line: Str, number: Int) -> Addressee fails BadList {
+  (name, email) = name_and_address(line) else fail BadList.not_an_address(number)
+  if not is_email(email) or hides_another(name, email) { fail BadList.not_an_address(number) }
+  if name.is_blank() { return Addressee { email, name: none } }
+  Addressee { email, name: some(UserName.of(name) else fail BadList.name_too_long(number)) }
+}
+
+fn name_and_address(line: Str) -> (Str, Str)? {
+  (before, some(rest)) = line.cut('<') else return ("", line)
+  name = unicode.trim(before)
+  unquoted = name.strip_prefix("\"")?.strip_suffix("\"") else name
+  (unicode.trim(unquoted), unicode.trim(try rest.strip_suffix(">")))
+}
+
+// In "ann@example.com, Bo <bo@example.com>", Ann would be left out with nothing said.
+fn hides_another(name: Str, email: Str) -> Bool {
+  words = name.replace(",", " ").replace(";", " ")
+  words.words().list().any(word => is_email(word) and not unicode.equals_no_case(word, email))
+}

@@ -1,0 +1,77 @@
+fn people(text: Str) -> List<Text> { read(text).map(it => "{it.name_or_default()}: {it.email}") }
+
+test "a line is an address, or a name and an address" {
+  for (line, person) in [
+    ("flo.m+salt@example.com", "flo.m+salt: flo.m+salt@example.com"),
+    ("Flo Marsh <flo@example.com>", "Flo Marsh: flo@example.com"),
+    ("\t Flo<flo@example.com>\u{a0}", "Flo: flo@example.com"),
+    (`"Marsh, Flo" < flo@example.com >`, "Marsh, Flo: flo@example.com"),
+    ("<flo@example.com>", "flo: flo@example.com"),
+    ("Flo @ home <flo@example.com>", "Flo @ home: flo@example.com"),
+    ("FLO@example.com <flo@example.com>", "FLO@example.com: flo@example.com"),
+  ] {
+    expect people(line) == [person]
+  }
+}
+
+test "blank lines, letter case and repeats are ignored" {
+  expect people(
+    "zoë@example.com\r\n \r\nbo@example.com\r\nZoë <ZOË@EXAMPLE.COM>\nZ <zoë@example.com>\n"
+  ) == ["Zoë: zoë@example.com", "bo: bo@example.com"]
+  expect read(each("", " \n\n")) fails BadList.nobody
+}
+
+test "any other line refuses the list, by its number" {
+  line = each(
+    "bo at example.com",
+    "bo@example",
+    "bo@example.com,",
+    "Bo bo@example.com",
+    "Bo <>",
+    "Bo <bo@example.com",
+    "Bo <bo@example.com> paid",
+    "al@example.com bo@example.com",
+    "Al <al@example.com>, Bo <bo@example.com>",
+    "al@example.com,Bo <bo@example.com>",
+  )
+
+  expect read("flo@example.com\n\n{line}\nnor this") fails BadList.not_an_address(3)
+}
+
+test "a name may be as long as an account's" {
+  expect read("{"é".repeat(100)} <bo@example.com>").size == 1
+  expect read("{"é".repeat(101)} <bo@example.com>") fails BadList.name_too_long(1)
+}
+
+pub fn addresses(count: Int) -> Text { List.filled_by(count, i => "r{i}@example.com").join("\n") }
+
+test "the limit is on people, and not on lines" {
+  expect read("{addresses(1_000)}\n\n{addresses(1_000).upper_ascii()}").size == 1_000
+  expect read(addresses(1_001)) fails BadList.too_many
+}
+
+type Who = ann | bo | cy
+type Style = bare | capitals | padded | named | blank
+
+test "a list has just the people on its lines, once each and in order" (lines: List<(Who, Style)>) {
+  var text = "di@example.com", expected: List<Text> = ["di@example.com"]
+  for (who, style) in lines {
+    email: Text = "{who.name}@example.com"
+    text += match style {
+      :bare => "\n{email}"
+      :capitals => "\n{email.upper_ascii()}"
+      :padded => "\r\n  {email}\t"
+      :named => "\nSome One <{email}>"
+      :blank => "\n "
+    }
+
+    if style is not :blank and not expected.has(email) { expected.push(email) }
+  }
+
+  expect read(text).map(it => it.email.lower_ascii()) == expected
+}
+
+test "whatever is pasted, each person who's read from it has a name" (name: Text, local: Text) {
+  found = read(each("{name} <{local}@example.com>", "{local}@example.com", name)) catch _ { return }
+  expect found.all(it => is_email(it.email) and not it.name_or_default().is_blank())
+}
