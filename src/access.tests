@@ -5,6 +5,7 @@ import server/two_worlds { Worlds }
 import ./account { joined, signed_in }
 import ./calendar { date }
 import ./chapters { Manuscript, draft }
+import ./lists { list_of, save_list }
 import ./main { play }
 import ./people { invited }
 import ./queue { queued, write_chapters }
@@ -129,9 +130,10 @@ fn play_under_way(scene: fn()) {
   play(() => {
     author = serial_of(11)
 
-    // The tests can't make up these two calls, and copy them from here.
+    // The tests can't make up these calls, and copy them from here.
     author.send(Server.queue.move(queued(author)[10].id, none))
     _ = invited("di")
+    save_list(author, list_of(author, "di@example.com"))
     wait(25h)
     scene()
   })

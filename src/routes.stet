@@ -7,6 +7,7 @@ import ./book
 import ./chapters
 import ./desk
 import ./forecast
+import ./lists
 import ./people
 import ./planning
 import ./queue
@@ -29,6 +30,7 @@ pub fn add(edit router: backend.Router) {
   chapters.add_routes(edit router)
   desk.add_routes(edit router)
   forecast.add_routes(edit router)
+  lists.add_routes(edit router)
   people.add_routes(edit router)
   planning.add_routes(edit router)
   queue.add_routes(edit router)

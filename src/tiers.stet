@@ -21,9 +21,9 @@ fn Terms.new(tier: Tier) -> Terms { Terms { name: tier.name, lead: tier.lead } }
 
 fn listed(tier: Tier) -> ListedTier { ListedTier { id: tier.id, terms: Terms(tier) } }
 
-export query list(_: Staff, db: State) -> List<ListedTier> {
-  db.schedule.plan.tiers_by_lead().map(listed)
-}
+pub fn listing(plan: Plan) -> List<ListedTier> { plan.tiers_by_lead().map(listed) }
+
+export query list(_: Staff, db: State) -> List<ListedTier> { listing(db.schedule.plan) }
 
 // Free readers come first, and then each tier, by its lead.
 export query ladder(db: State, now: Now) -> List<Rung> by anyone { rungs(db, now) }
@@ -76,25 +76,26 @@ export mutation move_reader(
 ) {
   (plan, reader_id) = (db.schedule.plan, seen.value.reader_id)
   if not db.names.has(reader_id) { fail calls.not_found("That reader is no longer here.") }
-  if tier_id is some(id) { _ = position(plan, id) }
+  check_choice(plan, tier_id, last_day, tx.now)
   current = db.membership_at(reader_id, tx.now)
   seen.check_unchanged(Placement {
     reader_id,
     tier_id: current.tier_id,
     last_day: current.last_day(),
-    tiers: plan.tiers_by_lead().map(listed),
+    tiers: listing(plan),
   })
 
-  if tier_id is none and last_day is not none {
-    fail calls.invalid("A free reader has no last day.", field: "last_day")
-  }
-
-  check_last_day(plan, last_day, tx.now)
   db.move_reader(reader_id, tier_id, last_day, tx.now)
 }
 
-fn check_last_day(plan: Plan, last_day: Date?, now: Moment) {
+// Refuses a tier or a last day that no reader can be given.
+pub fn check_choice(plan: Plan, tier_id: Text?, last_day: Date?, now: Moment) {
+  if tier_id is some(id) { _ = position(plan, id) }
   day = last_day else return
+  if tier_id is none {
+    fail calls.invalid("A free reader has no last day.", field: "last_day")
+  }
+
   today = plan.calendar.date_at(now)
   if day < today {
     fail calls.invalid("That day has already passed.", field: "last_day")

@@ -1,0 +1,132 @@
+// Puts everyone on a pasted list in one tier, once the author has seen what that does.
+import calls { Seen }
+import fields
+import time { Date }
+import server/backend { After, Now, Staff, Tx }
+import server/members { Member }
+import server/password_reset
+import ./account
+import ./account_mail
+import ./pasted { Addressee }
+import ./schedule { Membership }
+import ./state { State, database }
+import ./tiers { ListedTier }
+
+pub data PastedList { text: Text, tier_id: Text, last_day: Date? }
+
+// What would happen to one person. Its tier, last day and reach are those that they have now.
+pub data Effect {
+  key email: Text,
+  name: Text,
+  is_new: Bool,
+  is_disabled: Bool,
+  tier_name: Text,
+  last_day: Date?,
+  old_tier_name: Text?,  // if that day has passed
+  reach: Int,
+  moves_down: Bool,
+  ends_sooner: Bool,
+}
+
+pub Effect is fields.Fields
+
+// What a preview rests on. `readers` is in the list's order, with none for an address that has no
+// account.
+pub data Basis { tiers: List<ListedTier>, readers: List<Support?> }
+pub data Support { reader_id: Text, tier_id: Text?, last_day: Date? }
+
+// `reach` is that of the chosen tier.
+pub data Preview { tier_name: Text, reach: Int, effects: List<Effect>, basis: Basis }
+
+export query preview(_: Staff, now: Now, list: PastedList) -> Preview {
+  (db, accounts, people) = (database.state(), database.members(), people_on(list))
+  plan = db.schedule.plan
+  tiers.check_choice(plan, list.tier_id, list.last_day, now)
+  found = people.map(person => accounts.by_name(person.email))
+  effects = List.filled_by(people.size, i => effect(db, people[i], found[i], list, now))
+  Preview {
+    tier_name: plan.name_of(list.tier_id),
+    reach: db.schedule.reach(plan.lead_of(list.tier_id), now),
+    effects: effects.sorted_by(it => not (it.moves_down or it.ends_sooner)),
+    basis: basis(db, found, now),
+  }
+}
+
+fn effect(db: State, person: Addressee, member: Member?, list: PastedList, now: Moment) -> Effect {
+  (schedule, plan) = (db.schedule, db.schedule.plan)
+  was = if member is some(known) { db.membership_at(known.id, now) } else { Membership {} }
+  moved = schedule.moved(was, list.tier_id, list.last_day, now)
+  Effect {
+    email: member?.name else person.email,
+    name: if member is some(known) {
+      account.name_of(db, known.id)
+    } else {
+      person.name_or_default()
+    },
+    is_new: member is none,
+    is_disabled: member?.disabled == true,
+    tier_name: plan.name_of(was.tier_id),
+    last_day: was.last_day(),
+    old_tier_name: was.lapse?.tier_name,
+    reach: schedule.reach_of(was, now),
+    moves_down: plan.lead_of(moved.tier_id) < plan.lead_of(was.tier_id),
+    ends_sooner: was.tier_id is not none
+      and moved.ends is some(end)
+      and was.lasts_until(end.last_moment + 1us),
+  }
+}
+
+fn basis(db: State, found: [Member?], now: Moment) -> Basis {
+  readers = found.map(member => {
+    reader_id = (try member).id
+    current = db.membership_at(reader_id, now)
+    some(Support { reader_id, tier_id: current.tier_id, last_day: current.last_day() })
+  })
+
+  Basis { tiers: tiers.listing(db.schedule.plan), readers }
+}
+
+// As with a single invitation, the mail settings are checked first, and `save` is the transaction.
+export mutation confirm(_: Staff, seen: Seen<Basis>, list: PastedList) -> After<Confirmed, ()> {
+  if seen.value.readers.any(reader => reader is none) { account_mail.check_can_send() }
+  After(Confirmed { seen, list })
+}
+
+data Confirmed { seen: Seen<Basis>, list: PastedList }
+
+Confirmed is backend.Change {
+  fn save(self, staff: Staff, edit db: State, edit tx: Tx) {
+    people = people_on(@list)
+    found = people.map(person => tx.members.by_name(person.email))
+    @seen.check_unchanged(basis(db, found, tx.now))
+    tiers.check_choice(db.schedule.plan, @list.tier_id, @list.last_day, tx.now)
+
+    var reader_ids = List<Text>()
+    for i, person in people {
+      reader_ids.push(found[i]?.id else invite(staff, edit db, edit tx, person))
+    }
+
+    db.move_readers(reader_ids, @list.tier_id, @list.last_day, tx.now)
+  }
+}
+
+// Returns the id of the new account, which is a reader's.
+fn invite(staff: Staff, edit db: State, edit tx: Tx, person: Addressee) -> Text {
+  member = password_reset.invite(edit tx, person.email, members.as_staff(staff), database)
+  db.names.insert(member.id, person.name_or_default())
+  member.id
+}
+
+fn people_on(list: PastedList) -> List<Addressee> {
+  pasted.read(list.text) catch problem {
+    reason: Text = match problem {
+      :not_an_address(line) =>
+        "Line {line} isn't an address. Put one on each line, by itself or as Name <address>."
+      :name_too_long(line) => "The name on line {line} has over 100 characters."
+      :nobody => "Paste at least one address."
+      :too_many => "A list can have up to {pasted.max_people.with_commas()} people."
+    }
+
+    fail calls.invalid(reason, field: "text")
+  }
+}

@@ -1,0 +1,242 @@
+import tasks
+import server/scenarios { Checkpoint, TestClient, anonymous, checkpoint, stored_rows, wait }
+import ./account { joined, mailed_code, signed_in }
+import ./calendar { date, moment }
+import ./last_days { noon, with_cy }
+import ./main { play }
+import ./pasted { addresses }
+import ./people { invited }
+import ./queue { write_chapters }
+import ./reading { last_open, supporter, wait_for_moment }
+import ./reset
+import ./tiers { move_to, serial_of, set_lead, tier_named }
+
+with scenarios
+
+const five_people = """
+  ann@example.com
+  ann@example.com
+    BO@EXAMPLE.COM\u{20}
+
+  cy@example.com
+  di@example.com
+  Flo Marsh <flo@example.com>
+  """
+
+// It's April 10, when Friends have 15 chapters and Patrons have 22. Cy's support has ended.
+fn april_tenth() -> TestClient {
+  (author, _) = with_cy()
+  _ = supporter(author, "ann", "Patron", through: "2027-04-15")
+  _ = supporter(author, "bo", "Friend", through: "2027-04-30")
+  _ = supporter(author, "di", "Patron", through: "2027-12-31")
+  _ = supporter(author, "ed", "Friend")
+  noon("04-10")
+  author
+}
+
+pub fn list_of(
+  author: TestClient,
+  text: Str,
+  tier: Str = "Patron",
+  through: Str = "2027-05-10",
+) -> PastedList {
+  PastedList { text, tier_id: tier_named(author, tier).id, last_day: Date.parse(through) }
+}
+
+fn previewed(author: TestClient, list: PastedList) -> Seen<Basis> {
+  Seen.of(author.send(Server.lists.preview(list)).basis)
+}
+
+pub fn save_list(author: TestClient, list: PastedList) {
+  author.send(Server.lists.confirm(previewed(author, list), list))
+}
+
+// Everyone but the first author, in the order that they joined. One list's invitees have no order.
+fn readers(author: TestClient) -> List<Text> {
+  author.send(Server.people.list())[1..].map(it => {
+    "{it.name} {it.tier_name} {it.last_day.map(day => Text("{day}")) else "-"} {it.reach}"
+  })
+}
+
+const after_the_list: List<Text> = [
+  "cy Patron 2027-05-10 22", "ann Patron 2027-05-10 22", "bo Patron 2027-05-10 22",
+  "di Patron 2027-05-10 22", "ed Friend - 15", "Flo Marsh Patron 2027-05-10 22",
+]
+
+// Waits for any mail to go out, and returns who it went to.
+fn mailed(since: Checkpoint) -> List<Text> {
+  wait(1m)
+  since.outgoing_calls("MAIL").map(mail => Text(mail.text.words().list()[1]))
+}
+
+test "a list puts everyone on it in the tier, invites only who's new, and does nothing twice" {
+  play(() => {
+    author = april_tenth()
+    (list, before, since) = (list_of(author, five_people), readers(author), checkpoint())
+    seen = previewed(author, list)
+    expect mailed(since).is_empty() and readers(author) == before
+
+    author.send(Server.lists.confirm(seen, list))
+    expect readers(author) == after_the_list and mailed(since) == ["flo@example.com"]
+    save_list(author, list)
+    expect readers(author) == after_the_list and mailed(since) == ["flo@example.com"]
+
+    anonymous().send(Server.reset.set_password(mailed_code("flo", since), "a-password"))
+    flo = signed_in("flo")
+    expect last_open(flo) == 22 and flo.send(Server.account.me())?.is_author == false
+    noon("05-12")
+    expect readers(author).filter(it => it.ends_with(" Free 2027-05-10 30")).size == 5
+    expect readers(author)[4] == "ed Friend - 24"
+  })
+}
+
+test "the preview puts first whoever would be moved down, or whose support would end sooner" {
+  play(() => {
+    author = april_tenth()
+    everyone = ["flo", "cy", "bo", "ed", "ann", "di"].map(name => "{name}@example.com").join("\n")
+    (tier, through, marked) = each(
+      ("Patron", "", "flo cy bo ed ann di"),
+      ("Patron", "2027-04-30", "ed! di! flo cy bo ann"),
+      ("Patron", "2027-04-29", "bo! ed! di! flo cy ann"),
+      ("Friend", "", "ann↓ di↓ flo cy bo ed"),
+      ("Friend", "2027-04-30", "ed! ann↓ di↓! flo cy bo"),
+    )
+
+    effects = author.send(
+      Server.lists.preview(list_of(author, everyone, tier: tier, through: through))
+    ).effects
+    expect effects
+        .map(
+          it => it.name
+            + (if it.moves_down { "↓" } else { "" })
+            + (if it.ends_sooner { "!" } else { "" })
+        )
+        .join(" ")
+      == marked
+  })
+}
+
+test "a list changes no name or role, enables nobody, and doesn't invite anyone again" {
+  play(() => {
+    author = serial_of(14)
+    (_, (_, bo_id)) = (invited("pam", :author), invited("bo"))
+    author.send(Server.people.set_disabled(bo_id, true))
+    author.send(Server.people.invite("cy", "cy@example.com", :author))
+    wait(1m)
+    (before, since) = (author.send(Server.people.list()), checkpoint())
+    list = list_of(author, before.map(it => "New Name <{it.email}>").join("\n"), through: "")
+    save_list(author, list)
+    expect author.send(Server.people.list())
+      == before.map(it => people.Person { ..it, tier_id: list.tier_id, tier_name: "Patron" })
+    expect mailed(since).is_empty()
+  })
+}
+
+test "a list that's refused moves, invites and mails nobody" {
+  play(() => {
+    author = april_tenth()
+    good = list_of(author, "flo@example.com\n\nbo@example.com")
+    (seen, before, since) = (previewed(author, good), readers(author), checkpoint())
+    for (list, reason) in [
+      (
+        PastedList { ..good, text: "flo@example.com\n\nbo at example.com" },
+        "Line 3 isn't an address.",
+      ),
+      (PastedList { ..good, text: addresses(1_001) }, "A list can have up to 1,000 people."),
+      (PastedList { ..good, last_day: date("2027-04-09") }, "That day has already passed."),
+      (PastedList { ..good, last_day: date("2032-04-11") }, "Choose a day in the next 5 years."),
+      (PastedList { ..good, tier_id: "gone" }, "That tier has been removed."),
+    ] {
+      expect previewed(author, list) fails e and e.message.starts_with(reason)
+      expect author.send(Server.lists.confirm(seen, list)) fails e and e.message.starts_with(reason)
+    }
+
+    expect readers(author) == before and mailed(since).is_empty()
+  })
+}
+
+test "a list that a rule stops at the very end leaves no invitation behind" {
+  play(() => {
+    (author, _) = with_cy()
+    list = list_of(author, "flo@example.com\ncy@example.com", tier: "Friend")
+    wait_for_moment(moment("2027-03-05T09:00") - 5s)
+    (rows, since) = (stored_rows("names") + stored_rows("memberships"), checkpoint())
+    expect save_list(author, list) fails e and e.message.starts_with("A chapter is just going out.")
+    expect stored_rows("names") + stored_rows("memberships") == rows
+    expect readers(author).size == 1 and mailed(since).is_empty()
+  })
+}
+
+test "a list of 1,000 new addresses is saved, and each gets one invitation" {
+  set_time_limit(2m)
+  play(() => {
+    (author, since) = (serial_of(14), checkpoint())
+    save_list(author, list_of(author, addresses(1_000)))
+    expect readers(author).sorted()
+      == List.filled_by(1_000, i => Text("r{i} Patron 2027-05-10 0")).sorted()
+    expect mailed(since).sorted() == addresses(1_000).lines().map(line => Text(line)).sorted()
+  })
+}
+
+test "a list is refused if a lead, or a listed reader's tier or last day, has changed" {
+  play(() => {
+    author = april_tenth()
+    list = list_of(author, five_people)
+    seen = previewed(author, list)
+    match each("lead", "tier", "last day", "ended", "joined") {
+      "lead" => set_lead(author, "Friend", 4)
+      "tier" => move_to(author, "bo", "Patron", through: "2027-04-30")
+      "last day" => move_to(author, "bo", "Friend", through: "2027-04-29")
+      "ended" => noon("04-16")
+      else => _ = joined("flo")
+    }
+
+    (before, since) = (readers(author), checkpoint())
+    expect author.send(Server.lists.confirm(seen, list)) fails e and e.code == "changed_elsewhere"
+    expect readers(author) == before and mailed(since).is_empty()
+  })
+}
+
+test "a release, a new chapter or a move of someone who isn't listed doesn't stop it" {
+  play(() => {
+    author = april_tenth()
+    list = list_of(author, five_people)
+    seen = previewed(author, list)
+    noon("04-13")
+    write_chapters(author, 41, 41)
+    move_to(author, "ed", "Free")
+    author.send(Server.lists.confirm(seen, list))
+    expect readers(author)[0] == "cy Patron 2027-05-10 23"
+  })
+}
+
+test "of two lists that share a reader and are confirmed at once, just one is saved, and whole" {
+  play(() => {
+    (author, (partner, _)) = (with_cy(chapters: 11).0, invited("pam", :author))
+    shared = each("cy", "new")
+    hers = list_of(author, "al@example.com\n{shared}@example.com")
+    theirs = list_of(author, "zo@example.com\n{shared}@example.com", tier: "Friend")
+    requests = [
+      author.new_call(Server.lists.confirm(previewed(author, hers), hers)),
+      partner.new_call(Server.lists.confirm(previewed(partner, theirs), theirs)),
+    ]
+
+    simulate(only: [], () => {
+      replies = tasks.map_index(2, i => requests[i].send())
+      expect replies.count(reply => reply.contains("changed_elsewhere")) == 1
+      (name, tier) = if replies[0].status() == 200 { ("al", "Patron") } else { ("zo", "Friend") }
+      expect readers(author).filter(it => it.contains("2027-05-10")).sorted()
+        == [name, shared].map(listed => "{listed} {tier} 2027-05-10 0").sorted()
+    })
+  })
+}
+
+test "only an author can preview or confirm a list" {
+  play(() => {
+    (author, cy) = with_cy(chapters: 11)
+    list = list_of(author, "cy@example.com")
+    expect previewed(cy, list) fails e and e.kind is :forbidden
+    expect cy.send(Server.lists.confirm(previewed(author, list), list)) fails e
+      and e.kind is :forbidden
+  })
+}
