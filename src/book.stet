@@ -4,7 +4,7 @@ import server/backend { Staff, User }
 import ../share/paying
 import ./state { Note, PenName, State, Title }
 
-pub data TitlePage { title: Title, pen_name: PenName, blurb: Note, pay_link: Text? }
+pub data TitlePage { title: Title, pen_name: PenName, blurb: Note, pay_link: Text? = none }
 
 fn TitlePage.new(book: state.Book) -> TitlePage {
   TitlePage {

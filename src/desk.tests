@@ -78,7 +78,7 @@ test "a reader has no links to the author's screens, and is refused at each" {
   play(() => {
     tab = joined("ann").open_tab("/")
     expect not tab.is_visible("Desk")
-    for screen in ["", "/chapters", "/chapters/new", "/schedule", "/readers"] {
+    for screen in ["", "/chapters", "/chapters/new", "/schedule", "/readers", "/readers/list"] {
       tab.visit("/desk{screen}")
       expect tab.texts(css("h1")) == ["That page is only for the author."]
     }

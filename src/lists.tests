@@ -1,4 +1,5 @@
 import tasks
+import test_tabs { BrowserTab, css }
 import server/scenarios { Checkpoint, TestClient, anonymous, checkpoint, stored_rows, wait }
 import ./account { joined, mailed_code, signed_in }
 import ./calendar { date, moment }
@@ -11,7 +12,7 @@ import ./reading { last_open, supporter, wait_for_moment }
 import ./reset
 import ./tiers { move_to, serial_of, set_lead, tier_named }
 
-with scenarios
+with scenarios, test_tabs
 
 const five_people = """
   ann@example.com
@@ -238,5 +239,116 @@ test "only an author can preview or confirm a list" {
     expect previewed(cy, list) fails e and e.kind is :forbidden
     expect cy.send(Server.lists.confirm(previewed(author, list), list)) fails e
       and e.kind is :forbidden
+  })
+}
+
+// ## The screen
+
+fn paste(author: TestClient, text: Str, tier: Str = "Patron") -> BrowserTab {
+  tab = author.open_tab("/desk/readers")
+  tab.click("Paste a list")
+  tab.type("People", text)
+  tab.type("Tier", tier)
+  tab.type("Last day of support", "2027-05-10")
+  tab.click("Preview")
+  tab
+}
+
+fn rows(tab: BrowserTab) -> List<Text> {
+  tab.texts(css("tbody tr > *")).chunks(5).map(cells => cells.join(" | "))
+}
+
+test "she pastes a list, sees what would happen to each person, and confirms" {
+  play(() => {
+    author = april_tenth()
+    before = readers(author)
+    tab = paste(author, five_people)
+    expect rows(tab) == [
+      "di | di@example.com | Patron through Fri, Dec 31, 2027 | Ends sooner | none",
+      "ann | ann@example.com | Patron through Thu, Apr 15, 2027 |  | none",
+      "bo | bo@example.com | Friend through Fri, Apr 30, 2027 |  | chapters 16–22",
+      "cy | cy@example.com | Free, was Patron through Wed, Mar 31, 2027 |  | chapters 20–22",
+      "Flo Marsh | flo@example.com | No account | To be invited | chapters 13–22",
+    ]
+
+    expect tab.has_text(
+      css(".summary"),
+      "This puts 5 people in Patron through Mon, May 10, 2027. 1 person would be invited by mail.",
+    )
+    tab.click("Back to the list")
+    expect tab.value("People") == five_people and readers(author) == before
+    tab.click("Preview")
+    tab.click("Confirm")
+    expect tab.address() == "/desk/readers" and readers(author) == after_the_list
+    tab.click("Paste a list")
+    expect tab.value("People") == "" and not tab.screen().contains("flo@example.com")
+  })
+}
+
+test "the preview marks a move down, and an account that stays disabled" {
+  play(() => {
+    author = april_tenth()
+    author.send(Server.people.set_disabled(people.id_of(author, "bo"), true))
+    tab = paste(author, "bo@example.com\nann@example.com\ned@example.com", tier: "Friend")
+    expect rows(tab) == [
+      "ann | ann@example.com | Patron through Thu, Apr 15, 2027 | Moves down | none",
+      "ed | ed@example.com | Friend | Ends sooner | none",
+      "bo | bo@example.com | Friend through Fri, Apr 30, 2027 | Stays disabled | none",
+    ]
+    expect tab.has_text(css(".alert.warning"), "2 people would move down")
+  })
+}
+
+test "a line that isn't an address is named, and her text is still there" {
+  play(() => {
+    (author, since) = (serial_of(11), checkpoint())
+    text = each("flo@example.com\n\nbo at example.com", "\n\nbo at example.com")
+    tab = paste(author, text)
+    expect tab.has_text(css(".field-error"), "Line 3 isn't an address.")
+    expect tab.value("People") == text and not tab.is_visible("Confirm")
+    tab.reload()
+    expect tab.value("People") == text
+    expect readers(author).is_empty() and mailed(since).is_empty()
+  })
+}
+
+test "after another author's change she sees a new preview, and a lost reply saves it once" {
+  set_time_limit(2m)
+  play(() => {
+    author = april_tenth()
+    (partner, tab) = (invited("pam", :author).0, paste(author, five_people))
+    since = checkpoint()
+    is_screen_behind = each(true, false)
+    if is_screen_behind { tab.set_network(:offline) }
+    move_to(partner, "bo", "Friend", through: "2027-06-30")
+    before = readers(author)
+    if is_screen_behind { tab.set_network(:ok) } else { wait(5s) }
+    tab.click("Confirm")
+    expect tab.has_text(css("main"), "changed since")
+    expect readers(author) == before and mailed(since).is_empty()
+    expect rows(tab)[0]
+      == "bo | bo@example.com | Friend through Wed, Jun 30, 2027 | Ends sooner | chapters 16–22"
+
+    tab.set_network(
+      each(:lost_reply(1), :lost_request(1), :repeat(5s)),
+      only: "/_calls/lists/confirm",
+    )
+    tab.click("Confirm")
+    expect mailed(since) == ["flo@example.com"] and tab.address() == "/desk/readers"
+    expect readers(author).filter(it => not it.starts_with("pam")) == after_the_list
+  })
+}
+
+test "if the tier is removed during the preview, she's told, and can go back to her text" {
+  play(() => {
+    author = serial_of(11)
+    tab = paste(author, "flo@example.com")
+    author.send(Server.tiers.remove(Seen.of(tier_named(author, "Patron"))))
+    wait(5s)
+    expect tab.is_visible("That tier has been removed.")
+    tab.click("Confirm")
+    expect tab.has_text(css(".form-error"), "changed since") and readers(author).is_empty()
+    tab.click("Back to the list")
+    expect tab.value("People") == "flo@example.com" and tab.value("Tier") == ""
   })
 }

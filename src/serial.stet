@@ -43,7 +43,13 @@ pub fn State.move_reader(edit self, reader_id: Str, tier_id: Text?, last_day: Da
   @memberships.put(reader_id, @schedule.moved(@membership(reader_id), tier_id, last_day, now))
 }
 
-pub fn State.move_readers(edit self, reader_ids: [Text], tier_id: Text, last_day: Date?, now: Moment) {
+pub fn State.move_readers(
+  edit self,
+  reader_ids: [Text],
+  tier_id: Text,
+  last_day: Date?,
+  now: Moment,
+) {
   claim every id in reader_ids {
     @membership(id).is_in(tier_id, last_day) and @membership(id).kept == old @reach_of(id, now)
   }

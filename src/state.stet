@@ -28,7 +28,12 @@ pub type ChapterText = Text
   where not it.is_blank() and it.char_count() <= 120_000,
     "Enter the chapter's text, of up to 120,000 characters."
 
-pub data Book { title: Title = "An untitled serial", pen_name: PenName = "", blurb: Note = "", pay_link: Text? = none }
+pub data Book {
+  title: Title = "An untitled serial",
+  pen_name: PenName = "",
+  blurb: Note = "",
+  pay_link: Text? = none,
+}
 
 // A chapter is kept in two rows, so that a list of chapters doesn't have to read their text.
 pub data Heading { title: Title, words: Int, revision: Int }

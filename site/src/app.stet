@@ -8,6 +8,7 @@ import ./book_screen
 import ./chapters_screen
 import ./desk_screen
 import ./editor_screens
+import ./list_screen
 import ./people_screen
 import ./reading_screen
 import ./reset_screens

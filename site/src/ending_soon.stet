@@ -12,7 +12,14 @@ pub view EndingSoon(people: List<Person>) {
     data_table.column("tier_name", "Tier"),
     data_table.column("last_day", "Last day"),
   ]
-  live table = data_table.table(people, person => person.id, @columns, @query, default_sort: "last_day", on.query: @query = value)
+  live table = data_table.table(
+    people,
+    person => person.id,
+    @columns,
+    @query,
+    default_sort: "last_day",
+    on.query: @query = value,
+  )
 
   <section id="ending">
     <hgroup>

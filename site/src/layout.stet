@@ -78,9 +78,11 @@ pub view Field(label: Str, ...input) {<div><label>{label} <input .../></label></
 pub view LastDayField(...input) {
   <div>
     <label>
-      "Last day (optional)"
+      "Last day of support (optional)"
       <input name="last_day" type="date" aria-label="Last day of support" .../>
-      <small>"Support ends when this day does, in your time zone. If it's blank, it goes on."</small>
+      <small>
+        "Support ends when this day does, in your time zone. If it's blank, it goes on."
+      </small>
     </label>
   </div>
 }

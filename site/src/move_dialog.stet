@@ -1,4 +1,5 @@
-// Where the author moves a reader to another tier, having seen what that does, or sets their last day.
+// Where the author moves a reader to another tier, having seen what that does, or sets their last
+// day.
 import calls
 import widgets/dialog { Dialog }
 import widgets/toasts
@@ -14,6 +15,7 @@ pub view MoveDialog(person: Person, tiers: List<ListedTier>, ladder: List<Rung>,
     last_day: person.last_day,
     tiers,
   })
+
   var picked: Rung? = none
   live tier_id = if @picked is some(rung) { rung.tier_id } else { person.tier_id }
 
@@ -48,7 +50,9 @@ pub view MoveDialog(person: Person, tiers: List<ListedTier>, ladder: List<Rung>,
       }
       <footer>
         <button type="button" on.click={on.close()}>"Cancel"</button>
-        <button class="primary">if @tier_id == person.tier_id { "Save" } else { "Move" }</button>
+        <button class="primary">
+          if @tier_id == person.tier_id { "Save" } else { "Move" }
+        </button>
       </footer>
     </form>
   </Dialog>

@@ -22,6 +22,9 @@ view PeopleScreen() at "/desk/readers" in Layout {
   <title>"Readers"</title>
   <header>
     <h1>"Readers"</h1>
+    <a class="button" href="/desk/readers/list">
+      <Icon name={icons.clipboard_list}/>"Paste a list"
+    </a>
     <button class="primary" on.click={@is_inviting = true}>
       <Icon name={icons.mail_plus}/>
       "Invite someone"
@@ -82,6 +85,7 @@ view NameCell(person: Person) {
 
 view LastDayCell(person: Person) {
   day = person.last_day else return
+
   <span class="last-day">
     {words.day(day)}
     if person.old_tier_name is some(tier) { <small class="muted">" Ended, was {tier}"</small> }

@@ -78,7 +78,9 @@ view OpenChapter(number: Int, chapter: Chapter, pay_link: Text?) {
   </hgroup>
   <ChapterText text={chapter.text} note={chapter.note}/>
   if chapter.next is some(wait) {
-    <div class="card shut"><Waiting number={number + 1} wait={wait} on_renewal={chapter.on_renewal} pay_link={pay_link}/></div>
+    <div class="card shut">
+      <Waiting number={number + 1} wait={wait} on_renewal={chapter.on_renewal} pay_link={pay_link}/>
+    </div>
   }
   <nav class="row" aria-label="Chapters">
     if number > 1 {

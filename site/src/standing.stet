@@ -9,7 +9,12 @@ import ./words
 
 pub view NextChapter(standing: Standing, pay_link: Text?, ...aside) {
   <aside class="card stack" aria-label="Your next chapter" ...>
-    <Waiting number={standing.reach + 1} wait={standing.next} on_renewal={standing.on_renewal} pay_link={pay_link}/>
+    <Waiting
+      number={standing.reach + 1}
+      wait={standing.next}
+      on_renewal={standing.on_renewal}
+      pay_link={pay_link}
+    />
     if standing.has_kept and standing.next is not :book_ended {
       <p class="muted">
         "You keep {words.chapter_range(1, standing.reach)} from before. "
@@ -42,12 +47,16 @@ view Support(standing: Standing, pay_link: Text?) {
       if @last_day is some(day) { " Your last day is {day}." }
     </p>
   } else if @last_day is some(day) {
-    <p class="support">"Your support ended on {day}." <PayLink link={pay_link} label="Renew your support"/></p>
+    <p class="support">
+      "Your support ended on {day}." <PayLink link={pay_link} label="Renew your support"/>
+    </p>
   }
 }
 
 view PayLink(link: Text?, label: Str) {
-  if link is some(text) and paying.href(text) is some(href) { " " <a class="pay" href={href}>{label}</a> }
+  if link is some(text) and paying.href(text) is some(href) {
+    " " <a class="pay" href={href}>{label}</a>
+  }
 }
 
 // The times are shown in the reader's own zone.
@@ -85,7 +94,13 @@ view Undated(number: Int, reason: Str) {
   <p class="muted">{reason}</p>
 }
 
-pub view Ladder(rungs: List<Rung>, own_tier_id: Text?, is_visitor: Bool, pay_link: Text?, ...aside) {
+pub view Ladder(
+  rungs: List<Rung>,
+  own_tier_id: Text?,
+  is_visitor: Bool,
+  pay_link: Text?,
+  ...aside,
+) {
   <aside class="stack" ...>
     <h2>"Reading ahead"</h2>
     <ul class="list ladder">

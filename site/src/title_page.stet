@@ -43,7 +43,12 @@ view TitlePageForm(page: TitlePage, on.close) {
       <Field label="Title" value={edit @draft.title} required/>
       <Field label="Pen name" value={edit @draft.pen_name}/>
       <TextArea label="Blurb" value={edit @draft.blurb} rows="5"/>
-      <Field label="Link to where people pay (optional)" value={edit @draft.pay_link} inputmode="url" placeholder="https://"/>
+      <Field
+        label="Link to where people pay (optional)"
+        value={edit @draft.pay_link}
+        inputmode="url"
+        placeholder="https://"
+      />
       <footer>
         <button
           type="button"
