@@ -1,7 +1,8 @@
 #!/usr/bin/env python3
 """Runs a serial of the largest size through the built server, on the real clock.
 
-It has 1,500 chapters of 4,000 words, the longest lead that's allowed, and 200 supporters.
+It has 1,500 chapters of 4,000 words, the longest lead that's allowed, and 200 supporters. Another
+1,000 are pasted in a list, with the longest names and addresses.
 """
 import datetime
 import http.cookiejar
@@ -12,7 +13,7 @@ import time
 import urllib.request
 import uuid
 
-CHAPTERS, LEAD, SUPPORTERS = 1500, 999, 200
+CHAPTERS, LEAD, SUPPORTERS, LISTED = 1500, 999, 200, 1000
 WEEK = ["monday", "tuesday", "wednesday", "thursday", "friday", "saturday", "sunday"]
 URL = os.environ["URL"]
 slowest = {}
@@ -25,7 +26,7 @@ def client():
 
     def call(export, **arguments):
         headers = {"Content-Type": "application/json", "Idempotency-Key": str(uuid.uuid4())}
-        request = urllib.request.Request(f"{URL}/_calls/{export}", json.dumps(arguments).encode(), headers)
+        request = urllib.request.Request(f"{URL}/_calls/{export}", json.dumps(arguments, ensure_ascii=False).encode(), headers)
         began = time.monotonic()
         with opener.open(request, timeout=30) as reply:
             result = json.loads(reply.read() or "null")
@@ -67,6 +68,26 @@ def launch_in_five_seconds(author):
     author("planning/set_rhythm", change={"was": author("planning/current")["rhythm"], "now": rhythm})
 
 
+def invitations():
+    with open("server.log") as log:
+        return log.read().count("/reset#")
+
+
+def paste_the_longest_list(author):
+    domain = ".".join(["d" * 61] * 3) + ".com"
+    text = "\n".join(f"{'𠮷' * 100} <{number:064}@{domain}>" for number in range(LISTED))
+    today = datetime.datetime.now(datetime.timezone.utc)
+    for days, new in [(30, LISTED), (3, 0)]:
+        last_day = f"{today + datetime.timedelta(days=days):%Y-%m-%d}"
+        pasted = {"text": text, "tier_id": author("tiers/list")[0]["id"], "last_day": last_day}
+        preview = author("lists/preview", list=pasted)
+        assert sum(effect["is_new"] for effect in preview["effects"]) == new
+        author("lists/confirm", seen=preview["basis"], list=pasted)
+
+    assert len(author("people/ending_soon")) == LISTED
+    wait_for("the invitations", lambda: invitations() == SUPPORTERS + LISTED)
+
+
 def add_to_the_finished_book(author):
     author("planning/set_finished", is_finished=True)
     author("chapters/add", written={"title": "Epilogue", "text": "a " * 60_000}, is_finished=False)
@@ -88,10 +109,11 @@ def run():
     assert len(author("reading/contents")) == LEAD + 1
     assert len(author("forecast/current")["rows"]) == CHAPTERS - 1
     assert len(author("queue/shelves")["queued"]) == CHAPTERS - LEAD - 1
+    paste_the_longest_list(author)
     add_to_the_finished_book(author)
 
     author("tiers/remove", seen=author("tiers/list")[0])
-    assert [person["reach"] for person in author("people/list")] == [LEAD + 1] * (SUPPORTERS + 1)
+    assert [person["reach"] for person in author("people/list")] == [LEAD + 1] * (SUPPORTERS + LISTED + 1)
     author("reading/set_bookmark", number=LEAD + 1)
 
 
