@@ -96,6 +96,28 @@ data Confirmed { seen: Seen<Basis>, list: PastedList }
 
 Confirmed is backend.Change {
   fn save(self, staff: Staff, edit db: State, edit tx: Tx) {
+    // Everyone who was previewed is moved, and nobody else who was already here.
+    claim if succeeds {
+      every reader in @seen.value.readers {
+        if reader is some(listed) {
+          db.membership(listed.reader_id).is_in(@list.tier_id, @list.last_day)
+        }
+      }
+    }
+
+    claim if succeeds {
+      every id: Text {
+        if (old db).names.row(id) is some(name) {
+          db.names.row(id) == name
+            and (db.membership(id) == (old db).membership(id)
+              or any reader in @seen.value.readers { reader?.reader_id == id })
+        }
+      }
+    }
+
+    claim if succeeds { identical(db.schedule, (old db).schedule) }
+    claim members.set_role never called and members.enable never called
+
     people = people_on(@list)
     found = people.map(person => tx.members.by_name(person.email))
     @seen.check_unchanged(basis(db, found, tx.now))
@@ -103,6 +125,19 @@ Confirmed is backend.Change {
 
     var reader_ids = List<Text>()
     for i, person in people {
+      invariant reader_ids.size == i
+      invariant every j in 0..i {
+        if found[j] is some(member) {
+          reader_ids[j] == member.id
+        } else {
+          (old db).names.row(reader_ids[j]) is none
+        }
+      }
+
+      invariant every id: Text {
+        if (old db).names.row(id) is some(name) { db.names.row(id) == name }
+      }
+
       reader_ids.push(found[i]?.id else invite(staff, edit db, edit tx, person))
     }
 

@@ -187,14 +187,15 @@ fn spares_due_release(before: State, after: State, now: Moment) -> Bool {
     and nobody_loses(before, after, once_saved)
 }
 
-// A new schedule finds them out of their tier, with just what they had.
+// A new schedule finds them out of their tier, with just what they had, or what free readers have.
 fn leaves_lapsed_alone(before: State, after: State, now: Moment) -> Bool {
   before.memberships.all()
     .keys()
     .all(
       id => before.membership(id).lasts_until(now)
         or (after.membership(id).tier_id is none
-          and after.reach_of(id, now) == before.reach_of(id, now))
+          and after.reach_of(id, now)
+            == max(before.reach_of(id, now), after.schedule.reach(0, now)))
     )
 }
 

@@ -95,6 +95,13 @@ pub fn State.reschedule(edit self, plan: Plan, now: Moment, agreed: [Text] = [])
     }
   }
 
+  // Someone whose support has ended is out of their tier, with what they had at the end.
+  claim if succeeds {
+    every id: Text {
+      old @membership(id).lasts_until(now) or @membership(id) == old @membership_at(id, now)
+    }
+  }
+
   claim if succeeds {
     @schedule.follows_calendar(now) and @schedule.keeps_rhythm(now)
   }
