@@ -91,6 +91,7 @@ pub fn other_reader_changes_no_answer(
 
   if user is some(reader) and reader.id == other_id { return proof_only(true) }
   before = answer(db, user, now, question)
+  spec (theirs, reach) = (access.membership(db, user), access.reach(db, user, now))
   match change {
     :named(name) => db.names.put(other_id, name)
     :moved(tier_id, last_day) => db.move_reader(other_id, tier_id, last_day, now)
@@ -98,6 +99,8 @@ pub fn other_reader_changes_no_answer(
     :forgotten => db.forget_reader(other_id)
   }
 
+  prove identical(access.membership(db, user), theirs)
+  prove access.reach(db, user, now) == reach
   after = answer(db, user, now, question)
   proof_only(identical(before, after))
 }
