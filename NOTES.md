@@ -1,14 +1,13 @@
 # Notes
 
 ## Open questions
-- Should readers be told that their support ended when their tier is removed? The ticket says that removal works as it does today, so they simply become Free, and a last day that was still to come is dropped.
-- Should a pasted list be able to make people Free? For now it takes a real tier, and she ends support by a last day or a single move.
+- Should an extra day be able to fall in a break, or before the start? The ticket gives every tier a chapter on an extra day, but promise 7 allows no release on those days. The promise is kept, so such a day is refused, and a break or a start that's set later silences one.
 
 ## Rules that always hold
 Who may do what:
 - A **visitor** can read what free readers have, and see the tiers, the planned breaks and the date of the next free chapter.
 - A **reader** can also read what their tier has, and see the date of their own next chapter. Nobody else sees or moves their bookmark, and only they and the authors can learn their last day.
-- Only an **author** can write, queue or schedule chapters, set the tiers, put readers in them, or see who the readers are.
+- Only an **author** can write, queue or schedule chapters, add or remove an extra day, set the tiers, put readers in them, or see who the readers are.
 
 The promises:
 1. Every tier gets the chapters in order, with none skipped or repeated.
@@ -18,13 +17,15 @@ The promises:
 5. A chapter that anyone has been given keeps its number, and can't be withdrawn or deleted.
 6. The past is never rescheduled. A release that has happened stays, and one that was missed isn't made up.
 7. No release falls on a day of a planned break, or before the start.
-8. From the start on, each release day that isn't in a break has a release, for as long as there are chapters for it.
+8. From the start on, each release day, usual or extra, that isn't in a break has a release, for as long as there are chapters for it.
 9. The author's unsaved writing in the chapter editor is only thrown away once she has confirmed it.
 10. A reader is never given a reason for waiting that isn't true.
 11. Queuing a chapter never puts it out at once unless the author has said yes to that, even from a screen that's out of date.
 12. Nobody gets a chapter through a tier after their support has ended, and nobody loses one when it ends.
 13. Unless she changes something, a chapter opens for a reader at the very time that they were told, whether or not their support ends first.
 14. A pasted list is saved whole or not at all, and changes nobody who isn't on it. It never changes an existing name or role, or enables an account.
+15. Adding an extra day never makes anyone wait longer for a chapter.
+16. Removing an extra day before its time leaves every date as if it had never been added.
 
 ## Other rules that someone would notice
 - The author sets her own tiers, and her own release days, which start as Tuesday and Friday.
@@ -37,6 +38,11 @@ The promises:
 - A new time or zone is refused if a release that's still to come would then be in the past. She can wait until it's out, or plan a break for that day.
 - A break pauses every tier. Its dates and its note are public. It can't overlap another, begin in the past, or cover a day whose chapter is already out.
 - A start or a break can be at most five years away.
+- An extra day is one more release day, at her usual time and in her zone, whatever those are by then. It can be from today to the same date in five years, and she can have several.
+- An extra day is refused on a usual weekday, if she has already added it, if its time has passed or that date's chapter is out, in a break, or before the start. While there's no start, it's accepted and waits for one.
+- Schedule lists the extra days whose time is still to come, soonest first, and says if one would release nothing, or nothing more than usual. One that's in a break, before the start or on a weekday that has become usual stays listed, and counts again if she undoes that.
+- She can remove an extra day until its time comes, apart from the ten seconds below. After that she's told that it's too late, even if it had no chapter. Removing one that's already gone does nothing.
+- The desk's calendar marks an extra day that had a release, and one that's still to come unless it's in a break or before the start. An extra day can be the day that the queue runs dry.
 - In the ten seconds before a release, a change that would hold it up, swap its chapters or take them from a reader is refused, since someone could open them while that change was being saved.
 - The server's clock is trusted, so her changes aren't refused if it has gone back. README.md says what that can do.
 - A move up, or a longer lead, opens chapters at once, and so can't be undone. After a move down, the next chapter comes when the new tier reaches it.
@@ -44,11 +50,13 @@ The promises:
 - A reader in a tier may have a last day, from today to the same date in five years. With none, their support doesn't end. She can change or clear it until it has passed, and a free reader can't have one.
 - Support ends when its last day does, in the zone that she had when she set that day, even if she later saves the same day again. A release at that very midnight is too late. Breaks and a dry queue don't extend it.
 - Once it has ended, they're a free reader who keeps what they had. Nothing that later happens to their old tier reaches them, not even a new name. Putting them in a tier again is an ordinary move.
+- Removing a tier makes its readers Free, with no line about their support, and drops a last day that was still to come.
 - The front page shows a supporter's tier and last day. Once that has passed it says when their support ended, until they're moved again, even to Free.
 - While support lasts, a wait also gives the date on renewing, if that's earlier or is the only one.
 - The link to where people pay is optional, and has to be https. It's shown beside the tiers, and wherever readers are told of renewing.
 - On Readers, someone whose support has ended shows as Free, with their old tier and last day, and isn't in the tier's count. The desk names those who are still supporters and whose last day is at most six days from her today.
 - A pasted list has 1 to 1,000 people, one to a line, as an address or as `Name <address>`. Blank lines, surrounding spaces, an address's letter case and repeats are ignored, and so are quotes round a name. Any other line refuses the list, by its number, and so does one with two addresses or a name of over 100 characters.
+- A list takes a real tier, and can't make people Free.
 - A list's preview puts first, and marks, anyone who'd get a shorter lead, or whose support would end sooner. That includes a supporter who has no last day and would get one.
 - An address with no account is invited as a reader, under the first name that the list gives it, or else the part before the @. Nobody else is mailed, not even someone whose invitation has expired.
 - A move or a list is refused if a tier, or one of its readers' tier or last day, has changed since she saw it. That includes support that has ended meanwhile, and an account that has been made or withdrawn. A release in between doesn't stop it.
