@@ -18,6 +18,7 @@ pub data Calendar {
   zone_name: Text = "UTC",
   starts_on: Date? = none,  // Nothing is released until the author has chosen this.
   breaks: List<Break> = [],
+  extra_days: List<Date> = [],  // release days besides the weekly ones, including those gone by
 }
 
 // One step of the serial, at which every tier moves on by a chapter.
@@ -76,20 +77,22 @@ fn Calendar.is_usual_day(self, day: Date) -> Bool {
   @days.any(weekday => Int(weekday) + 1 == day.weekday())
 }
 
+fn Calendar.is_chosen_day(self, day: Date) -> Bool { @is_usual_day(day) or @extra_days.has(day) }
+
 pub fn Calendar.is_release_day(self, day: Date) -> Bool {
   claim result == @allows(day)
 
   @starts_on is some(start)
     and day >= start
-    and @is_usual_day(day)
+    and @is_chosen_day(day)
     and not @breaks.any(pause => pause.covers(day))
 }
 
-// Whether each of these is on a day of the week that she chose, at her time of day on that day.
+// Whether each of these is on a usual weekday or an extra day, at her time of day on that day.
 pub fn Calendar.is_rhythm_of(self, releases: [Release]) -> Bool {
   if releases.is_empty() { return true }
   place = @zone()
-  releases.all(it => @is_usual_day(it.day) and moment_on(it.day, @time, place) == it.at)
+  releases.all(it => @is_chosen_day(it.day) and moment_on(it.day, @time, place) == it.at)
 }
 
 // Returns the next `count` releases after both `now` and `previous`. They begin on a later day than
@@ -164,11 +167,11 @@ fn day_after(day: Date) -> Date {
 // ## What the author can rely on
 // These don't call the code that picks the days, so that a slip there would be caught.
 
-// Whether a day is from the start on, on a day of the week that she chose, and not in a break.
+// Whether a day is from the start on, is a usual weekday or an extra day, and isn't in a break.
 pub spec fn Calendar.allows(self, day: Date) -> Bool {
   @starts_on is some(start)
     and start <= day
-    and @days.has(Weekday.all[day.weekday() - 1])
+    and (@days.has(Weekday.all[day.weekday() - 1]) or @extra_days.has(day))
     and every pause in @breaks { day < pause.first or pause.last < day }
 }
 

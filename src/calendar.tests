@@ -26,6 +26,19 @@ test "a break takes in both its first day and its last" {
     == ["2027-03-02T09:00", "2027-03-12T09:00"].map(moment)
 }
 
+test "an extra day has one release, even on a usual weekday or if it's listed out of order" {
+  calendar = Calendar { ..from_march(), extra_days: ["2027-03-05", "2027-03-03"].map(date) }
+  expect times(calendar, "2027-03-01T00:00", 4)
+    == ["2027-03-02T09:00", "2027-03-03T09:00", "2027-03-05T09:00", "2027-03-09T09:00"].map(moment)
+}
+
+test "an extra day has no release before the start, or in a break" {
+  pause = Break { id: "1", first: date("2027-03-03"), last: date("2027-03-03") }
+  extra_days = ["2027-02-28", "2027-03-03"].map(date)
+  expect times(Calendar { ..from_march(), breaks: [pause], extra_days }, "2027-02-01T00:00", 2)
+    == ["2027-03-02T09:00", "2027-03-05T09:00"].map(moment)
+}
+
 test "moving the time to the evening doesn't give today a second release" {
   morning = Release { day: date("2027-03-02"), at: moment("2027-03-02T09:00") }
   evenings = Calendar { ..from_march(), time: clock("18:00") }
@@ -79,6 +92,7 @@ test "a day ends when the next begins, even if the clocks change then" {
 test "no free day is passed over, however breaks overlap" (
   days: ReleaseDays,
   spans: List<(u8, u8)>,
+  extras: List<u8>,
 ) {
   day_of = date("2027-03-01").through(date("2028-12-31"))
   breaks = spans.map(((from, length)) => Break {
@@ -91,10 +105,11 @@ test "no free day is passed over, however breaks overlap" (
   var expected = List<Date>()
   for n, day in day_of {
     is_off = spans.any(((from, length)) => Int(from) <= n <= Int(from) + length % 20)
-    if days.has(Weekday.all[n % 7]) and not is_off { expected.push(day) }
+    is_chosen = days.has(Weekday.all[n % 7]) or extras.any(extra => Int(extra) == n)
+    if is_chosen and not is_off { expected.push(day) }
   }
 
-  calendar = Calendar { ..from_march(), days, breaks }
+  calendar = Calendar { ..from_march(), days, breaks, extra_days: extras.map(n => day_of[n]) }
   releases = calendar.releases_after(moment("2027-02-01T00:00"), none, 40)
   expect releases.map(release => release.day) == expected[..40]
 }

@@ -32,7 +32,7 @@ pub State is saved_state.Stored {
     proved require kept_past
 
     is_on_time = schedule == before.schedule or schedule.keeps_rhythm(tx.now)
-    kept_rhythm = tx.keeps_rule("a release is on a chosen weekday, at the chosen time", is_on_time)
+    kept_rhythm = tx.keeps_rule("a release is on a chosen day, at the chosen time", is_on_time)
     proved require kept_rhythm
 
     // No release day is passed over, even if its time moves into the past. This is only proved.

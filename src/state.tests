@@ -51,6 +51,8 @@ test "only an author can change the serial" {
   body = Private(chapter_owner, Body { text: "Mine.", note: "" })
   expect broken_rule("ann", db => db.bodies.put("c1", body)) == rule
   expect broken_rule("ann", db => db.schedule.plan.is_finished = true) == rule
+  expect broken_rule("ann", db => db.schedule.plan.calendar.extra_days.push(date("2027-04-04")))
+    == rule
   expect broken_rule("ann", db => db.memberships.put("ann", Membership { tier_id: "patron" }))
     == rule
 }
@@ -96,13 +98,23 @@ test "there's one release a day at most" {
   expect tx.broken_rule.map(rule => "{rule.text()}") == "releases are in order"
 }
 
-test "a release is on a chosen weekday, at the chosen time" {
-  rule = "a release is on a chosen weekday, at the chosen time"
+test "a release is on a chosen day, at the chosen time" {
+  rule = "a release is on a chosen day, at the chosen time"
   expect broken_rule("author", db => db.schedule.plan.calendar.days.push(:sunday)) is none
   expect broken_rule("author", db => db.schedule.plan.calendar.days = [:tuesday]) == rule
   expect broken_rule("author", db => db.schedule.plan.calendar.zone_name = "Asia/Tokyo") == rule
   expect broken_rule("author", db => db.schedule.releases[2].at += each(1h, 24h)) == rule
   expect broken_rule("author", db => db.schedule.releases[3].day = date("2027-03-16")) == rule
+}
+
+test "a release on another weekday takes an extra day for that very date" {
+  (extra_day, is_allowed) = each(("2027-03-07", true), ("2027-03-14", false))
+  rule = broken_rule("author", db => {
+    db.schedule.plan.calendar.extra_days.push(date(extra_day))
+    db.schedule.releases[2] = Release { day: date("2027-03-07"), at: moment("2027-03-07T09:00") }
+  })
+
+  expect rule == if is_allowed { none } else { "a release is on a chosen day, at the chosen time" }
 }
 
 fn add_break(edit db: State, first: Str, last: Str) {
