@@ -73,9 +73,14 @@ fn Calendar.zone(self) -> Zone {
   tzdata.load(@zone_name) else panic("a time zone is checked before it's saved")
 }
 
-fn Calendar.is_usual_day(self, day: Date) -> Bool {
+pub fn Calendar.is_usual_day(self, day: Date) -> Bool {
   @days.any(weekday => Int(weekday) + 1 == day.weekday())
 }
+
+pub fn Calendar.is_in_break(self, day: Date) -> Bool { @breaks.any(pause => pause.covers(day)) }
+
+// Her time of day on this date, or none if the zone skips the whole day.
+pub fn Calendar.time_on(self, day: Date) -> Moment? { moment_on(day, @time, @zone()) }
 
 fn Calendar.is_chosen_day(self, day: Date) -> Bool { @is_usual_day(day) or @extra_days.has(day) }
 
@@ -85,7 +90,7 @@ pub fn Calendar.is_release_day(self, day: Date) -> Bool {
   @starts_on is some(start)
     and day >= start
     and @is_chosen_day(day)
-    and not @breaks.any(pause => pause.covers(day))
+    and not @is_in_break(day)
 }
 
 // Whether each of these is on a usual weekday or an extra day, at her time of day on that day.

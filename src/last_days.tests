@@ -23,10 +23,10 @@ pub fn with_cy(chapters: Int = 40) -> (TestClient, TestClient) {
 
 pub fn noon(day: Str) { wait_until("2027-{day}T12:00") }
 
-fn nine(day: Str) -> Moment { moment("2027-{day}T09:00") }
+pub fn nine(day: Str) -> Moment { moment("2027-{day}T09:00") }
 
 // Their tier, how many chapters they can open, and the next one's date without and with renewing.
-fn told(reader: TestClient) -> (Text, Int, Wait, Moment?) {
+pub fn told(reader: TestClient) -> (Text, Int, Wait, Moment?) {
   standing = reader.send(Server.reading.standing())
   expect last_open(reader) == standing.reach
   expect reader.send(Server.reading.chapter(standing.reach + 1))

@@ -11,7 +11,7 @@ pub data Rhythm { days: ReleaseDays, time: TimeOfDay, zone: Text?, starts_on: Da
 pub data Planning { rhythm: Rhythm, breaks: List<Break>, has_begun: Bool, is_finished: Bool }
 
 // A date that's further off than this is taken for a slip of the finger.
-pub const max_years_ahead = 5
+const max_years_ahead = 5
 
 fn Rhythm.new(calendar: Calendar) -> Rhythm {
   Rhythm {
@@ -73,7 +73,7 @@ export mutation add_break(
   }
 
   check_date(last, today, "last")
-  if db.schedule.latest_release(tx.now) is some(release) and release.day >= first {
+  if db.schedule.has_released_by(first, tx.now) {
     fail calls.invalid("That day's chapter is already out. Begin the day after.", field: "first")
   }
 
@@ -103,6 +103,17 @@ fn check_date(day: Date, today: Date, field: Str) {
   }
 
   if time.days_between(today, day) > max_years_ahead * 366 {
+    fail calls.invalid("Choose a day in the next {max_years_ahead} years.", field: field)
+  }
+}
+
+// The same, with a limit of the very same date in five years.
+pub fn check_day_ahead(day: Date, today: Date, field: Str) {
+  if day < today {
+    fail calls.invalid("That day has already passed.", field: field)
+  }
+
+  if today.plus_months(12 * max_years_ahead) is some(latest) and day > latest {
     fail calls.invalid("Choose a day in the next {max_years_ahead} years.", field: field)
   }
 }

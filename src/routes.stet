@@ -6,6 +6,7 @@ import ./account_mail
 import ./book
 import ./chapters
 import ./desk
+import ./extra_days
 import ./forecast
 import ./lists
 import ./people
@@ -29,6 +30,7 @@ pub fn add(edit router: backend.Router) {
   book.add_routes(edit router)
   chapters.add_routes(edit router)
   desk.add_routes(edit router)
+  extra_days.add_routes(edit router)
   forecast.add_routes(edit router)
   lists.add_routes(edit router)
   people.add_routes(edit router)

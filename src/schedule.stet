@@ -104,6 +104,16 @@ pub fn Schedule.released(self, now: Moment) -> Size {
 
 pub fn Schedule.latest_release(self, now: Moment) -> Release? { @releases[..@released(now)].last() }
 
+// Whether this date, or a later one, has had its release. A new time or zone doesn't undo that.
+pub fn Schedule.has_released_by(self, day: Date, now: Moment) -> Bool {
+  @latest_release(now) is some(release) and release.day >= day
+}
+
+// Whether it's still early enough for a release on this day.
+pub fn Schedule.is_to_come(self, day: Date, now: Moment) -> Bool {
+  @plan.calendar.time_on(day) is some(at) and at > now and not @has_released_by(day, now)
+}
+
 // Returns the number of the last chapter that's open to a tier with this lead. It has all the
 // earlier ones too, and 0 means that it has none.
 pub fn Schedule.reach(self, lead: Size, now: Moment) -> Size {

@@ -3,7 +3,7 @@ import calls { Edit, Seen }
 import time { Date }
 import unicode
 import server/backend { Now, Staff, Tx }
-import ./planning { max_years_ahead }
+import ./planning { check_day_ahead }
 import ./schedule { Lead, Plan, Tier, TierName }
 import ./state { State }
 
@@ -96,14 +96,7 @@ pub fn check_choice(plan: Plan, tier_id: Text?, last_day: Date?, now: Moment) {
     fail calls.invalid("A free reader has no last day.", field: "last_day")
   }
 
-  today = plan.calendar.date_at(now)
-  if day < today {
-    fail calls.invalid("That day has already passed.", field: "last_day")
-  }
-
-  if today.plus_months(12 * max_years_ahead) is some(latest) and day > latest {
-    fail calls.invalid("Choose a day in the next {max_years_ahead} years.", field: "last_day")
-  }
+  check_day_ahead(day, plan.calendar.date_at(now), "last_day")
 }
 
 fn position(plan: Plan, id: Str) -> Int {
