@@ -26,6 +26,7 @@ pub data ByHand {
   place: Place = :greenwich,
   starts_on: Date? = none,
   breaks: List<(Date, Date)> = [],
+  extra_days: List<Date> = [],
   written: Int = 0,  // including those that were taken out
   titles: List<Text> = [],
   leads: Map<Text, Int> = Map(),
@@ -64,8 +65,23 @@ fn ByHand.owes_release_on(self, day: Date) -> Bool {
   @starts_on is some(start)
     and day >= start
     and (@last_day is not some(last) or day > last)
-    and @days.has(Weekday.all[day.weekday() - 1])
-    and not @breaks.any(((first, last)) => first <= day <= last)
+    and (@is_usual(day) or @extra_days.has(day))
+    and not @is_off(day)
+}
+
+fn ByHand.is_usual(self, day: Date) -> Bool { @days.has(Weekday.all[day.weekday() - 1]) }
+
+fn ByHand.is_off(self, day: Date) -> Bool { @breaks.any(((first, last)) => first <= day <= last) }
+
+pub fn ByHand.is_to_come(self, day: Date) -> Bool {
+  (day, @hour) > (@today(), time.time_of_day(@wall_clock(@place)).hour)
+    and (@last_day is not some(last) or day > last)
+}
+
+pub fn ByHand.has_room_for_extra(self, day: Date) -> Bool {
+  @is_to_come(day)
+    and not (@is_usual(day) or @extra_days.has(day) or @is_off(day))
+    and (@starts_on is not some(start) or day >= start)
 }
 
 // Nothing is ever taken back.

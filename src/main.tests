@@ -6,6 +6,7 @@ import test_tabs { css, role }
 import server/scenarios { TestClient, anonymous, kill, power_loss, start, wait }
 import ./account { joined }
 import ./calendar { date, moment }
+import ./extra_days { add_day }
 import ./people { invited }
 import ./planning { take_break }
 import ./queue { queued, write_chapters }
@@ -65,6 +66,31 @@ test "a reader is moved while their tier is lowered and they read on" with scena
       expect replies[1].status() == 200 or replies[1].contains("changed_elsewhere")
       expect last_open(cy) == 11
     })
+  })
+}
+
+test "two authors add the same extra day at once, and it's added once" with scenarios {
+  play(() => {
+    simulate(only: [], () => {
+      (author, (partner, _)) = (serial_of(14), invited("pam", :author))
+      requests = [author, partner].map(it => it.new_call(Server.extra_days.add(date("2027-03-03"))))
+      replies = tasks.map_index(2, i => requests[i].send())
+      expect replies.count(reply => reply.status() == 200) == 1
+      expect replies.count(reply => reply.contains("already added that day")) == 1
+      expect author.send(Server.extra_days.coming()).size == 1
+    })
+  })
+}
+
+test "an extra day can't be removed while its chapter is just going out" with scenarios {
+  play(() => {
+    (author, is_in_time) = (serial_of(14), each(true, false))
+    add_day(author, "2027-03-03")
+    removal = author.new_call(Server.extra_days.remove(date("2027-03-03")))
+    wait_for_moment(moment("2027-03-03T09:00") - if is_in_time { 11s } else { 9s })
+    expect removal.send().contains("A chapter is just going out.") == not is_in_time
+    wait(1m)
+    expect last_open(anonymous()) == if is_in_time { 1 } else { 2 }
   })
 }
 

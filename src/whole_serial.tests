@@ -14,6 +14,7 @@ import ./reading { Wait, wait_for_moment }
 import ./tiers { Terms, move_to, set_lead, tier_named }
 import ./queue
 import ./forecast
+import ./extra_days
 
 with scenarios
 
@@ -57,6 +58,8 @@ type Step =
   | set_start(Few?)
   | add_break(Few, Few)
   | cancel_break(Few)
+  | add_extra_day(Few)
+  | remove_extra_day(Few)
   | toggle_finished
 
 // Time passes before half of the steps or so.
@@ -127,6 +130,28 @@ test "they agree as support runs out, around a midnight release and changes of z
     Turn { pause: :morning, step: :remove_tier(:friend) },
     Turn { pause: :week, step: :remove_tier(:patron) },
     Turn { pause: none, step: :move_to_free(:ann) },
+  ])
+}
+
+test "they agree on extra days, as the zone, the breaks and the usual days change around them" {
+  compare([
+    Turn { pause: none, step: :write_two },
+    Turn { pause: none, step: :add_extra_day(0) },
+    Turn { pause: none, step: :set_hour(:eleven_at_night) },
+    Turn { pause: none, step: :add_extra_day(0) },
+    Turn { pause: none, step: :add_extra_day(2) },
+    Turn { pause: none, step: :add_extra_day(3) },
+    Turn { pause: none, step: :move_until(:bo, :patron, 2) },
+    Turn { pause: :hour, step: :set_place(:kiritimati) },
+    Turn { pause: :day, step: :set_place(:kiritimati) },
+    Turn { pause: :day, step: :set_place(:honolulu) },
+    Turn { pause: none, step: :remove_extra_day(1) },
+    Turn { pause: none, step: :add_break(2, 0) },
+    Turn { pause: none, step: :add_extra_day(4) },
+    Turn { pause: :morning, step: :cancel_break(0) },
+    Turn { pause: none, step: :set_every_day },
+    Turn { pause: none, step: :remove_extra_day(0) },
+    Turn { pause: :week, step: :remove_extra_day(0) },
   ])
 }
 
@@ -251,6 +276,17 @@ fn send_step(author: TestClient, edit model: ByHand, step: Step, edit makes_sens
       model.breaks.retain(((first, _)) => first != pause.first)
       author.send(Server.planning.cancel_break(pause.id))
     }
+    :add_extra_day(away) => {
+      day = days_on(model, away)
+      makes_sense = model.has_room_for_extra(day)
+      model.extra_days.push(day)
+      author.send(Server.extra_days.add(day))
+    }
+    :remove_extra_day(back) => if not model.extra_days.is_empty() {
+      day = model.extra_days.remove(model.extra_days.size - 1 - back % model.extra_days.size)
+      makes_sense = model.is_to_come(day)
+      author.send(Server.extra_days.remove(day))
+    }
     :toggle_finished => {
       model.is_finished = not model.is_finished
       author.send(Server.planning.set_finished(model.is_finished))
@@ -323,6 +359,8 @@ fn expect_agreement(author: TestClient, clients: [TestClient], model: ByHand) {
   }
 
   expect author.send(Server.desk.runway()) == runway_by_hand(model, releases, dry_day)
+  expect author.send(Server.extra_days.coming()).map(it => it.day)
+    == model.extra_days.filter(day => model.is_to_come(day)).sorted()
 
   forecast = author.send(Server.forecast.current())
   expect forecast.rows.map(row => row.title) == model.titles[model.free..]
