@@ -1,7 +1,8 @@
 // There are 40 chapters, on Tuesdays and Fridays at 09:00 UTC from March 2. With no extra day,
 // chapter 5 is free on March 16, and the queue runs dry on June 15.
 import calls { Edit }
-import server/scenarios { TestClient, anonymous, kill, start }
+import test_tabs { css }
+import server/scenarios { TestClient, anonymous, becomes_true, kill, start, wait }
 import ./account { joined, signed_in }
 import ./calendar { clock, date, moment }
 import ./last_days { nine, noon, told, with_cy }
@@ -13,7 +14,7 @@ import ./tiers { serial_of }
 import ./desk
 import ./forecast
 
-with scenarios
+with scenarios, test_tabs
 
 pub fn add_day(author: TestClient, day: Str) { author.send(Server.extra_days.add(date(day))) }
 
@@ -255,5 +256,67 @@ test "the queue can run dry on an extra day, which isn't made up" {
     expect remove_day(author, "2027-03-14") fails e and e.message.starts_with("It's too late")
     write_chapters(author, 15, 15)
     expect told(anonymous()) == ("Free", 4, :until(nine("03-16")), none)
+  })
+}
+
+// ## On the screens
+
+test "she adds and removes extra days on Schedule, and sees the dry day move" {
+  play(() => {
+    tab = on_march_10().0.open_tab("/desk/schedule")
+    expect tab.is_visible("No extra days are planned.")
+    for day in ["2027-03-15", "2027-03-14", "2027-03-12"] {
+      tab.type("Extra day", day)
+      tab.click("Add extra day")
+    }
+
+    expect tab.is_visible("That's already one of your usual release days.")
+    expect tab.texts(css("#extra-days li div")) == ["Sun, Mar 14, 2027", "Mon, Mar 15, 2027"]
+    expect tab.texts(css(".runway-note")) == ["Your queue runs dry on Tue, Jun 8, 2027."]
+    tab.click("Remove the extra day of Mon, Mar 15, 2027")
+    expect tab.texts(css("#extra-days li div")) == ["Sun, Mar 14, 2027"]
+    expect tab.texts(css(".runway-note")) == ["Your queue runs dry on Fri, Jun 11, 2027."]
+  })
+}
+
+test "a screen that's out of date is told that it's too late" {
+  play(() => {
+    (author, _) = on_march_10()
+    add_day(author, "2027-03-14")
+    wait_until("2027-03-14T08:59")
+    tab = author.open_tab("/desk/schedule")
+    wait(55s)
+
+    // The screen would catch up by itself, so she presses while it's offline.
+    tab.set_network(:offline)
+    wait(10s)
+    tab.click("Remove the extra day of Sun, Mar 14, 2027")
+    tab.set_network(:ok)
+    too_late = "It's too late to remove that day, since its time has come."
+    expect becomes_true(30s, () => tab.is_visible(too_late))
+    expect becomes_true(2m, () => tab.is_visible("No extra days are planned."))
+    expect dry_day(author) == date("2027-06-11")
+  })
+}
+
+test "Schedule says which extra days would add no release" {
+  play(() => {
+    author = signed_in("author")
+    write_chapters(author, 1, 3)
+    for day in ["03", "07", "08", "20"] { add_day(author, "2027-03-{day}") }
+    tab = author.open_tab("/desk/schedule")
+    expect tab.texts(css("#extra-days small"))
+      == List.filled(4, Text("Nothing goes out until you choose a day to start."))
+
+    start_on(author, "2027-03-04")
+    take_break(author, "2027-03-07", "2027-03-07")
+    change_rhythm(author, it => it.days = [:monday, :friday])
+    tab.reload()
+    expect tab.texts(css("#extra-days small")) == [
+      "It's before your start, so nothing goes out.",
+      "It's in a break, so nothing goes out.",
+      "It's now a usual day too, and has just one release.",
+      "No chapter is queued for it.",
+    ]
   })
 }

@@ -1,14 +1,17 @@
 // Where the author says when chapters go out.
 import widgets/dialog
 import ../../src/desk
+import ../../src/extra_days
 import ../../src/planning
 import ./breaks { BreakForm, BreakList }
+import ./extra_day_list { ExtraDayForm, ExtraDayList }
 import ./layout { Layout }
 import ./rhythm_form { RhythmForm }
 import ./runway { RunwayNote }
 
 view ScheduleScreen() at "/desk/schedule" in Layout {
   live plan = await Server.planning.current()
+  live extras = await Server.extra_days.coming()
   live zones = await Server.planning.zone_names()
   live runway = await Server.desk.runway()
 
@@ -22,6 +25,14 @@ view ScheduleScreen() at "/desk/schedule" in Layout {
         <p>"On each of these, every tier gets its next chapter."</p>
       </hgroup>
       <RhythmForm rhythm={@plan.rhythm} has_begun={@plan.has_begun} zones={@zones}/>
+    </section>
+    <section id="extra-days">
+      <hgroup>
+        <h2>"Extra days"</h2>
+        <p>"Every tier gets its next chapter at your usual time, and later ones come sooner."</p>
+      </hgroup>
+      <ExtraDayList days={@extras}/>
+      <ExtraDayForm/>
     </section>
     <section id="breaks">
       <hgroup>

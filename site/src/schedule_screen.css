@@ -1,0 +1,1 @@
+.columns { --column-width: 20rem }
