@@ -22,7 +22,7 @@ fn outcome_of(schedule: Schedule, day: Date) -> Outcome {
   if calendar.is_in_break(day) { return :in_break }
   start = calendar.starts_on else return :no_start
   if day < start { return :before_start }
-  if not schedule.releases.any(release => release.day == day) { return :no_chapter }
+  if not schedule.has_release_on(day) { return :no_chapter }
   if calendar.is_usual_day(day) { :usual_release } else { :extra_release }
 }
 

@@ -24,6 +24,7 @@ pub data Forecast {
   lanes: List<Lane>,
   rows: List<Row>,
   release_days: List<Date>,  // from the start of this month
+  extra_days: List<Date>,
   breaks: List<Break>,
 }
 
@@ -37,8 +38,15 @@ export query current(author: Staff, db: State, now: Now) -> Forecast {
     lanes: rungs.map(rung => Lane { rung, dated: schedule.last_dated(rung.lead) }),
     rows: rows(db, author, rungs, schedule.reach(0, now) + 1),
     release_days: schedule.releases.map(it => it.day).filter(day => day >= today.with_day(1)),
+    extra_days: plan.calendar.extra_days.filter(day => is_worth_marking(schedule, day, now)),
     breaks: plan.calendar.breaks,
   }
+}
+
+// An extra day is marked if it had a release, or may yet have one.
+fn is_worth_marking(schedule: Schedule, day: Date, now: Moment) -> Bool {
+  schedule.has_release_on(day)
+    or (schedule.is_to_come(day, now) and schedule.plan.calendar.is_release_day(day))
 }
 
 fn rows(db: State, author: Staff, rungs: [Rung], first_number: Int) -> List<Row> {

@@ -1,5 +1,6 @@
 import test_tabs { BrowserTab, css, role }
 import server/scenarios
+import ./extra_days { add_day }
 import ./main { play }
 import ./planning { take_break }
 import ./reading { wait_until }
@@ -66,5 +67,32 @@ test "the calendar marks today, the releases, the break and the dry day" {
     expect tab.texts(css("time.mark-pause")) == ["9", "10", "11", "12"]
     expect tab.attribute(css("time.mark-dry"), "datetime") == "2027-03-23"
     expect tab.attribute(css("time.mark-dry"), "style")?.contains("grid-column: 2") == true
+  })
+}
+
+// The four releases are on March 2, 3, 5 and 6, since a break takes out March 4.
+test "the calendar marks each extra day that had a release, or may yet have one" {
+  play(() => {
+    author = serial_of(14)
+    for day in ["03", "04", "06", "07", "20"] { add_day(author, "2027-03-{day}") }
+    take_break(author, "2027-03-04", "2027-03-04")
+    wait_until("2027-03-04T12:00")
+    tab = author.open_tab("/desk")
+    expect tab.texts(css("time.mark-release")) == ["2", "3", "5", "6"]
+    expect tab.texts(css("time.extra")) == ["3", "6", "7", "20"]
+    expect tab.texts(css("time.mark-dry")) == ["7"]
+    for (day, tip) in [
+      ("04", "Break"),
+      ("05", "Release day"),
+      ("06", "Extra release day"),
+      ("07", "Extra day, on which the queue runs dry"),
+      ("20", "Extra day, with no chapter"),
+    ] {
+      expect tab.attribute(css("time[datetime='2027-03-{day}']"), "data-tip") == tip
+    }
+
+    tab.close()
+    wait_until("2027-03-08T12:00")
+    expect author.open_tab("/desk").texts(css("time.extra")) == ["3", "6", "20"]
   })
 }

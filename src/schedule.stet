@@ -104,6 +104,8 @@ pub fn Schedule.released(self, now: Moment) -> Size {
 
 pub fn Schedule.latest_release(self, now: Moment) -> Release? { @releases[..@released(now)].last() }
 
+pub fn Schedule.has_release_on(self, day: Date) -> Bool { @releases.any(it => it.day == day) }
+
 // Whether this date, or a later one, has had its release. A new time or zone doesn't undo that.
 pub fn Schedule.has_released_by(self, day: Date, now: Moment) -> Bool {
   @latest_release(now) is some(release) and release.day >= day

@@ -8,3 +8,6 @@ time[aria-current] { outline: 2px solid var(--foreground); outline-offset: -2px;
 .mark-release.past { background: var(--primary); color: var(--primary-foreground) }
 .mark-pause { background: var(--hatching) }
 .mark-dry { background: #f2b233; color: #2b1c00; font-weight: 700 }
+.extra { box-shadow: inset 0 0 0 2px var(--primary-text); position: relative }
+.extra::after { content: "+" / ", extra day"; position: absolute; inset-block-start: 0.15rem; inset-inline-end: 0.2rem; font-size: 0.75rem; font-weight: 700; line-height: 1 }
+.swatch.extra::after { content: "+" / ""; inset: 0; display: grid; place-content: center }

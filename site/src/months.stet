@@ -12,6 +12,13 @@ table Mark | label: Str {
   dry      | "Queue runs dry"
 }
 
+// An extra day keeps its other mark, since the queue may run dry on it or before it.
+table extra_label(mark: Mark?) -> Str {
+  some(:release) => "Extra release day"
+  some(:dry)     => "Extra day, on which the queue runs dry"
+  else           => "Extra day, with no chapter"
+}
+
 pub view Months(forecast: Forecast, dry_day: Date?) {
   <div class="months">
     for month in months_to_show(forecast, dry_day) key "{month}" {
@@ -23,6 +30,7 @@ pub view Months(forecast: Forecast, dry_day: Date?) {
     for mark in Mark.all {
       <li><span class="swatch mark-{mark.name}"></span>{mark.label}</li>
     }
+    <li><span class="swatch extra"></span>"Extra day"</li>
   </ul>
 }
 
@@ -34,12 +42,14 @@ view Month(month: YearMonth, forecast: Forecast, dry_day: Date?) {
     }
     for day in month.first_day().through(month.last_day()) key day.day {
       mark = mark_for(day, forecast, dry_day)
+      is_extra = forecast.extra_days.has(day)
       <time
         datetime="{day}"
         class="mark-{mark?.name else "none"}"
         class.past={day < forecast.today}
+        class.extra={is_extra}
         style.grid-column={day.weekday()}
-        data-tip={mark?.label}
+        data-tip={if is_extra { extra_label(mark) } else { mark?.label }}
         aria-current={if day == forecast.today { "date" }}
       >
         {day.day}
