@@ -352,3 +352,17 @@ test "if the tier is removed during the preview, she's told, and can go back to 
     expect tab.value("People") == "flo@example.com" and tab.value("Tier") == ""
   })
 }
+
+test "the preview's buttons line up with its text, and stand clear of the search box" {
+  play(() => {
+    tab = paste(april_tenth(), five_people)
+    for width in [390, 1280] {
+      tab.resize(width, 800)
+      (back, confirm) = (tab.bounding_box("Back to the list"), tab.bounding_box("Confirm"))
+      (summary, search) =
+        (tab.bounding_box(css(".summary")), tab.bounding_box(css("[type=search]")))
+      expect back.x == summary.x and confirm.y == back.y
+      expect search.y - (confirm.y + confirm.height) >= 32.0
+    }
+  })
+}

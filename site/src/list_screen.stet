@@ -71,6 +71,7 @@ view Decision(list: PastedList, preview: Preview, on.back) {
   live worse_off = preview.effects.count(it => it.moves_down or it.ends_sooner)
 
   <form
+    class="decision"
     on.submit={
       await Server.lists.confirm(@decision.seen, list)
       toasts.show("The list is saved.", kind: :success)
@@ -83,10 +84,10 @@ view Decision(list: PastedList, preview: Preview, on.back) {
         "{people(@worse_off)} would move down, or have their support end sooner. They're listed first."
       </p>
     }
-    <footer>
+    <div class="row">
       <button type="button" on.click={on.back()}>"Back to the list"</button>
       <button class="primary">"Confirm"</button>
-    </footer>
+    </div>
   </form>
   <Effects preview={preview}/>
 }
