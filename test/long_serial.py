@@ -2,7 +2,8 @@
 """Runs a serial of the largest size through the built server, on the real clock.
 
 It has 1,500 chapters of 4,000 words, the longest lead that's allowed, and 200 supporters. Another
-1,000 are pasted in a list, with the longest names and addresses.
+1,000 are pasted in a list, with the longest names and addresses. Then nearly every day of the next
+five years is made an extra one.
 """
 import datetime
 import http.cookiejar
@@ -97,6 +98,23 @@ def add_to_the_finished_book(author):
     assert to_reopen == 0
 
 
+def add_every_extra_day(author):
+    rhythm = author("planning/current")["rhythm"]
+    author("planning/set_rhythm", change={"was": rhythm, "now": rhythm | {"days": ["monday"]}})
+    never_added = author("forecast/current")["release_days"][-1]
+    today = datetime.datetime.now(datetime.timezone.utc).date()
+    ahead = [today + datetime.timedelta(days=days) for days in range(2, 5 * 365)]
+    days = [f"{day}" for day in ahead if day.weekday() != 0]
+    for day in reversed(days):
+        author("extra_days/add", day=day)
+
+    assert [extra["day"] for extra in author("extra_days/coming")] == days
+    forecast = author("forecast/current")
+    assert len(forecast["extra_days"]) == len(days) and forecast["release_days"][-1] < never_added
+    author("extra_days/remove", day=days[0])
+    assert author("forecast/current")["release_days"][-1] > forecast["release_days"][-1]
+
+
 def run():
     author, visitor = client(), client()
     wait_for("the server", lambda: visitor("book/title_page"))
@@ -115,6 +133,7 @@ def run():
     author("tiers/remove", seen=author("tiers/list")[0])
     assert [person["reach"] for person in author("people/list")] == [LEAD + 1] * (SUPPORTERS + LISTED + 1)
     author("reading/set_bookmark", number=LEAD + 1)
+    add_every_extra_day(author)
 
 
 settings = {"ADMIN_EMAIL": "author@example.com", "ADMIN_PASSWORD": "a-long-password", "SMTP": "log"}
