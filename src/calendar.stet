@@ -87,10 +87,7 @@ fn Calendar.is_chosen_day(self, day: Date) -> Bool { @is_usual_day(day) or @extr
 pub fn Calendar.is_release_day(self, day: Date) -> Bool {
   claim result == @allows(day)
 
-  @starts_on is some(start)
-    and day >= start
-    and @is_chosen_day(day)
-    and not @is_in_break(day)
+  @starts_on is some(start) and day >= start and @is_chosen_day(day) and not @is_in_break(day)
 }
 
 // Whether each of these is on a usual weekday or an extra day, at her time of day on that day.
@@ -247,4 +244,75 @@ pub proof fn only_one_is_next(
   require calendar.is_next(now, previous, one) and calendar.is_next(now, previous, other)
 
   claim one == other
+}
+
+// ## Adding an extra day
+
+// Whether this is the other calendar, with one more extra day.
+pub spec fn Calendar.adds_to(self, other: Calendar, extra: Date) -> Bool {
+  self == Calendar { ..other, extra_days: @extra_days }
+    and @extra_days == other.extra_days + [extra]
+}
+
+// Whether, from today on, her time of day comes later on a later date. The zone library allows for
+// stranger clocks than that, so calendar.tests tries each zone that she can choose.
+pub spec fn Calendar.has_days_in_order(self, now: Moment) -> Bool {
+  every earlier: Date {
+    every later: Date {
+      if @date_at(now) <= earlier < later
+          and moment_on(earlier, @time, @zone()) is some(first)
+          and moment_on(later, @time, @zone()) is some(second) {
+        first < second
+      }
+    }
+  }
+}
+
+pub proof fn no_release_is_later(
+  fewer: Calendar,
+  more: Calendar,
+  extra: Date,
+  now: Moment,
+  previous: Release?,
+  were: [Release],
+  are: [Release],
+  index: Size,
+) {
+  require more.adds_to(fewer, extra) and fewer.has_days_in_order(now)
+  require fewer.lists_in_turn(now, previous, were) and more.lists_in_turn(now, previous, are)
+  require index < were.size and index < are.size
+
+  claim are[index].day <= were[index].day and are[index].at <= were[index].at
+
+  if index > 0 {
+    no_release_is_later(fewer, more, extra, now, previous, were, are, index - 1)
+  }
+
+  prove more.has_room(now, if index == 0 { previous } else { are[index - 1] }, were[index].day)
+  prove are[index].day <= were[index].day
+  prove fewer.date_at(now) <= are[index].day
+  prove moment_on(are[index].day, fewer.time, fewer.zone()) == are[index].at
+  prove moment_on(were[index].day, fewer.time, fewer.zone()) == were[index].at
+}
+
+// The releases that come before an extra day are the same with it or without it.
+pub proof fn earlier_releases_agree(
+  fewer: Calendar,
+  more: Calendar,
+  extra: Date,
+  now: Moment,
+  previous: Release?,
+  were: [Release],
+  are: [Release],
+  count: Size,
+) {
+  require more.adds_to(fewer, extra) and count <= were.size and count <= are.size
+  require fewer.lists_in_turn(now, previous, were) and more.lists_in_turn(now, previous, are)
+  require every release in are[..count] { release.day < extra }
+
+  claim were[..count] == are[..count]
+
+  prove fewer.lists_in_turn(now, previous, are[..count])
+
+  lists_agree(fewer, now, previous, were, are[..count], count)
 }

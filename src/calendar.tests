@@ -120,3 +120,25 @@ test "a break is listed until its last day is over" {
   expect calendar.coming_breaks(moment("2027-03-09T23:59")).size == 1
   expect calendar.coming_breaks(moment("2027-03-10T00:00")).is_empty()
 }
+
+// The proofs about extra days take this for granted. Only a change of the clocks could upset it.
+test "in every zone, her time of day comes later on a later date" {
+  set_time_limit(2m)
+  times_of_day = ["00:00", "00:30", "02:30", "23:30"].map(clock)
+  for name in tzdata.names() {
+    place = Calendar { zone_name: name }.zone()
+    var after = moment("2027-01-01T00:00"), days = [date("9999-12-30")].list()
+    while place.next_change(after) is some(change) and change < moment("2037-01-01T00:00") {
+      days += time.date(change - 48h).through(time.date(change + 24h))
+      after = change
+    }
+
+    for day in days {
+      for time_of_day in times_of_day {
+        expect moment_on(day, time_of_day, place) is some(first)
+          and moment_on(day_after(day), time_of_day, place) is some(second)
+          and first < second
+      }
+    }
+  }
+}
