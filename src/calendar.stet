@@ -288,11 +288,8 @@ pub proof fn no_release_is_later(
     no_release_is_later(fewer, more, extra, now, previous, were, are, index - 1)
   }
 
+  // Its old day still has room for it, and a release takes the first day that has.
   prove more.has_room(now, if index == 0 { previous } else { are[index - 1] }, were[index].day)
-  prove are[index].day <= were[index].day
-  prove fewer.date_at(now) <= are[index].day
-  prove moment_on(are[index].day, fewer.time, fewer.zone()) == are[index].at
-  prove moment_on(were[index].day, fewer.time, fewer.zone()) == were[index].at
 }
 
 // The releases that come before an extra day are the same with it or without it.

@@ -77,8 +77,10 @@ export mutation remove(_: Staff, edit db: State, edit tx: Tx, day: Date) {
     fail calls.invalid("It's too late to remove that day, since its time has come.")
   }
 
+  spec before = db.schedule
   plan.calendar.extra_days.retain(other => other != day)
   db.reschedule(plan, tx.now)
+  prove is_redated(before, db.schedule, tx.now)
 }
 
 // ## What she and her readers can rely on
@@ -122,7 +124,6 @@ proof fn adding_delays_nothing(before: Schedule, after: Schedule, day: Date, now
   claim every moment: Moment { after.released(moment) >= before.released(moment) }
 
   spec past = before.released(now)
-  prove after.releases.size == before.releases.size
   prove every i in past..before.releases.size { after.releases[i].at <= before.releases[i].at } by {
     no_release_is_later(
       before.plan.calendar,
@@ -153,7 +154,6 @@ pub proof fn removing_undoes_adding(
 
   spec (old_past, past) = (first.released(then), added.released(now))
   adding_delays_nothing(first, added, day, then)
-  prove removed.plan.calendar.extra_days == first.plan.calendar.extra_days
   prove removed.plan == first.plan
   earlier_releases_agree(
     first.plan.calendar,
@@ -165,9 +165,9 @@ pub proof fn removing_undoes_adding(
     added.releases[old_past..],
     past - old_past,
   )
-  prove first.releases[..past] == added.releases[..past]
+
+  // So the same releases have gone out as if she had never added it.
   prove first.released(now) == past
-  prove removed.releases.size == first.releases.size
   lists_agree(
     first.plan.calendar,
     now,
