@@ -2,7 +2,7 @@
 
 A site for one serial novel, which keeps supporters a promised number of chapters ahead of free readers.
 
-The author queues finished chapters, plans breaks and puts readers in tiers, one at a time or from a pasted list. She can give a supporter a last day, after which they become a free reader who keeps what they had. Her desk shows every tier's release dates, and the day that her queue runs dry. Readers open their chapters by the clock, see the date of their next one, and pick up where they left off.
+The author queues finished chapters, plans breaks, adds extra release days and puts readers in tiers, one at a time or from a pasted list. She can give a supporter a last day, after which they become a free reader who keeps what they had. Her desk shows every tier's release dates, and the day that her queue runs dry. Readers open their chapters by the clock, see the date of their next one, and pick up where they left off.
 
 All the tiers move in step. After the nth release, free readers have n chapters and a tier that's three ahead has n + 3, so no break can wear a lead down. [NOTES.md](NOTES.md) has the rules, and what was decided where the brief is silent.
 
@@ -22,9 +22,9 @@ For every change that the server can make (src/rules.stet):
 - Once someone's support has ended, any new schedule takes them out of their tier, with just what they had or what free readers have. So no longer lead or added chapter reaches them.
 - A release that has happened is never changed, none is added in the past, and a chapter that's out keeps its number and still has a text.
 - No release falls in a break or before the start, and there's one a day at most, in order. A move up, a longer lead or a chapter that's added to a finished book isn't a release, and can open chapters in a break.
-- Once there's a start, every release that the chapters are enough for has a date. Each of those to come is on the next chosen weekday that has room for it, at the chosen time in the author's zone. If the clocks skip that time, it's only proved that a release for that day stays on that day.
+- Once there's a start, every release that the chapters are enough for has a date. Each of those to come is on the next usual weekday or extra day that has room for it, at the chosen time in the author's zone. If the clocks skip that time, it's only proved that a release for that day stays on that day.
 - No change puts the next release later than a day that had a release to come, and is still a release day. So a new time or zone can't skip today's chapter.
-- Only an author changes the book, its schedule or anyone's tier or last day, and only its reader moves a bookmark.
+- Only an author changes the book, its schedule, its extra days or anyone's tier or last day, and only its reader moves a bookmark.
 
 For what a reader or a visitor is sent (src/reading.stet, src/privacy.stet):
 - They're given a chapter if free readers have it, if their tier reached it before their support ended, or if they've kept it, and not otherwise. Its title, text and note are those saved under that number, and their list of contents has just those chapters. Besides the two queries that do this, only a function that takes an author can look inside a saved chapter.
@@ -33,11 +33,13 @@ For what a reader or a visitor is sent (src/reading.stet, src/privacy.stet):
 - The reason that comes with a missing date is true. Either no start is chosen, or too few chapters are queued in an unfinished book, or the book has ended before that chapter. The words that the page uses for each are only tested.
 - No answer to any of their seven queries, not even a refusal, depends on what's in a draft or a locked chapter, or on another reader's name, tier, last day or bookmark. That covers the queries listed in privacy.stet, and not mutations or how long a reply takes.
 
-For the author (src/schedule.stet, src/serial.stet, src/queue.stet, src/desk.stet, src/lists.stet):
+For the author (src/schedule.stet, src/serial.stet, src/queue.stet, src/desk.stet, src/extra_days.stet, src/lists.stet):
 - Queuing a draft or a new chapter opens nothing at once to any reader, unless the call names their tier as one that she agreed to. The tiers that are owed a chapter are just those that would get it at once. That the page names those, and only sends them after her yes, is only tested.
 - The number of chapters that she's told reopening takes is the fewest that the scheduler would accept at that moment.
 - The day that the desk says her queue runs dry is the first release day to come after the last dated one, and by then the top tier has every chapter. The count of days until then, the count of releases left and the next one's day are right too.
 - If the dates to come are still those that the scheduler would give, one more chapter is dated for that very day, and moves no other.
+- Adding an extra day leaves every reader with at least as many chapters at every later moment, whatever their tier or last day. If she adds one and later removes it, with no other change in between, the whole schedule is just what it was, even if other releases have gone out meanwhile. Both take it that the dates to come are still those that the scheduler would give, and that her time of day comes later on a later date. That last is only tested, in every zone until 2037.
+- After any removal, the past is the same, and the rest is dated by her calendar without that day. A day that has had its release can't be removed.
 - Working out the dates fails only if there are too few chapters. A change can still be refused by one of the other rules.
 - A saved list gives its tier and last day to each account in the preview that she confirmed. It changes no existing name, nor the tier or last day of anyone else who had a name here, and it never sets a role or enables an account. Reading the list, finding its accounts and inviting the rest are only tested.
 - The end of a day is worked out as its very last instant in her zone. That a move saves that instant is only tested.
@@ -54,8 +56,9 @@ A change that breaks one of these isn't saved:
 A new build also checks the data that it starts with: the leads, the order of the releases, the breaks and the start, and that each chapter has its text. The proofs about replies rest on that.
 
 ## What's only tested
-- That each mutation does what was asked, and accepts what it should. The server is compared with a model that runs the serial by hand, hour by hour, while the author changes her days, time, zone, start, breaks, queue and tiers, and moves readers, with or without a last day. They have to agree on each reader's tier, last day, chapters, next date and date on renewing, the dry day, the desk's table of every tier's dates, the tiers that she's asked about, and what reopening takes.
+- That each mutation does what was asked, and accepts what it should. The server is compared with a model that runs the serial by hand, hour by hour, while the author changes her days, time, zone, start, breaks, extra days, queue and tiers, and moves readers, with or without a last day. They have to agree on each reader's tier, last day, chapters, next date and date on renewing, the dry day, the desk's table of every tier's dates, the extra days to come, the tiers that she's asked about, and what reopening takes.
 - What a list's preview says, who is mailed, and that a move or a list is refused once what she saw has changed. A list is one change to the store, which is trusted to save it whole, and a test has a rule stop one at the very end.
+- Which extra days are accepted, when it's too late to remove one, and how Schedule and the desk show them.
 - Which last days and links for paying are accepted, and who the desk names as ending soon.
 - The time of a release when the clocks skip the chosen one.
 - That only an author can call the author's queries, which show drafts, readers' names and their addresses, or can give anyone a role.
@@ -63,7 +66,7 @@ A new build also checks the data that it starts with: the leads, the order of th
 - That a sign-in lasts a year, or 90 days unused, even across restarts. A visit is saved up to a minute later, so after a crash in that minute the 90 days count from the one before.
 - That no button in the chapter editor throws away her writing without a yes. Until it's saved it's only in that browser, so clearing its data loses it, and Stet erases it once it hasn't been opened for six months.
 - All that the screens show, and what happens with an out-of-date screen, people acting at once or just as a release is due, a lost reply or a crash.
-- A book of 1,500 chapters and 1,200 supporters, on the built server. 1,000 of them come from one list, with the longest names and addresses.
+- A book of 1,500 chapters and 1,200 supporters, on the built server. 1,000 of them come from one list, with the longest names and addresses. It then gets five years of extra days.
 
 Many readers at once were only measured by hand, on an eight-core machine. With that book and 200 supporters, 2,000 open front pages and 20 bookmarks a second, the server used under one core and about 450 MB, and sent a chapter within 70 ms. That rose to 400 ms while one account flooded it with bookmarks.
 
@@ -81,6 +84,6 @@ For a hosting service, run `stet release --verify --target x86_64-linux-gnu` and
 - HOST=0.0.0.0 serves other machines, and PORT is 8080 by default. HOSTS lists the names that people call it by, separated by commas, such as notes.example.com or a router's nas.lan or nas.fritz.box. The server refuses any other, apart from an address or a local name such as localhost.
 - STET_BEHIND_PROXY=https says that a proxy in front of it handles TLS. With no proxy, as on a local network, set it to `none`. Passwords and cookies then travel unencrypted.
 - DATA is the folder that it saves in, which has to be on a disk that lasts. After the first start, set DATA_THERE=1, so that it won't start empty if that disk is missing. Back it up with `out/backup --from FOLDER --to NEW_FOLDER`, and never with cp.
-- Back up before you upgrade from a release that had no last days, since that one can't open the newer data.
+- Back up before you upgrade from a release that had no extra days, since that one can't open the newer data.
 - ADMIN_EMAIL and ADMIN_PASSWORD add an author. Use an address that's yours, since its mail can reset the password. If no author can sign in, a new address adds another.
 - SMTP is the mail relay's HOST:PORT, and SMTP_LOGIN is user:password@HOST if it needs a login. MAIL_FROM is the sender's address, and SITE_URL is where a mail's links lead.
