@@ -18,34 +18,42 @@ Open http://127.0.0.1:8081 and sign in with those, and the desk lists what to do
 ## What's proved
 For every change that the server can make (src/rules.stet):
 - From the first release on, each tier is exactly its lead ahead of free readers, unless it has the whole of a finished book. No chapter leaves a book while it's marked as finished.
-- No reader loses a chapter that they have when the change begins, whether they're moved or their tier is lowered or removed. Nor do they keep one that they never had. This leaves out someone whose name and tier are both deleted, and the one function for that is only called once their invitation has been withdrawn. It says nothing of signing in, so disabling an account does shut its owner out of their early chapters.
-- Once someone's support has ended, any new schedule takes them out of their tier, with just what they had or what free readers have. So no longer lead or added chapter reaches them.
-- A release that has happened is never changed, none is added in the past, and a chapter that's out keeps its number and still has a text.
-- No release falls in a break or before the start, and there's one a day at most, in order. A move up, a longer lead or a chapter that's added to a finished book isn't a release, and can open chapters in a break.
-- Once there's a start, every release that the chapters are enough for has a date. Each of those to come is on the next usual weekday or extra day that has room for it, at the chosen time in the author's zone. If the clocks skip that time, it's only proved that a release for that day stays on that day.
-- No change puts the next release later than a day that had a release to come, and is still a release day. So a new time or zone can't skip today's chapter.
-- Only an author changes the book, its schedule, its extra days or anyone's tier or last day, and only its reader moves a bookmark.
+- No reader loses a chapter, whether they're moved or their tier is lowered or removed. Nor do they keep one that they never had. The exception is someone whose invitation is withdrawn. This doesn't cover signing in, so disabling an account does shut its owner out of their early chapters.
+- Once someone's support has ended, no longer lead or added chapter reaches them through their old tier.
+- A release that has happened is never changed, and none is added in the past. A chapter that's out keeps its number, and still has a text.
+- No release falls in a break or before the start, and there's one a day at most, in order. Chapters can still open in a break in other ways: by a move up, a longer lead, or a chapter that's added to a finished book.
+- Once there's a start, every release that there are enough chapters for has a date. Those to come take her usual weekdays and extra days in turn, at her chosen time and in her zone. What happens on a day when the clocks skip that time is only tested.
+- A new time or zone can't skip a release that's still to come, such as today's.
+- Only an author changes the book, its schedule, its extra days, or anyone's tier or last day. Only its reader moves a bookmark.
 
 For what a reader or a visitor is sent (src/reading.stet, src/privacy.stet):
-- They're given a chapter if free readers have it, if their tier reached it before their support ended, or if they've kept it, and not otherwise. Its title, text and note are those saved under that number, and their list of contents has just those chapters. Besides the two queries that do this, only a function that takes an author can look inside a saved chapter.
-- Unless the author changes something, a chapter opens at the very time that they were told, whether or not their support ends first, and one with no date stays shut. Each release after the first gives a tier one more chapter, until it has them all. Time takes none away from a reader, even as their support ends.
-- While their support lasts, the date on renewing is the very time that their tier gets the chapter. It's given just when they wouldn't have the chapter by then anyway.
-- The reason that comes with a missing date is true. Either no start is chosen, or too few chapters are queued in an unfinished book, or the book has ended before that chapter. The words that the page uses for each are only tested.
-- No answer to any of their seven queries, not even a refusal, depends on what's in a draft or a locked chapter, or on another reader's name, tier, last day or bookmark. That covers the queries listed in privacy.stet, and not mutations or how long a reply takes.
+- They're given a chapter if free readers have it, if their tier reached it before their support ended, or if they've kept it, and not otherwise. They get the title, text and note that are saved under its number, and their list of contents has just those chapters. Nothing else can look inside a saved chapter, except for an author.
+- Unless the author changes something, a chapter opens at the very time that they were told, whether or not their support ends first, and one with no date stays shut.
+- Each release after the first gives a tier one more chapter, until it has them all. Time takes none away from a reader, even as their support ends.
+- A supporter is also told when a chapter would open if they renewed, unless they'd have it by then anyway. That's the very time that their tier gets it.
+- When a chapter has no date, the reason given is true. Either no start is chosen, or too few chapters are queued in an unfinished book, or the book has ended before that chapter.
+- No answer to any of their seven queries, not even a refusal, depends on what's in a draft or a locked chapter, or on another reader's name, tier, last day or bookmark. That doesn't cover the replies to changes that they ask for, or how long a reply takes.
 
 For the author (src/schedule.stet, src/serial.stet, src/queue.stet, src/desk.stet, src/extra_days.stet, src/lists.stet):
-- Queuing a draft or a new chapter opens nothing at once to any reader, unless the call names their tier as one that she agreed to. The tiers that are owed a chapter are just those that would get it at once. That the page names those, and only sends them after her yes, is only tested.
-- The number of chapters that she's told reopening takes is the fewest that the scheduler would accept at that moment.
-- The day that the desk says her queue runs dry is the first release day to come after the last dated one, and by then the top tier has every chapter. The count of days until then, the count of releases left and the next one's day are right too.
-- If the dates to come are still those that the scheduler would give, one more chapter is dated for that very day, and moves no other.
-- Adding an extra day leaves every reader with at least as many chapters at every later moment, whatever their tier or last day. If she adds one and later removes it, with no other change in between, the whole schedule is just what it was, even if other releases have gone out meanwhile. Both take it that the dates to come are still those that the scheduler would give, and that her time of day comes later on a later date. That last is only tested, in every zone until 2037.
-- After any removal, the past is the same, and the rest is dated by her calendar without that day. A day that has had its release can't be removed.
+- Queuing a chapter opens nothing at once to any reader, unless the request says that she agreed to that for their tier. The server names just the tiers that would get it at once. That the page waits for her yes is only tested.
+- She's told the fewest chapters that it would take to reopen a finished book at that moment.
+- The day that her queue runs dry is the first release day to come after the last dated release, and by then the top tier has every chapter. The desk's count of days until then, its count of releases left and the next one's day are right too.
+- One more chapter gets a release on that very day, and moves no other. †
+- Adding an extra day never makes any reader wait longer for a chapter, whatever their tier or last day. †
+- Removing an extra day leaves the past alone, and dates the rest by her calendar without that day. A day that has had its release can't be removed.
+- If she adds one and later removes it, with no other change in between, the whole schedule is just what it was, even if other releases have gone out meanwhile. †
 - Working out the dates fails only if there are too few chapters. A change can still be refused by one of the other rules.
-- A saved list gives its tier and last day to each account in the preview that she confirmed. It changes no existing name, nor the tier or last day of anyone else who had a name here, and it never sets a role or enables an account. Reading the list, finding its accounts and inviting the rest are only tested.
-- The end of a day is worked out as its very last instant in her zone. That a move saves that instant is only tested.
-- Saving a new plan leaves every supporter in their tier with the same last day, unless that tier is removed. A chapter only counts as out if the top tier has reached it, or someone has kept it.
+- A saved list gives its tier and last day to everyone in its preview who already had an account. It changes no existing name, nor any other reader's tier or last day, and it never sets a role or enables an account. Reading the list, finding its accounts, and inviting newcomers and giving them the tier are only tested.
+- The end of a day is worked out as its very last instant in her zone. That a supporter's saved last day ends at that instant is only tested.
+- Changing the queue, the schedule or the tiers leaves every supporter in their tier with the same last day, unless that tier is removed.
+- A chapter only counts as out if the top tier has reached it, or someone has kept it.
 
-The proofs are about calls that end without a panic. They trust Stet's store, its accounts, its table of time zones, and the server's clock. If that's set back past a release, its chapters close until the clock catches up, and a change that the author makes meanwhile treats it as still to come. That can take a chapter away for good, or make up releases that were missed.
+† These assume that the saved dates still match her calendar. That's proved at the moment that the schedule changes, and only tested as time passes. The two about extra days also assume that her release time comes later on a later date, which is tested in every zone until 2037.
+
+What the proofs leave out:
+- They're about the server. What the page shows, including its dates and its wording, is only tested, and so is that a reasonable change is accepted.
+- They're about calls that end without a panic, and they trust Stet's store, its accounts and its table of time zones. If a new build has new rules for her zone, the saved times stay as they were until she next changes the queue, the schedule or the tiers.
+- They trust the server's clock. If that's set back past a release, its chapters close until the clock catches up, and a change that the author makes meanwhile treats it as still to come. That can take a chapter away for good, or make up releases that were missed.
 
 ## What's checked as it runs
 A change that breaks one of these isn't saved:
@@ -64,7 +72,7 @@ A new build also checks the data that it starts with: the leads, the order of th
 - That only an author can call the author's queries, which show drafts, readers' names and their addresses, or can give anyone a role.
 - That a reader's mutations give nothing away either, and that not even an author sees a bookmark. These tests change a secret, and check that no reply to an outsider differs.
 - That a sign-in lasts a year, or 90 days unused, even across restarts. A visit is saved up to a minute later, so after a crash in that minute the 90 days count from the one before.
-- That no button in the chapter editor throws away her writing without a yes. Until it's saved it's only in that browser, so clearing its data loses it, and Stet erases it once it hasn't been opened for six months.
+- That the chapter editor asks before it throws away her writing. One button doesn't: "Use theirs", which appears if the chapter was changed elsewhere ([REVIEWS.md](REVIEWS.md)). Until her writing is saved it's only in that browser, so clearing its data loses it, and Stet erases it once it hasn't been opened for six months.
 - All that the screens show, and what happens with an out-of-date screen, people acting at once or just as a release is due, a lost reply or a crash.
 - A book of 1,500 chapters and 1,200 supporters, on the built server. 1,000 of them come from one list, with the longest names and addresses. It then gets five years of extra days.
 
