@@ -1,7 +1,7 @@
 # Notes
 
 ## Open questions
-- Should an extra day be able to fall in a break, or before the start? The ticket gives every tier a chapter on an extra day, but promise 7 allows no release on those days. The promise is kept, so such a day is refused, and a break or a start that's set later silences one.
+There are none.
 
 ## Rules that always hold
 Who may do what:
@@ -15,8 +15,8 @@ The promises:
 3. Nobody can read ahead of their tier, not even a title. The only exception is what they already had.
 4. Nobody loses a chapter that they already had, whether they move to a lower tier, or their tier is lowered or removed.
 5. A chapter that anyone has been given keeps its number, and can't be withdrawn or deleted.
-6. The past is never rescheduled. A release that has happened stays, and one that was missed isn't made up.
-7. No release falls on a day of a planned break, or before the start.
+6. The past is never rescheduled. A release that has happened stays, and one that was missed isn't made up. If today has had no release and she moves her time to later today, today can still have one, which doesn't count as making one up.
+7. No release falls on a day of a planned break, or before the start, not even on an extra day. For a bonus in a break, she plans two breaks around it.
 8. From the start on, each release day, usual or extra, that isn't in a break has a release, for as long as there are chapters for it.
 9. The author's unsaved writing in the chapter editor is only thrown away once she has confirmed it.
 10. A reader is never given a reason for waiting that isn't true.
@@ -37,7 +37,7 @@ The promises:
 - There's at most one release a day. Days are in the author's time zone, and readers see times in their own. A release keeps the day that it had when it went out, so if she changes her zone, the next release and any new break come on a later date than that.
 - A new time or zone is refused if a release that's still to come would then be in the past. She can wait until it's out, or plan a break for that day.
 - A break pauses every tier. Its dates and its note are public. It can't overlap another, begin in the past, or cover a day whose chapter is already out.
-- A start or a break can be at most five years away.
+- A start or a break can be up to 1,830 days away.
 - An extra day is one more release day, at her usual time and in her zone, whatever those are by then. It can be from today to the same date in five years, and she can have several.
 - An extra day is refused on a usual weekday, if she has already added it, if its time has passed or that date's chapter is out, in a break, or before the start. While there's no start, it's accepted and waits for one.
 - Schedule lists the extra days whose time is still to come, soonest first, and says if one would release nothing, or nothing more than usual. One that's in a break, before the start or on a weekday that has become usual stays listed, and counts again if she undoes that.

@@ -232,6 +232,16 @@ test "a break that's planned over an extra day silences it, until it's canceled"
   })
 }
 
+test "a bonus goes out between two breaks that are planned around it" {
+  play(() => {
+    (author, _) = on_march_10()
+    take_break(author, "2027-03-11", "2027-03-13")
+    take_break(author, "2027-03-15", "2027-03-20")
+    add_day(author, "2027-03-14")
+    expect [4, 5].map(free_wait) == [Wait.until(nine("03-14")), Wait.until(nine("03-23"))]
+  })
+}
+
 test "an extra day waits for the start, and can be the first release" {
   play(() => {
     author = signed_in("author")

@@ -98,6 +98,17 @@ test "a break that makes no sense is refused, with the reason" {
   })
 }
 
+test "a start or a break can be up to 1,830 days away" {
+  play(() => {
+    (author, too_far) = (under_way(3), "Choose a day in the next 5 years.")
+    expect time.days_between(date("2027-03-01"), date("2032-03-04")) == 1_830
+    expect start_on(author, "2032-03-05") fails e and e.message == too_far
+    expect take_break(author, "2032-03-04", "2032-03-05") fails e and e.message == too_far
+    start_on(author, "2032-03-04")
+    take_break(author, "2032-03-04", "2032-03-04")
+  })
+}
+
 test "a serial can't start in the past, in no known zone, or a second time" {
   play(() => {
     author = under_way(3)
@@ -146,6 +157,22 @@ test "today's release can still be brought forward, or be called off on purpose"
 
     _ = author.send(Server.planning.set_rhythm(Edit.of(was, rhythm)))
     expect anonymous().send(Server.reading.standing()).next == :until(moment(next))
+  })
+}
+
+test "a day that has had no release can still have one, if she moves her time to later that day" {
+  play(() => {
+    author = under_way(1)
+    was = author.send(Server.planning.current()).rhythm
+    wait_until("2027-03-05T12:00")  // The queue was dry at 09:00.
+    write_chapters(author, 2, 2)
+    expect anonymous().send(Server.reading.standing()).next == :until(moment("2027-03-09T09:00"))
+    _ = author.send(Server.planning.set_rhythm(Edit.of(was, Rhythm {
+      ..was,
+      time: clock("18:00"),
+    })))
+
+    expect anonymous().send(Server.reading.standing()).next == :until(moment("2027-03-05T18:00"))
   })
 }
 
