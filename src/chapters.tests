@@ -1,4 +1,4 @@
-import test_tabs { css }
+import test_tabs { BrowserTab, css }
 import server/scenarios { TestClient, wait }
 import ./account { signed_in }
 import ./main { play }
@@ -107,6 +107,63 @@ test "the editor asks before it discards typing that it has brought back" {
     expect tab.value("Text") == ""
     tab.reload()
     expect tab.value("Text") == ""
+  })
+}
+
+// Saves a change to a chapter, as another author or her other device would.
+pub fn save_elsewhere(author: TestClient, id: Text, change: fn(edit Manuscript)) {
+  was = author.send(Server.chapters.manuscript(id))
+  var changed = copy was
+  change(edit changed)
+  _ = author.send(Server.chapters.update(id, Edit.of(was, changed)))
+}
+
+// Returns her tab, which offers the choice between her version of `field` and "The tide left."
+fn at_odds(author: TestClient, id: Text, field: Str, hers: Str) -> BrowserTab {
+  tab = author.open_tab("/desk/chapters/{id}")
+  tab.type(field, hers)
+  save_elsewhere(author, id, theirs => match field {
+    "Title" => theirs.title = "The tide left."
+    "Text" => theirs.text = "The tide left."
+    else => theirs.note = "The tide left."
+  })
+
+  tab.click("Save")
+  tab
+}
+
+test "“Use theirs” asks first, and after a no her typing and the choice both stay" {
+  play(() => {
+    author = signed_in("author")
+    (id, field) = (draft(author, "Ebb").id, each("Title", "Text", note_field))
+    hers = if field == "Title" { "Flood" } else { "The sea left.\nIt came back." }
+    tab = at_odds(author, id, field, hers)
+    theirs = author.send(Server.chapters.manuscript(id))
+    tab.click("Use theirs")
+    expect tab.value(field) == hers
+    tab.click("Keep writing")
+    expect tab.value(field) == hers and tab.is_visible("Keep mine")
+    if each(true, false) {
+      tab.reload()
+      expect tab.value(field) == hers
+      tab.click("Save")
+    }
+
+    tab.click("Use theirs")
+    tab.click("Yes, discard")
+    expect tab.value(field) == "The tide left." and not tab.is_visible("Keep mine")
+    expect author.send(Server.chapters.manuscript(id)) == theirs
+  })
+}
+
+test "“Keep mine” asks nothing, and Save then saves her writing" {
+  play(() => {
+    author = signed_in("author")
+    id = draft(author, "Ebb").id
+    tab = at_odds(author, id, "Text", "The sea left.\nIt came back.")
+    tab.click("Keep mine")
+    tab.click("Save")
+    expect author.send(Server.chapters.manuscript(id)).text == "The sea left.\nIt came back."
   })
 }
 
