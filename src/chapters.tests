@@ -167,38 +167,66 @@ test "“Keep mine” asks nothing, and Save then saves her writing" {
   })
 }
 
-type Detour = stayed | reloaded | came_back | opened_another_tab | deleted_elsewhere
+type Detour = stayed | reloaded | came_back | opened_another_tab | previewed | deleted_elsewhere
 
-// This finds the buttons on the screen, so it covers Stet's own, and any that are added later.
+// Returns the tab that she ends up in.
+fn after_detour(author: TestClient, tab: BrowserTab, entry: Entry) -> BrowserTab {
+  match each(Detour.all) {
+    :stayed => {}
+    :reloaded => tab.reload()
+    :came_back => {
+      tab.click("Schedule")
+      tab.back()
+    }
+    :opened_another_tab => return author.open_tab(tab.address())
+    :previewed => tab.click("Preview")
+    :deleted_elsewhere => author.send(Server.chapters.delete(Seen.of(entry)))
+  }
+
+  tab
+}
+
+// This finds the buttons on the screen, so it covers Stet's own, and any that are added later. It
+// says no to any question.
+fn expect_no_button_to_lose(writing: Str, author: TestClient, tab: BrowserTab) {
+  address = tab.address()
+  tab.click(css("main button", text: each(tab.texts(css("main button")))))
+  if tab.count(css("dialog")) > 0 { tab.press("escape") }
+
+  shelves = author.send(Server.queue.shelves())
+  entries = shelves.drafts + shelves.queued.map(placed => placed.entry)
+  saved = entries.map(it => author.send(Server.chapters.manuscript(it.id)))
+  tab.visit(address)
+  expect saved.any(it => [it.title[..], it.text, it.note].has(writing))
+    or tab.screen().contains(writing)
+}
+
 test "no button in the editor loses her writing, unless she says yes" {
   set_time_limit(5m)
   play(() => {
     author = signed_in("author")
     (entry, is_new) = (draft(author, "Ebb"), each(true, false))
-    address: Text = "/desk/chapters/{if is_new { "new" } else { entry.id }}"
-    var tab = author.open_tab(address)
-    tab.type("Title", each("Flood", ""))  // With no title, it can't be saved.
-    tab.type("Text", "It came back.")
-    match each(Detour.all) {
-      :stayed => {}
-      :reloaded => tab.reload()
-      :came_back => {
-        tab.click("Schedule")
-        tab.back()
-      }
-      :opened_another_tab => tab = author.open_tab(address)
-      :deleted_elsewhere => author.send(Server.chapters.delete(Seen.of(entry)))
-    }
-
+    first = author.open_tab("/desk/chapters/{if is_new { "new" } else { entry.id }}")
+    first.type("Title", each("Flood", ""))  // With no title, it can't be saved.
+    first.type("Text", "It came back.")
+    tab = after_detour(author, first, entry)
     wait(5s)
-    tab.click(css("main button", text: each(tab.texts(css("main button")))))
-    if tab.count(css("dialog")) > 0 { tab.press("escape") }
+    expect_no_button_to_lose("It came back.", author, tab)
+  })
+}
 
-    shelves = author.send(Server.queue.shelves())
-    entries = shelves.drafts + shelves.queued.map(placed => placed.entry)
-    texts = entries.map(it => author.send(Server.chapters.manuscript(it.id)).text)
-    tab.visit(address)
-    expect texts.has("It came back.") or tab.screen().contains("It came back.")
+test "nor does any once a save has met someone else's change to the same part" {
+  set_time_limit(5m)
+  play(() => {
+    author = signed_in("author")
+    first =
+      at_odds(author, draft(author, "Ebb").id, each("Title", "Text", note_field), "It came back.")
+    tab = after_detour(author, first, author.send(Server.queue.shelves()).drafts[0])
+    wait(5s)
+    if tab.is_visible("Continue here") { tab.click("Continue here") }
+    if tab.is_visible("Save") { tab.click("Save") }
+    wait(5s)
+    expect_no_button_to_lose("It came back.", author, tab)
   })
 }
 
