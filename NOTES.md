@@ -66,7 +66,7 @@ The promises:
 - While a finished book has too few chapters to reopen, the notice on Chapters, New chapter and Schedule says how many more that takes as of now, and that she can keep them as drafts until she has enough. Drafts don't count until they're queued.
 - Anyone may learn the date on which a later chapter opens for them, but nothing else about it. That shows how long the queue is, and where a finished book ends.
 - In a chapter, each line is a paragraph, `*stars*` make italics and `* * *` breaks a scene. It can have up to 120,000 characters.
-- "Discard changes" asks first if anything differs from the saved chapter. So does "Discard", beside typing that the editor has brought back. Unsaved typing is kept on that device alone, for six months from when it was last opened.
+- "Discard changes" asks first if anything differs from the saved chapter. So does "Discard", beside typing that the editor has brought back, and "Use theirs", beside a title, text or note that was also changed elsewhere. After a no, her typing and that choice both stay. Unsaved typing is kept on that device alone, for six months from when it was last opened.
 - A lead is 1 to 999 chapters. No two tiers share a name, and none is called Free.
 - A bookmark is the last chapter that was opened.
 - An author sees the front page as her own tier does, and reads the rest in the editor. She can make another author, who can do all that she can, even disable her.

@@ -72,7 +72,7 @@ A new build also checks the data that it starts with: the leads, the order of th
 - That only an author can call the author's queries, which show drafts, readers' names and their addresses, or can give anyone a role.
 - That a reader's mutations give nothing away either, and that not even an author sees a bookmark. These tests change a secret, and check that no reply to an outsider differs.
 - That a sign-in lasts a year, or 90 days unused, even across restarts. A visit is saved up to a minute later, so after a crash in that minute the 90 days count from the one before.
-- That the chapter editor asks before it throws away her writing. One button doesn't: "Use theirs", which appears if the chapter was changed elsewhere ([REVIEWS.md](REVIEWS.md)). Until her writing is saved it's only in that browser, so clearing its data loses it, and Stet erases it once it hasn't been opened for six months.
+- That the chapter editor asks before it throws away her writing. The tests press every button that they find there, also once someone else has changed the chapter. Until her writing is saved it's only in that browser, so clearing its data loses it, and Stet erases it once it hasn't been opened for six months.
 - All that the screens show, and what happens with an out-of-date screen, people acting at once or just as a release is due, a lost reply or a crash.
 - A book of 1,500 chapters and 1,200 supporters, on the built server. 1,000 of them come from one list, with the longest names and addresses. It then gets five years of extra days.
 
@@ -83,7 +83,7 @@ Many readers at once were only measured by hand, on an eight-core machine. With 
 - src/state.stet has what's saved, src/serial.stet changes it, and src/rules.stet has what every change has to pass. src/access.stet says who may read what, and src/privacy.stet proves that nothing else shows.
 - src/pasted.stet reads a pasted list. The other files in src/ export what the screens in site/src/ call. Tests are in the .tests files beside them. src/by_hand.tests is the model, and src/whole_serial.tests compares the server with it.
 
-The page uses Stet's look, data table, sortable list, dialogs, menus, tabs, combobox, toasts and tooltips. It leaves out `panes`, since a preview in a tab gets a reader's full width and works on a phone, `uploads`, since chapters are typed or pasted, and `shortcuts`, so that the keys scroll as usual while someone reads. It also leaves out `relative_time`, which calls Tuesday morning "in 2 days" on Saturday afternoon. The Discard button in Stet's `drafts` views can't ask first, so site/src/discarding.stet catches its press, and finds it by its class and its label.
+The page uses Stet's look, data table, sortable list, dialogs, menus, tabs, combobox, toasts and tooltips. It leaves out `panes`, since a preview in a tab gets a reader's full width and works on a phone, `uploads`, since chapters are typed or pasted, and `shortcuts`, so that the keys scroll as usual while someone reads. It also leaves out `relative_time`, which calls Tuesday morning "in 2 days" on Saturday afternoon. Stet's own Discard and "Use theirs" buttons can't ask first, so site/src/discarding.stet catches their presses, and finds them by their labels.
 
 ## Putting it online
 Stet's pages are experimental. Chapters open by the server's clock, so keep that right.

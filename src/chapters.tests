@@ -230,6 +230,20 @@ test "nor does any once a save has met someone else's change to the same part" {
   })
 }
 
+// While a dialog covers the form, Stet repeats the form's messages over it, with their buttons.
+test "nor does one that she can still reach while she's being asked" {
+  play(() => {
+    author = signed_in("author")
+    tab = at_odds(author, draft(author, "Ebb").id, "Text", "It came back.")
+    tab.click(each("Use theirs", "Discard changes"))
+    choices = tab.texts(css("#notices button")).filter(label => label != "Dismiss")
+    expect choices.has("Use theirs")
+    tab.click(css("#notices button", text: each(choices)))
+    while tab.count(css("dialog")) > 0 { tab.press("escape") }
+    expect tab.value("Text") == "It came back."
+  })
+}
+
 test "an out-of-date screen can't overwrite or delete newer work" {
   play(() => {
     author = signed_in("author")

@@ -13,8 +13,13 @@ pub fn confirm_discard() -> Bool {
   )
 }
 
-// Stet's `drafts` views put a Discard button beside typing that they've kept, and have no way to
-// ask first. On a chapter's screen, this holds that press back, and repeats it if she says yes.
+// Stet puts Discard beside typing that it has kept, and "Use theirs" beside a part that someone
+// else has changed too. Neither has a way to ask first.
+fn discards_writing(button: HTMLElement) -> Bool {
+  button.matches("button") and button.text_content is "Discard" | "Use theirs"
+}
+
+// On a chapter's screen, this holds back a press of those, and repeats it if she says yes.
 pub view DiscardGuard() {
   var is_confirmed = false
 
@@ -29,10 +34,7 @@ pub view DiscardGuard() {
 
   fn hold_back(press: browser.PointerEvent) {
     button = press.target?.as<HTMLElement>() else return
-    if @is_confirmed or not button.matches(".draft button") or button.text_content != "Discard" {
-      return
-    }
-
+    if @is_confirmed or not discards_writing(button) { return }
     press.stop_propagation()
     ask(button)
   }
