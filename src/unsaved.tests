@@ -1,10 +1,12 @@
 // What Chapters says about writing that she hasn't saved, which is only on her device.
 import test_tabs { BrowserTab, css }
 import server/scenarios { TestClient, wait }
-import ./chapters { Manuscript, draft }
+import ./account { signed_in }
+import ./chapters { draft }
 import ./last_days { noon }
 import ./main { play }
-import ./queue { finished_book, queued }
+import ./planning { start_on }
+import ./queue { finished_book, queued, write_chapters }
 import ./reading { supporter }
 import ./tiers { serial_of }
 
@@ -86,5 +88,94 @@ test "a rewritten draft that would go out at once takes a yes to both questions"
     }
 
     expect pointed_out(tab) == ["Unsaved changes to “Ebb”"]
+  })
+}
+
+// ## Whatever she has done in the editor
+
+type Place = draft | other_draft | queued | out | new
+type Deed = look | write | write_in_a_tab_and_close_it | write_and_undo | save | discard
+data Visit { place: Place, deed: Deed, then_reloads: Bool }
+type Visits = List<Visit> where it.size <= 5
+
+fn editor_of(author: TestClient, place: Place) -> Text {
+  shelves = author.send(Server.queue.shelves())
+  match place {
+    :draft => "/desk/chapters/{shelves.drafts[0].id}"
+    :other_draft => "/desk/chapters/{shelves.drafts[1].id}"
+    :queued => "/desk/chapters/{shelves.queued[0].entry.id}"
+    :out => "/desk/chapters/{shelves.out[0].entry.id}"
+    :new => "/desk/chapters/new"
+  }
+}
+
+// Opens an editor, does that there, and goes to Chapters. A new chapter's title is always "Flood".
+fn do_in_editor(author: TestClient, tab: BrowserTab, visit: Visit, writing: Str) {
+  editor = editor_of(author, visit.place)
+  tab.visit(if visit.deed is :write_in_a_tab_and_close_it { "/desk" } else { editor })
+  match visit.deed {
+    :look => {}
+    :write => tab.type("Text", writing)
+    :write_in_a_tab_and_close_it => {
+      other = author.open_tab(editor)
+      other.type("Text", writing)
+      other.close()
+    }
+    :write_and_undo => {
+      before = tab.value("Text")
+      tab.type("Text", writing)
+      tab.type("Text", before)
+    }
+    :save if visit.place is :new => {
+      tab.type("Title", "Flood")
+      tab.type("Text", writing)
+      tab.click("Save as a draft")
+    }
+    :save => tab.click("Save")
+    :discard => {
+      button = if visit.place is :new { "Discard" } else { "Discard changes" }
+      if tab.is_visible(button) { tab.click(button) }
+      if tab.is_visible("Yes, discard") { tab.click("Yes, discard") }
+    }
+  }
+
+  tab.click("Chapters")
+  if visit.then_reloads { tab.reload() }
+}
+
+test "Chapters leads to just the writing that's unsaved, and Queue asks just if it's that draft's" (
+  visits: Visits,
+) {
+  set_time_limit(5m)
+  play(() => {
+    author = signed_in("author")
+    write_chapters(author, 1, 2)
+    start_on(author, "2027-03-01")
+    _ = [draft(author, "Ebb"), draft(author, "Slack")]
+    noon("03-02")
+    tab = author.open_tab("/desk/chapters")
+    var unsaved = Map<Place, Text>()
+    for i, visit in visits {
+      writing: Text = "Rewrite {i}."
+      do_in_editor(author, tab, visit, writing)
+      match visit.deed {
+        :write | :write_in_a_tab_and_close_it => unsaved[visit.place] = writing
+        :save | :discard => _ = unsaved.swap_remove(visit.place)
+        :look | :write_and_undo => {}
+      }
+
+      expect pointed_out(tab).size == unsaved.size
+    }
+
+    for place, writing in unsaved {
+      tab.click(css("#unsaved a[href='{editor_of(author, place)}']"))
+      if tab.is_visible("Continue here") { tab.click("Continue here") }  // It's another tab's.
+      expect tab.value("Text") == writing
+      tab.click("Chapters")
+    }
+
+    tab.click("Queue Ebb")
+    expect is_told_of_rewrite(tab) == unsaved.has(:draft)
+    expect queued(author).any(it => it.title == "Ebb") == not unsaved.has(:draft)
   })
 }
