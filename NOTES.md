@@ -1,7 +1,7 @@
 # Notes
 
 ## Open questions
-There are none.
+- Is the title page's blurb her "writing" too? It's taken to mean a chapter's title, text and note, as in promise 9. So the title page's Cancel, Discard and "Use theirs" don't ask first, and Chapters doesn't point out what's unsaved there.
 
 ## Rules that always hold
 Who may do what:
@@ -26,6 +26,7 @@ The promises:
 14. A pasted list is saved whole or not at all, and changes nobody who isn't on it. It never changes an existing name or role, or enables an account.
 15. Adding an extra day never makes anyone wait longer for a chapter.
 16. Removing an extra day before its time leaves every date as if it had never been added.
+17. A draft that has unsaved writing on her device is only queued from there once she has said yes to that.
 
 ## Other rules that someone would notice
 - The author sets her own tiers, and her own release days, which start as Tuesday and Friday.
@@ -67,6 +68,8 @@ The promises:
 - Anyone may learn the date on which a later chapter opens for them, but nothing else about it. That shows how long the queue is, and where a finished book ends.
 - In a chapter, each line is a paragraph, `*stars*` make italics and `* * *` breaks a scene. It can have up to 120,000 characters.
 - "Discard changes" asks first if anything differs from the saved chapter. So does "Discard", beside typing that the editor has brought back, and "Use theirs", beside a title, text or note that was also changed elsewhere. After a no, her typing and that choice both stay. Unsaved typing is kept on that device alone, for six months from when it was last opened.
+- Chapters points out each piece of her unsaved writing on that device, with a link to it, until it's saved or discarded. That includes a new chapter, one that's queued, out or deleted, and what she has typed in another tab. A queued chapter still goes out on time, with its saved text.
+- Before she queues a draft that has unsaved writing, she's asked, and told that readers would get the saved text. Her writing stays, whatever she answers. If the chapter would go out at once, that's a second question.
 - A lead is 1 to 999 chapters. No two tiers share a name, and none is called Free.
 - A bookmark is the last chapter that was opened.
 - An author sees the front page as her own tier does, and reads the rest in the editor. She can make another author, who can do all that she can, even disable her.

@@ -73,6 +73,7 @@ A new build also checks the data that it starts with: the leads, the order of th
 - That a reader's mutations give nothing away either, and that not even an author sees a bookmark. These tests change a secret, and check that no reply to an outsider differs.
 - That a sign-in lasts a year, or 90 days unused, even across restarts. A visit is saved up to a minute later, so after a crash in that minute the 90 days count from the one before.
 - That the chapter editor asks before it throws away her writing. The tests press every button that they find there, also once someone else has changed the chapter. Until her writing is saved it's only in that browser, so clearing its data loses it, and Stet erases it once it hasn't been opened for six months.
+- That Chapters points out her unsaved writing, and asks before she queues a draft that has some. It can't know of writing on another device, or under another author's account.
 - All that the screens show, and what happens with an out-of-date screen, people acting at once or just as a release is due, a lost reply or a crash.
 - A book of 1,500 chapters and 1,200 supporters, on the built server. 1,000 of them come from one list, with the longest names and addresses. It then gets five years of extra days.
 

@@ -6,7 +6,7 @@ import ./queue
 
 with scenarios, test_tabs
 
-const note_field = "A note to your readers (optional)"
+pub const note_field = "A note to your readers (optional)"
 
 pub fn draft(author: TestClient, title: Title) -> Entry {
   author.send(Server.chapters.add(Manuscript { title, text: "The text of {title}." }, false))

@@ -2,7 +2,7 @@
 import test_tabs { BrowserTab, css }
 import server/scenarios { TestClient, wait }
 import ./account { signed_in }
-import ./chapters { draft }
+import ./chapters { draft, note_field }
 import ./last_days { noon }
 import ./main { play }
 import ./planning { start_on }
@@ -88,6 +88,56 @@ test "a rewritten draft that would go out at once takes a yes to both questions"
     }
 
     expect pointed_out(tab) == ["Unsaved changes to “Ebb”"]
+  })
+}
+
+test "a double press on Queue isn't taken for a yes" {
+  play(() => {
+    author = signed_in("author")
+    tab = rewrite_without_saving(author, draft(author, "Ebb").id)
+    if each(true, false) {
+      tab.double_click("Queue Ebb")
+    } else {
+      tab.press_in("Queue Ebb", "enter")
+      wait(1s)
+      tab.press("enter")
+    }
+
+    expect queued(author).is_empty()
+  })
+}
+
+test "each piece is named, even a new chapter, or one that's still open in another tab" {
+  play(() => {
+    author = signed_in("author")
+    id = draft(author, "Ebb").id
+    tab = author.open_tab("/desk/chapters")
+    author.open_tab("/desk/chapters/{id}").type("Title", "Low Tide")
+    author.open_tab("/desk/chapters/{id}/").type(note_field, "Thanks.")
+    author.open_tab("/desk/chapters/new").type("Title", "Flood")
+    author.open_tab("/desk/chapters/new").type("Text", "It came back.")
+    expect pointed_out(tab).sorted() == [
+      "An unsaved new chapter",
+      "An unsaved new chapter, “Flood”",
+      "Unsaved changes to “Ebb”",
+      "Unsaved changes to “Ebb”",
+    ]
+    expect pointed_out(author.open_tab("/desk/chapters", browser: "phone")).is_empty()
+  })
+}
+
+test "her writing can still be reached once its draft is deleted, until she discards it" {
+  play(() => {
+    author = signed_in("author")
+    tab = rewrite_without_saving(author, draft(author, "Ebb").id)
+    tab.click("Delete Ebb")
+    tab.click("Delete")
+    tab.click("Unsaved changes to a chapter that has been deleted")
+    expect tab.is_visible("It came back.")
+    tab.click("Discard")
+    tab.click("Yes, discard")
+    tab.click("Chapters")
+    expect tab.count(css("#unsaved")) == 0
   })
 }
 

@@ -9,6 +9,7 @@ import ../../src/queue { Placed }
 import ./layout { Layout }
 import ./queuing { ask_to_put_out }
 import ./runway { RunwayNote }
+import ./unsaved_writing { UnsavedWriting, may_queue_as_saved }
 import ./words
 
 view ChaptersScreen() at "/desk/chapters" in Layout {
@@ -20,6 +21,7 @@ view ChaptersScreen() at "/desk/chapters" in Layout {
     <h1>"Chapters"</h1>
     <a class="button primary" href="/desk/chapters/new"><Icon name={icons.plus}/>"New chapter"</a>
   </header>
+  <UnsavedWriting entries={@shelves.drafts + (@shelves.queued + @shelves.out).map(it => it.entry)}/>
   <RunwayNote runway={@runway}/>
   <div class="columns">
     <section id="queue">
@@ -122,6 +124,7 @@ view DraftRow(entry: Entry) {
       class="small"
       aria-label="Queue {entry.title}"
       on.click={
+        if not await may_queue_as_saved(entry) { return }
         var agreed = List<Text>()
         loop {
           await Server.queue.add(@decision.seen, agreed: agreed) catch refusal {

@@ -1,0 +1,1 @@
+#unsaved ul { margin-block: 0.25rem 0; overflow-wrap: anywhere }
