@@ -65,7 +65,7 @@ const after_the_list: List<Text> = [
 ]
 
 // Waits for any mail to go out, and returns who it went to.
-fn mailed(since: Checkpoint) -> List<Text> {
+pub fn mailed(since: Checkpoint) -> List<Text> {
   wait(1m)
   since.outgoing_calls("MAIL").map(mail => Text(mail.text.words().list()[1]))
 }

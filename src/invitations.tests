@@ -1,0 +1,107 @@
+// Getting in by an invitation, and by a new link once that has expired.
+import test_tabs { BrowserTab, css, open_tab }
+import server/scenarios { TestClient, anonymous, checkpoint, wait }
+import ./account { join_by_form, mailed_code, signed_in }
+import ./calendar { date }
+import ./last_days { noon }
+import ./lists { list_of, mailed, save_list }
+import ./main { play }
+import ./people { id_of }
+import ./reading { last_open }
+import ./reset
+import ./roles { Role }
+import ./tiers { serial_of }
+
+with scenarios, test_tabs
+
+// Returns the code in their link.
+fn invite(author: TestClient, name: Str, role: Role) -> Text {
+  since = checkpoint()
+  author.send(Server.people.invite(name, "{name}@example.com", role))
+  mailed_code(name, since)
+}
+
+// Returns whether the link worked.
+fn use_link(code: Str) -> Bool {
+  anonymous().send(Server.reset.set_password(code, "a-password")) catch refusal {
+    expect refusal.code == "bad-link"
+    return false
+  }
+
+  true
+}
+
+// Returns what the page then says.
+fn ask_by_form(tab: BrowserTab, name: Str) -> List<Text> {
+  tab.type("Email", "{name}@example.com")
+  tab.click("Send a link")
+  tab.texts(css("main [role=status], main [role=alert]"))
+}
+
+// A list invites her as a Patron. This returns the code in her link.
+fn list_flo(author: TestClient) -> Text {
+  since = checkpoint()
+  save_list(author, list_of(author, "flo@example.com", through: "2027-05-10"))
+  mailed_code("flo", since)
+}
+
+test "an expired link and joining both point an invited reader to “Forgot your password?”" {
+  play(() => {
+    first_code = list_flo(serial_of(11))
+    noon("04-10")
+    tab = open_tab("/sign-in")
+    if each(true, false) {
+      join_by_form(tab, "flo")
+    } else {
+      tab.visit("/reset#{first_code}")
+      tab.type("Password", "a-password")
+      tab.click("Set password")
+    }
+
+    expect tab.has_text(css(".form-error"), "“Forgot your password?”")
+    tab.click("Forgot your password?")
+    expect tab.address() == "/forgot-password"
+  })
+}
+
+test "long after her invitation, a supporter gets one new link, and has her tier when she's in" {
+  play(() => {
+    first_code = list_flo(serial_of(40))
+    (day, tier, chapters) = each(("04-10", "Patron", 22), ("05-12", "Free", 30))
+    noon(day)
+    expect not use_link(first_code)
+    (tab, since) = (open_tab("/forgot-password"), checkpoint())
+    _ = ask_by_form(tab, "flo")
+    wait(5m)
+    _ = ask_by_form(tab, "flo")
+    expect mailed(since) == ["flo@example.com"]
+
+    expect use_link(mailed_code("flo", since))
+    flo = signed_in("flo")
+    standing = flo.send(Server.reading.standing())
+    expect standing.tier_name == tier and standing.last_day == date("2027-05-10")
+    expect last_open(flo) == chapters
+  })
+}
+
+test "nobody else is mailed after the week, and the page says the same to everyone" {
+  play(() => {
+    author = signed_in("author")
+    (pams_code, idas_code) = (invite(author, "pam", :author), invite(author, "ida", :reader))
+    for name in ["flo", "gus", "hal"] { _ = invite(author, name, :reader) }
+    author.send(Server.people.withdraw(id_of(author, "gus")))
+    author.send(Server.people.set_disabled(id_of(author, "hal"), true))
+    author.send(Server.people.set_role(id_of(author, "ida"), :author))
+    noon("03-10")
+    (tab, since) = (open_tab("/forgot-password"), checkpoint())
+    said_to_flo = ask_by_form(tab, "flo")
+    expect said_to_flo[0].starts_with("If that address has an account")
+    for name in ["pam", "gus", "hal", "ida", "nobody"] {
+      tab.reload()
+      expect ask_by_form(tab, name) == said_to_flo
+    }
+
+    expect mailed(since) == ["flo@example.com"]
+    expect not use_link(pams_code) and not use_link(idas_code)
+  })
+}
