@@ -105,3 +105,127 @@ test "nobody else is mailed after the week, and the page says the same to everyo
     expect not use_link(pams_code) and not use_link(idas_code)
   })
 }
+
+// ## Whatever happens between the invitation and its use
+
+table Pause | length: Duration {
+  minutes   | 4m
+  days      | 72h
+  week      | 169h
+  years     | 24h * 800
+}
+
+type Event =
+  | passes(Pause)
+  | asks
+  | given_role(Role)
+  | disabled
+  | enabled
+  | invited_again(Role)
+  | withdrawn
+
+type Events = List<Event> where it.size <= 10
+
+// What the rules go by. Its times count the pauses, and leave out the seconds that a call takes.
+data Invitee {
+  role: Role,
+  is_disabled: Bool = false,
+  is_withdrawn: Bool = false,
+  since_invited: Duration = 0s,
+  since_mailed: Duration = 0s,
+}
+
+fn Invitee.may_come_in(self) -> Bool {
+  not (@is_disabled or @is_withdrawn) and (@role is :reader or @since_invited < 168h)
+}
+
+// Returns how many mails that sends.
+fn Invitee.go_through(edit self, event: Event) -> Int {
+  author = signed_in("author")
+  match event {
+    :passes(pause) => {
+      wait(pause.length)
+      @since_invited += pause.length
+      @since_mailed += pause.length
+    }
+    :asks => {
+      anonymous().send(Server.reset.send_link("FLO@example.com"))
+      if @may_come_in() and @since_mailed >= 10m {
+        @since_mailed = 0s
+        return 1
+      }
+    }
+    :invited_again(role) if @is_withdrawn or not @is_disabled => {
+      author.send(Server.people.invite("flo", "flo@example.com", role))
+      self = Invitee { role }
+      return 1
+    }
+    :invited_again(_) => {}
+    _ if @is_withdrawn => {}
+    :given_role(role) => {
+      author.send(Server.people.set_role(id_of(author, "flo"), role))
+      @role = role
+    }
+    :disabled | :enabled => {
+      @is_disabled = event is :disabled
+      author.send(Server.people.set_disabled(id_of(author, "flo"), @is_disabled))
+    }
+    :withdrawn => {
+      author.send(Server.people.withdraw(id_of(author, "flo")))
+      @is_withdrawn = true
+    }
+  }
+
+  0
+}
+
+// Checks each event's mail, and returns the code in every link that Flo has been sent.
+fn live_through(edit flo: Invitee, events: [Event]) -> List<Text> {
+  var codes = List<Text>()
+  for event in events {
+    since = checkpoint()
+    mails = flo.go_through(event)
+    wait(2s)
+    expect since.outgoing_calls("MAIL").size == mails
+    if mails > 0 { codes.push(mailed_code("flo", since)) }
+  }
+
+  codes
+}
+
+fn expect_just_the_right_way_in(role: Role, events: [Event]) {
+  play(() => {
+    var flo = Invitee { role }
+    codes = live_through(edit flo, [Event.invited_again(role)] + events)
+    if not flo.may_come_in() {
+      expect not codes.any(use_link)
+      return
+    }
+
+    for _ in 0..3 { _ = flo.go_through(:passes(:minutes)) }
+    expect use_link(live_through(edit flo, [:asks])[0])
+    expect signed_in("flo").send(Server.account.me())?.is_author == (flo.role is :author)
+  })
+}
+
+test "an invited reader can always get in, and no link lets an author in after the week" (
+  role: Role,
+  events: Events,
+) {
+  set_time_limit(2m)
+  expect_just_the_right_way_in(role, events)
+}
+
+// Generated events seldom line up so well.
+test "nor does a link that they asked for as a reader, or late in the week" {
+  (week, days) = (Event.passes(:week), Event.passes(:days))
+  (role, events) = each<(Role, List<Event>)>(
+    (:reader, [week, :asks, :given_role(:author), :passes(:days), :asks]),
+    (:author, [week, :given_role(:reader), :asks, :given_role(:author)]),
+    (:author, [days, days, :asks, days, :asks]),
+    (:reader, [days, :asks, :given_role(:author)]),
+    (:reader, [week, :asks, :given_role(:author), :invited_again(:author)]),
+  )
+
+  expect_just_the_right_way_in(role, events)
+}
