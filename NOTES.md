@@ -27,6 +27,7 @@ The promises:
 15. Adding an extra day never makes anyone wait longer for a chapter.
 16. Removing an extra day before its time leaves every date as if it had never been added.
 17. A draft that has unsaved writing on her device is only queued from there once she has said yes to that.
+18. An invited reader who can read their mail can always get in without her help, and an expired invitation never makes anyone an author.
 
 ## Other rules that someone would notice
 - The author sets her own tiers, and her own release days, which start as Tuesday and Friday.
@@ -60,6 +61,8 @@ The promises:
 - A list takes a real tier, and can't make people Free.
 - A list's preview puts first, and marks, anyone who'd get a shorter lead, or whose support would end sooner. That includes a supporter who has no last day and would get one.
 - An address with no account is invited as a reader, under the first name that the list gives it, or else the part before the @. Nobody else is mailed, not even someone whose invitation has expired.
+- An invitation's link works for a week. However long it has been, "Forgot your password?" mails an invited reader a new one, which also works for a week and ends the one before. It mails nothing within ten minutes of their last link, or if the invitation was withdrawn or the account is disabled. The page says the same for every address, and both joining and an expired link point to it.
+- Someone who would be an author can only get a link, or use one, within a week of when an author last invited them. That goes by their role at that moment, so a link that they asked for as a reader stops working if they're made an author after the week. Changing a role doesn't begin a new week.
 - A move or a list is refused if a tier, or one of its readers' tier or last day, has changed since she saw it. That includes support that has ended meanwhile, and an account that has been made or withdrawn. A release in between doesn't stop it.
 - A chapter counts as out once the top tier has reached it, even if nobody is in that tier. It can still be corrected, and readers see the correction.
 - A chapter that's added to a finished book opens at once to any tier that it's owed to, even in a break. None can be taken out until the book is reopened, which takes enough chapters for every lead, or no start.

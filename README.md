@@ -25,6 +25,7 @@ For every change that the server can make (src/rules.stet):
 - Once there's a start, every release that there are enough chapters for has a date. Those to come take her usual weekdays and extra days in turn, at her chosen time and in her zone. What happens on a day when the clocks skip that time is only tested.
 - A new time or zone can't skip a release that's still to come, such as today's.
 - Only an author changes the book, its schedule, its extra days, or anyone's tier or last day. Only its reader moves a bookmark.
+- Only an author begins the week in which an invitation can make someone an author, so asking for a new link never extends it.
 
 For what a reader or a visitor is sent (src/reading.stet, src/privacy.stet):
 - They're given a chapter if free readers have it, if their tier reached it before their support ended, or if they've kept it, and not otherwise. They get the title, text and note that are saved under its number, and their list of contents has just those chapters. Nothing else can look inside a saved chapter, except for an author.
@@ -71,6 +72,7 @@ A new build also checks the data that it starts with: the leads, the order of th
 - The time of a release when the clocks skip the chosen one.
 - That only an author can call the author's queries, which show drafts, readers' names and their addresses, or can give anyone a role.
 - That a reader's mutations give nothing away either, and that not even an author sees a bookmark. These tests change a secret, and check that no reply to an outsider differs.
+- That an invited reader can always get a link that works, who else is mailed one, and that no link lets an author in after the week. The tests draw the waits, the requests and the author's changes to an invitee.
 - That a sign-in lasts a year, or 90 days unused, even across restarts. A visit is saved up to a minute later, so after a crash in that minute the 90 days count from the one before.
 - That the chapter editor asks before it throws away her writing. The tests press every button that they find there, also once someone else has changed the chapter. Until her writing is saved it's only in that browser, so clearing its data loses it, and Stet erases it once it hasn't been opened for six months.
 - That Chapters points out her unsaved writing, and asks before she queues a draft that has some. It can't know of writing on another device, or under another author's account.
@@ -82,7 +84,7 @@ Many readers at once were only measured by hand, on an eight-core machine. With 
 ## Finding your way
 - src/calendar.stet finds release days, and src/schedule.stet says who has which chapters when. Start with those.
 - src/state.stet has what's saved, src/serial.stet changes it, and src/rules.stet has what every change has to pass. src/access.stet says who may read what, and src/privacy.stet proves that nothing else shows.
-- src/pasted.stet reads a pasted list. The other files in src/ export what the screens in site/src/ call. Tests are in the .tests files beside them. src/by_hand.tests is the model, and src/whole_serial.tests compares the server with it.
+- src/pasted.stet reads a pasted list, and src/invitations.stet says who gets a new link. The other files in src/ export what the screens in site/src/ call. Tests are in the .tests files beside them. src/by_hand.tests is the model, and src/whole_serial.tests compares the server with it.
 
 The page uses Stet's look, data table, sortable list, dialogs, menus, tabs, combobox, toasts and tooltips. It leaves out `panes`, since a preview in a tab gets a reader's full width and works on a phone, `uploads`, since chapters are typed or pasted, and `shortcuts`, so that the keys scroll as usual while someone reads. It also leaves out `relative_time`, which calls Tuesday morning "in 2 days" on Saturday afternoon. Stet's own Discard and "Use theirs" buttons can't ask first, so site/src/discarding.stet catches their presses, and finds them by their labels.
 
@@ -93,6 +95,6 @@ For a hosting service, run `stet release --verify --target x86_64-linux-gnu` and
 - HOST=0.0.0.0 serves other machines, and PORT is 8080 by default. HOSTS lists the names that people call it by, separated by commas, such as notes.example.com or a router's nas.lan or nas.fritz.box. The server refuses any other, apart from an address or a local name such as localhost.
 - STET_BEHIND_PROXY=https says that a proxy in front of it handles TLS. With no proxy, as on a local network, set it to `none`. Passwords and cookies then travel unencrypted.
 - DATA is the folder that it saves in, which has to be on a disk that lasts. After the first start, set DATA_THERE=1, so that it won't start empty if that disk is missing. Back it up with `out/backup --from FOLDER --to NEW_FOLDER`, and never with cp.
-- Back up before you upgrade from a release that had no extra days, since that one can't open the newer data.
+- Back up before you upgrade from a release in which an invited reader couldn't renew their link, since that one can't open the newer data.
 - ADMIN_EMAIL and ADMIN_PASSWORD add an author. Use an address that's yours, since its mail can reset the password. If no author can sign in, a new address adds another.
 - SMTP is the mail relay's HOST:PORT, and SMTP_LOGIN is user:password@HOST if it needs a login. MAIL_FROM is the sender's address, and SITE_URL is where a mail's links lead.

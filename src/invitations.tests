@@ -1,8 +1,11 @@
 // Getting in by an invitation, and by a new link once that has expired.
+import tasks
 import test_tabs { BrowserTab, css, open_tab }
-import server/scenarios { TestClient, anonymous, checkpoint, wait }
+import server/jobs { Queue }
+import server/saved_state
+import server/scenarios { TestClient, anonymous, checkpoint, kill, start, wait }
 import ./account { join_by_form, mailed_code, signed_in }
-import ./calendar { date }
+import ./calendar { date, moment }
 import ./last_days { noon }
 import ./lists { list_of, mailed, save_list }
 import ./main { play }
@@ -10,6 +13,7 @@ import ./people { id_of }
 import ./reading { last_open }
 import ./reset
 import ./roles { Role }
+import ./state { under_way }
 import ./tiers { serial_of }
 
 with scenarios, test_tabs
@@ -104,6 +108,62 @@ test "nobody else is mailed after the week, and the page says the same to everyo
     expect mailed(since) == ["flo@example.com"]
     expect not use_link(pams_code) and not use_link(idas_code)
   })
+}
+
+fn ask_for_link(name: Str) {
+  anonymous().send(Server.reset.send_link("{name}@example.com"))
+}
+
+test "several requests at once mail one link, and a restart doesn't cut the ten minutes short" {
+  play(() => {
+    _ = invite(signed_in("author"), "flo", :reader)
+    noon("04-10")
+    since = checkpoint()
+    requests =
+      List.filled_by(3, _ => anonymous().new_call(Server.reset.send_link("flo@example.com")))
+    simulate(only: [], () => {
+      expect tasks.map_index(3, i => requests[i].send()).all(reply => reply.status() == 200)
+      expect mailed(since) == ["flo@example.com"]
+      kill()
+      start([])
+      ask_for_link("flo")
+      expect mailed(since) == ["flo@example.com"] and use_link(mailed_code("flo", since))
+    })
+  })
+}
+
+test "the hourly limit on requests is the same for an invitee's address as for a stranger's" {
+  play(() => {
+    _ = invite(signed_in("author"), "flo", :reader)
+    noon("04-10")
+    (name, since) = (each("flo", "nobody"), checkpoint())
+    for _ in 0..60 { ask_for_link(name) }
+    expect ask_for_link(name) fails e and e.message.starts_with("There have been too many")
+    expect mailed(since).size == if name == "flo" { 1 } else { 0 }
+  })
+}
+
+test "once they're in, an author can reset their password however old their invitation is" {
+  play(() => {
+    expect use_link(invite(signed_in("author"), "pam", :author))
+    noon("04-10")
+    since = checkpoint()
+    ask_for_link("pam")
+    expect use_link(mailed_code("pam", since))
+  })
+}
+
+test "someone who was invited before the times were saved is only renewed as a reader" {
+  var db = under_way(), tx = saved_state.fake_tx("", moment("2027-04-10T12:00"))
+  flo = members.add_account(edit tx, "flo@example.com", members.no_password(), database).to_member()
+  as_author = Member { ..flo, role: Role.author.rank() }
+  renew(edit db, edit tx, as_author)
+  expect members.ResetMails {}.count_for(tx, flo.id) == 0 and not is_pending(db, as_author)
+
+  renew(edit db, edit tx, flo)
+  expect members.ResetMails {}.count_for(tx, flo.id) == 1
+  expect accept(edit db, as_author, tx.now) fails _
+  accept(edit db, flo, tx.now)
 }
 
 // ## Whatever happens between the invitation and its use

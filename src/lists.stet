@@ -4,9 +4,9 @@ import fields
 import time { Date }
 import server/backend { After, Now, Staff, Tx }
 import server/members { Member }
-import server/password_reset
 import ./account
 import ./account_mail
+import ./invitations
 import ./pasted { Addressee }
 import ./schedule { Membership }
 import ./state { State, database }
@@ -147,7 +147,7 @@ Confirmed is backend.Change {
 
 // Returns the id of the new account, which is a reader's.
 fn invite(staff: Staff, edit db: State, edit tx: Tx, person: Addressee) -> Text {
-  member = password_reset.invite(edit tx, person.email, members.as_staff(staff), database)
+  member = invitations.send(staff, edit db, edit tx, person.email)
   db.names.insert(member.id, person.name_or_default())
   member.id
 }

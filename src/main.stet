@@ -11,9 +11,11 @@ import server/config
 import server/earlier_pages
 import server/http
 import server/members
+import server/password_reset
 import server/private_rows
 import server/saved_state
 import ./access
+import ./invitations
 import ./people
 import ./privacy
 import ./reading
@@ -39,6 +41,10 @@ claim never uses members.delete_account
 claim before state.State.forget_reader(reader_id: forgotten) {
   members.withdraw_invitation(id: forgotten) returned _
 }
+
+// Every invitation's week is on record, and only one function can give a link a longer life.
+claim never uses password_reset.invite except [invitations.send]
+claim never uses password_reset.queue_code except [invitations.send, invitations.renew]
 
 fn main() {
   system.private_file_modes()  // so that this machine's other users can't read what it saves

@@ -9,7 +9,7 @@ pub State is saved_state.Stored {
   staff_role = Role.author.rank()
 
   fn rules(before: State, after: State, edit tx: saved_state.Tx) {
-    State { names, bookmarks, book, headings, bodies, schedule, memberships } = after
+    State { names, bookmarks, invitations, book, headings, bodies, schedule, memberships } = after
     is_author = tx.role >= Role.author.rank()
 
     only_own_name = names.all_changes(before.names, (member_id, _, _) => member_id == tx.user_id)
@@ -18,6 +18,14 @@ pub State is saved_state.Stored {
     only_own_bookmark = bookmarks.all_changes(before.bookmarks, (id, _, _) => id == tx.user_id)
     kept_bookmarks = tx.keeps_rule("only its reader can move a bookmark", only_own_bookmark)
     proved require kept_bookmarks
+
+    is_same_week = invitations.all_changes(
+      before.invitations,
+      (_, was, row) => row is none or row?.at == was?.at,
+    )
+    kept_week =
+      tx.keeps_rule("only an author can begin an invitation's week", is_author or is_same_week)
+    proved require kept_week
 
     is_same_serial = book == before.book
       and schedule == before.schedule

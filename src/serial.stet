@@ -64,6 +64,7 @@ pub fn State.move_readers(
 
 pub fn State.forget_reader(edit self, reader_id: Str) {
   @names.remove(reader_id)
+  @invitations.remove(reader_id)
   @memberships.remove(reader_id)
 }
 

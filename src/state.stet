@@ -35,6 +35,10 @@ pub data Book {
   pay_link: Text? = none,
 }
 
+// Someone who hasn't accepted their invitation. `at` is when an author last invited them, or none
+// if that was before these were saved.
+pub data Invited { at: Moment?, last_link_at: Moment }
+
 // A chapter is kept in two rows, so that a list of chapters doesn't have to read their text.
 pub data Heading { title: Title, words: Int, revision: Int }
 pub data Body { text: ChapterText, note: Note }
@@ -46,7 +50,8 @@ pub type ChapterTable<T: Owned + Copy> = store.Table<Text, Private<T>>
 
 pub type State {
   pub names: store.Table<Text, UserName> = store.Table(),  // by account id
-  pub bookmarks: store.Table<Text, Int> = store.Table(),   // the last chapter opened, by account id
+  pub bookmarks: store.Table<Text, Int> = store.Table(),  // the last chapter opened, by account id
+  pub invitations: store.Table<Text, Invited> = store.Table(),  // by account id
   pub book: Book = Book {},
   pub headings: ChapterTable<Heading> = store.Table(),  // by chapter id
   pub bodies: ChapterTable<Body> = store.Table(),

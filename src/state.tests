@@ -8,7 +8,7 @@ fn saturday() -> Moment { moment("2027-03-06T00:00") }
 
 // Two releases have happened, so free readers have 2 of the 14 chapters, and the Patron tier,
 // which Pat is in, has 12.
-fn under_way() -> State {
+pub fn under_way() -> State {
   var db = State { schedule: started(plan_with(14)) }
   for id in plan_with(14).chapter_ids {
     db.headings.put(id, Private(chapter_owner, Heading { title: "Title", words: 1, revision: 1 }))
@@ -35,6 +35,14 @@ test "only an author can set someone else's name" {
   expect broken_rule(each("ann", "author"), db => db.names.put("ann", "Ann")) is none
   expect broken_rule("bo", db => db.names.put("ann", "Ann"))
     == "only an author can set someone else's name"
+}
+
+test "only an author can begin an invitation's week" {
+  invited = Invited { at: saturday(), last_link_at: saturday() }
+  expect broken_rule("author", db => db.invitations.put("flo", invited)) is none
+  expect broken_rule("", db => db.invitations.put("flo", Invited { ..invited, at: none })) is none
+  expect broken_rule(each("", "flo"), db => db.invitations.put("flo", invited))
+    == "only an author can begin an invitation's week"
 }
 
 test "only its reader can move a bookmark" {

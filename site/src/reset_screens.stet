@@ -20,7 +20,7 @@ view ForgotPassword() at "/forgot-password" in Layout {
     <button class="primary">"Send a link"</button>
     <p role="status">
       if @is_sent {
-        "If that address has an account, a link is on its way. We send at most one every ten minutes. If your invitation has expired, ask to be invited again."
+        "If that address has an account or an invitation, a link is on its way. We send at most one every ten minutes. If you were invited as an author over a week ago, ask to be invited again."
       }
     </p>
     <a href="/sign-in">"Back"</a>
@@ -50,7 +50,7 @@ view ChoosePassword() at "/reset" in Layout {
     >
       <Field label="Password" name="password" type="password" required autocomplete="new-password"/>
       <button class="primary">"Set password"</button>
-      <a href="/forgot-password">"Get a new link"</a>
+      <a href="/forgot-password">"Forgot your password?"</a>
     </form>
   }
 }

@@ -38,8 +38,7 @@ pub view SignInForm() {
           autocomplete="current-password"
         />
         <button class="primary">"Sign in"</button>
-        // This loads a new page, so that SignInAgain doesn't stay over it.
-        <a href="/forgot-password" rel="external">"Forgot your password?"</a>
+        <ForgotLink/>
       </form>
     }
     if anyone_may_join {
@@ -50,9 +49,15 @@ pub view SignInForm() {
   </div>
 }
 
+// This loads a new page, so that SignInAgain doesn't stay over it.
+view ForgotLink() {
+  <a href="/forgot-password" rel="external">"Forgot your password?"</a>
+}
+
 // The server first answers by mailing a code. The form is then sent again with that.
 view JoinForm() {
   var needs_code = false
+  var is_invited = false
 
   action join(name: account.UserName, email: Text, password: Text, code: Text?) {
     skip if running
@@ -62,6 +67,7 @@ view JoinForm() {
         fail calls.invalid("Your account may have been created. If you can't sign in, try again.")
       }
 
+      @is_invited = error.code == "invited"
       fail error
     }
 
@@ -87,6 +93,7 @@ view JoinForm() {
       }
     </fieldset>
     <button class="primary">"Join"</button>
+    if @is_invited { <ForgotLink/> }
   </form>
 }
 
