@@ -12,6 +12,15 @@ expect marked("*No*, she said, *not yet*.") == ["<No>, she said, <not yet>."]
 expect marked("3 * 4 * 5, d**n it, *oh") == ["3 * 4 * 5, d**n it, *oh"]
 expect marked("").is_empty()
 
+test "a star inside a word, or beside another, is shown as typed" {
+  line = each("What the f*ck is this sh*t?", "5*3*2", "She said **no**.", "un*believ*able")
+  expect marked(line) == [line]
+}
+
+expect marked("*What the f*ck*, she thought.") == ["<What the f*ck>, she thought."]
+expect marked("the *Titanic*'s deck") == ["the <Titanic>'s deck"]
+expect marked("***\n* * *") == ["<hr>", "<hr>"]
+
 expect word_count("One two.\n\n* * *\nThree  four five.") == 5
 expect [0, 240, 241].map(minutes_to_read) == [1, 1, 2]
 

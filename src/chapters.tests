@@ -2,6 +2,7 @@ import test_tabs { BrowserTab, css }
 import server/scenarios { TestClient, wait }
 import ./account { signed_in }
 import ./main { play }
+import ./planning { start_on }
 import ./queue
 
 with scenarios, test_tabs
@@ -33,6 +34,25 @@ test "the author writes a draft, previews it, edits it and deletes it" {
     tab.click("Delete Low Tide")
     tab.click("Delete")
     expect tab.count(css("#drafts li")) == 0
+  })
+}
+
+test "her stars reach readers just as the preview shows them" {
+  play(() => {
+    author = signed_in("author")
+    tab = author.open_tab("/desk/chapters/new")
+    tab.type("Title", "Low Tide")
+    tab.type("Text", "5*3*2\n***\n*What the f*ck*, she thought. **No**.")
+    tab.click("Preview")
+    if each(true, false) {
+      tab.click("Queue as chapter 1")
+      start_on(author, "2027-03-01")
+      wait(25h)
+      tab.visit("/read/1")
+    }
+
+    expect tab.texts(css(".prose p")) == ["5*3*2", "What the f*ck, she thought. **No**."]
+    expect tab.texts(css(".prose em")) == ["What the f*ck"] and tab.count(css(".prose hr")) == 1
   })
 }
 
