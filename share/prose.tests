@@ -29,3 +29,43 @@ test "nothing but the stars around italics is dropped" (pieces: List<u8>) {
   rebuilt = spans(line).map(span => if span.is_italic { "*{span.text}*" } else { copy span.text })
   expect rebuilt.join("") == line
 }
+
+// Each is one character as a reader sees it.
+table Sign     | text: Str   | is_letter_or_digit: Bool {
+  star         | "*"         | false
+  space        | " "         | false
+  comma        | ","         | false
+  dash         | "—"         | false
+  heart        | "❤\u{fe0f}" | false
+  letter       | "b"         | true
+  accented     | "é"         | true
+  accent_apart | "e\u{301}"  | true
+  cyrillic     | "ж"         | true
+  chinese      | "𠮷"        | true
+  digit        | "5"         | true
+  arabic_digit | "٣"         | true
+}
+
+// None stands for a star, so that about half of them are.
+test "a star within a word or beside another is like any other sign, such as %" (
+  drawn: List<Sign?>,
+) {
+  signs = drawn.map(sign => sign else :star)
+  var line = "", disguised = ""
+  for i, sign in signs {
+    sides = [signs.get(i - 1), signs.get(i + 1)]
+    stays = sign is :star
+      and (sides.has(some(:star)) or sides.all(side => side?.is_letter_or_digit == true))
+    line += sign.text
+    disguised += if stays { "%" } else { sign.text }
+  }
+
+  if signs.all(sign => sign is :star | :space) { return }  // That's a scene break.
+  expect marked(line) == marked(disguised).map(shown => shown.replace("%", "*"))
+}
+
+test "whatever else is there, stars round a phrase put just that in italics" (phrase: List<Sign>) {
+  words = phrase.filter(sign => sign is not :star).map(sign => sign.text).join("")
+  (before, after) = (each("", "So ", "—", "❤\u{fe0f}"), each("", " so", "’s", "."))
+  expect marked("{before}*a{words}z*{after}") == ["{before}<a{words}z>{after}"]
+}
