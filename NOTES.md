@@ -69,7 +69,7 @@ The promises:
 - If queuing a draft or a new chapter would put it out at once, she's asked first, and told which tiers would get it, even one that has nobody in it. After a no, nothing is queued, and her draft or her typing stays. If another tier is owed it by the time that she says yes, she's asked again. Otherwise she isn't asked, however soon its release is.
 - While a finished book has too few chapters to reopen, the notice on Chapters, New chapter and Schedule says how many more that takes as of now, and that she can keep them as drafts until she has enough. Drafts don't count until they're queued.
 - Anyone may learn the date on which a later chapter opens for them, but nothing else about it. That shows how long the queue is, and where a finished book ends.
-- In a chapter, each line is a paragraph, `*stars*` make italics and `* * *` breaks a scene. It can have up to 120,000 characters.
+- In a chapter, each line is a paragraph, `*stars*` make italics and `* * *` breaks a scene. A star that's between two letters or digits, in any script, or beside another star, is shown as typed, and neither begins nor ends italics. A chapter can have up to 120,000 characters.
 - "Discard changes" asks first if anything differs from the saved chapter. So does "Discard", beside typing that the editor has brought back, and "Use theirs", beside a title, text or note that was also changed elsewhere. After a no, her typing and that choice both stay. Unsaved typing is kept on that device alone, for six months from when it was last opened.
 - Chapters points out each piece of her unsaved writing on that device, with a link to it, until it's saved or discarded. That includes a new chapter, one that's queued, out or deleted, and what she has typed in another tab. A queued chapter still goes out on time, with its saved text.
 - Before she queues a draft that has unsaved writing, she's asked, and told that readers would get the saved text. Her writing stays, whatever she answers. If the chapter would go out at once, that's a second question.

@@ -6,6 +6,8 @@ The author queues finished chapters, plans breaks, adds extra release days and p
 
 All the tiers move in step. After the nth release, free readers have n chapters and a tier that's three ahead has n + 3, so no break can wear a lead down. [NOTES.md](NOTES.md) has the rules, and what was decided where the brief is silent.
 
+In a chapter, `*stars*` make italics. Part of a word can't be in italics, since a star between two letters or digits is shown as typed, and so is one beside another star.
+
 ## Running it
 
     ADMIN_EMAIL=you@example.com ADMIN_PASSWORD=a-long-password stet run --watch
