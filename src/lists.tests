@@ -156,6 +156,30 @@ test "a list that's refused moves, invites and mails nobody" {
   })
 }
 
+test "a line whose name hides an address refuses the list, and one that repeats its own doesn't" {
+  play(() => {
+    (author, _, _) = (serial_of(11), joined("ann"), joined("bo"))
+    seen = previewed(author, list_of(author, "cy@example.com\nbo@example.com"))
+    (before, since) = (readers(author), checkpoint())
+    for line in [
+      "Ann (ann@example.com), Bo <bo@example.com>",
+      "'ann@example.com'; Bo <bo@example.com>",
+      "ann@example.com/Bo <bo@example.com>",
+    ] {
+      list = list_of(author, "cy@example.com\n{line}")
+      expect previewed(author, list) fails e and e.message.starts_with("Line 2 ")
+      expect author.send(Server.lists.confirm(seen, list)) fails e
+        and e.message.starts_with("Line 2 ")
+    }
+
+    expect readers(author) == before and mailed(since).is_empty()
+    for name in ["ann@example.com", `"ANN@example.com"`, "'ann@example.com'", "@annreads"] {
+      list = list_of(author, "cy@example.com\n{name} <ann@example.com>")
+      expect author.send(Server.lists.preview(list)).effects.map(it => it.name) == ["cy", "ann"]
+    }
+  })
+}
+
 test "a list that a rule stops at the very end leaves no invitation behind" {
   play(() => {
     (author, _) = with_cy()
