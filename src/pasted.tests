@@ -75,3 +75,36 @@ test "whatever is pasted, each person who's read from it has a name" (name: Text
   found = read(each("{name} <{local}@example.com>", "{local}@example.com", name)) catch _ { return }
   expect found.all(it => is_email(it.email) and not it.name_or_default().is_blank())
 }
+
+table Scrap      | text: Str {
+  ann            | "ann@example.com"
+  bo             | "BO@example.com"
+  word           | "Bö"
+  at             | "@"
+  space          | " "
+  no_break_space | "\u{a0}"
+  comma          | ","
+  slash          | "/"
+  opening        | "("
+  closing        | ")"
+  quote          | `"`
+  apostrophe     | "'"
+}
+
+type Scraps = List<Scrap> where it.size <= 6
+
+test "whatever is round an address in a name, its owner is on the list or the line is refused" (
+  before: Scraps,
+  after: Scraps,
+  other_sign: Char?,
+) {
+  sign: Text = if other_sign is some(c) and c != '\n' { "{c}" } else { "" }
+  (start, end) = (before.map(it => it.text).join(""), after.map(it => it.text).join(""))
+  line = "{start}{sign}ann@example.com{sign}{end} <bo@example.com>"
+  expect read("cy@example.com\n{line}") fails BadList.not_an_address(2)
+}
+
+test "a name with no @ after its start is accepted" (scraps: Scraps) {
+  name = scraps.filter(it => not it.text.has('@')).map(it => it.text).join("")
+  expect read("{each("", "@")}{name} <bo@example.com>").map(it => it.email) == ["bo@example.com"]
+}
