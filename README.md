@@ -8,6 +8,8 @@ All the tiers move in step. After the nth release, free readers have n chapters 
 
 In a chapter, `*stars*` make italics. Part of a word can't be in italics, since a star between two letters or digits is shown as typed, and so is one beside another star.
 
+In a pasted list, a name can't have an @ after its first character, unless it's just that line's own address, in quotes or not. It might be a second person's address, so a line such as `Flo @ home <flo@example.com>` refuses the list.
+
 ## Running it
 
     ADMIN_EMAIL=you@example.com ADMIN_PASSWORD=a-long-password stet run --watch

@@ -156,7 +156,8 @@ fn people_on(list: PastedList) -> List<Addressee> {
   pasted.read(list.text) catch problem {
     reason: Text = match problem {
       :not_an_address(line) =>
-        "Line {line} isn't an address. Put one on each line, by itself or as Name <address>."
+        "Line {line} isn't an address. Put one on each line, by itself or as Name <address>, with "
+          + "no @ inside the name."
       :name_too_long(line) => "The name on line {line} has over 100 characters."
       :nobody => "Paste at least one address."
       :too_many => "A list can have up to {pasted.max_people.with_commas()} people."

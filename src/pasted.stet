@@ -34,7 +34,7 @@ pub fn Addressee.name_or_default(self) -> UserName {
 
 fn read_line(line: Str, number: Int) -> Addressee fails BadList {
   (name, email) = name_and_address(line) else fail BadList.not_an_address(number)
-  if not is_email(email) or hides_another(name, email) { fail BadList.not_an_address(number) }
+  if not is_email(email) or may_hide_another(name, email) { fail BadList.not_an_address(number) }
   if name.is_blank() { return Addressee { email, name: none } }
   Addressee { email, name: some(UserName.of(name) else fail BadList.name_too_long(number)) }
 }
@@ -46,8 +46,9 @@ fn name_and_address(line: Str) -> (Str, Str)? {
   (unicode.trim(unquoted), unicode.trim(try rest.strip_suffix(">")))
 }
 
-// In "ann@example.com, Bo <bo@example.com>", Ann would be left out with nothing said.
-fn hides_another(name: Str, email: Str) -> Bool {
-  words = name.replace(",", " ").replace(";", " ")
-  words.words().list().any(word => is_email(word) and not unicode.equals_no_case(word, email))
+// In "Ann (ann@example.com), Bo <bo@example.com>", Ann would be left out with nothing said. Anything
+// may stand round an address, so any @ counts, unless it begins a handle such as "@annreads".
+fn may_hide_another(name: Str, email: Str) -> Bool {
+  own: List<Text> = [email, "'{email}'", "“{email}”", "‘{email}’"]  // Double quotes are already gone.
+  name.bytes.find_last('@') is some(at) and at > 0 and not own.any(it => unicode.equals_no_case(it, name))
 }

@@ -7,7 +7,8 @@ test "a line is an address, or a name and an address" {
     ("\t Flo<flo@example.com>\u{a0}", "Flo: flo@example.com"),
     (`"Marsh, Flo" < flo@example.com >`, "Marsh, Flo: flo@example.com"),
     ("<flo@example.com>", "flo: flo@example.com"),
-    ("Flo @ home <flo@example.com>", "Flo @ home: flo@example.com"),
+    ("@flo <flo@example.com>", "@flo: flo@example.com"),
+    ("“flo@example.com” <flo@example.com>", "“flo@example.com”: flo@example.com"),
     ("FLO@example.com <flo@example.com>", "FLO@example.com: flo@example.com"),
   ] {
     expect people(line) == [person]
@@ -33,6 +34,9 @@ test "any other line refuses the list, by its number" {
     "al@example.com bo@example.com",
     "Al <al@example.com>, Bo <bo@example.com>",
     "al@example.com,Bo <bo@example.com>",
+    "Flo @ home <flo@example.com>",
+    "@flo@social.example <flo@example.com>",
+    "Flo (flo@example.com) <flo@example.com>",
   )
 
   expect read("flo@example.com\n\n{line}\nnor this") fails BadList.not_an_address(3)
