@@ -180,6 +180,20 @@ test "a line whose name hides an address refuses the list, and one that repeats 
   })
 }
 
+test "an address that's there twice, with its accent encoded in two ways, is one person" {
+  play(() => {
+    (author, _) = (serial_of(11), joined("ann"))
+    if each(true, false) {
+      author.send(Server.people.invite("zoë", "zoë@example.com", :reader))
+    }
+
+    list = list_of(author, "zoë@example.com\nzoe\u{308}@example.com\nann@example.com")
+    expect author.send(Server.lists.preview(list)).effects.map(it => it.name) == ["zoë", "ann"]
+    save_list(author, list)
+    expect readers(author) == ["ann Patron 2027-05-10 0", "zoë Patron 2027-05-10 0"]
+  })
+}
+
 test "a list that a rule stops at the very end leaves no invitation behind" {
   play(() => {
     (author, _) = with_cy()
