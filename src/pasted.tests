@@ -1,3 +1,7 @@
+import server/members
+import server/saved_state
+import ./state
+
 fn people(text: Str) -> List<Text> { read(text).map(it => "{it.name_or_default()}: {it.email}") }
 
 test "a line is an address, or a name and an address" {
@@ -111,4 +115,70 @@ test "whatever is round an address in a name, its owner is on the list or the li
 test "a name with no @ after its start is accepted" (scraps: Scraps) {
   name = scraps.filter(it => not it.text.has('@')).map(it => it.text).join("")
   expect read("{each("", "@")}{name} <bo@example.com>").map(it => it.email) == ["bo@example.com"]
+}
+
+// Among these are letters that look alike, and that differ in case or in how they're encoded.
+const letters: List<Text> = [
+  "s",
+  "S",
+  "ſ",
+  "ß",
+  "ẞ",
+  "k",
+  "\u{212a}",
+  "`",
+  "\u{1fef}",
+  "\u{37e}",
+  "e",
+  "ë",
+  "Ë",
+  "å",
+  "\u{212b}",
+  "i",
+  "I",
+  "İ",
+  "ı",
+  "J",
+  "ǰ",
+  "σ",
+  "ς",
+  "Σ",
+  "α",
+  "ι",
+  "ᾳ",
+  "ᾼ",
+  "ﬁ",
+  "\u{301}",
+  "\u{307}",
+  "\u{308}",
+  "\u{30c}",
+  "\u{345}",
+]
+
+// Expects the list to have one person for each account that inviting them all would make.
+fn expect_one_for_each_account(spellings: [Text]) {
+  // The server's accounts allow a slash in an address, but a fake's don't, so lists.tests has that.
+  emails = spellings
+    .map(local => Text("{local}@example.com"))
+    .filter(email => is_email(email) and not email.has('/'))
+  if emails.is_empty() { return }
+  var tx = saved_state.fake_tx("author", Moment.epoch())
+  for email in emails {
+    if tx.members.by_name(email) is none {
+      _ = members.add_account(edit tx, email, members.no_password(), state.database)
+    }
+  }
+
+  listed = read(emails.join("\n")).map(it => tx.members.by_name(it.email)?.id else "")
+  expect listed.sorted() == tx.members.list().items.map(it => it.id).sorted()
+}
+
+fn spellings_of(word: Str) -> List<Text> {
+  cased: List<Text> = [word, unicode.upper(word), unicode.lower(word), unicode.fold_simple(word)]
+  cased.flat_map(it => [copy it, unicode.nfc(it), unicode.nfd(it), unicode.nfkc(it)].list())
+}
+
+test "a list tells people apart just as the accounts do" (picks: [u8; 3], other: Char) {
+  word = picks.map(n => letters[Int(n) % letters.size]).join("")
+  expect_one_for_each_account(spellings_of(word) + spellings_of("a{other}ë"))
 }
