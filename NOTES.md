@@ -28,6 +28,7 @@ The promises:
 16. Removing an extra day before its time leaves every date as if it had never been added.
 17. A draft that has unsaved writing on her device is only queued from there once she has said yes to that.
 18. An invited reader who can read their mail can always get in without her help, and an expired invitation never makes anyone an author.
+19. A list's preview has everyone on the list exactly once, and Confirm saves just that, or else the list is refused with a reason.
 
 ## Other rules that someone would notice
 - The author sets her own tiers, and her own release days, which start as Tuesday and Friday.
@@ -57,7 +58,7 @@ The promises:
 - While support lasts, a wait also gives the date on renewing, if that's earlier or is the only one.
 - The link to where people pay is optional, and has to be https. It's shown beside the tiers, and wherever readers are told of renewing.
 - On Readers, someone whose support has ended shows as Free, with their old tier and last day, and isn't in the tier's count. The desk names those who are still supporters and whose last day is at most six days from her today.
-- A pasted list has 1 to 1,000 people, one to a line, as an address or as `Name <address>`. Blank lines, surrounding spaces, an address's letter case and repeats are ignored, and so are quotes round a name. Any other line refuses the list, by its number, and so does one with a name of over 100 characters. So does a name that has an @ after its first character, unless it's just the line's own address, in quotes or not.
+- A pasted list has 1 to 1,000 people, one to a line, as an address or as `Name <address>`. Blank lines, surrounding spaces, an address's letter case, how its accents are encoded, and repeats are ignored, and so are quotes round a name. Any other line refuses the list, by its number, and so does one with a name of over 100 characters. So does a name that has an @ after its first character, unless it's just the line's own address, in quotes or not.
 - A list takes a real tier, and can't make people Free.
 - A list's preview puts first, and marks, anyone who'd get a shorter lead, or whose support would end sooner. That includes a supporter who has no last day and would get one.
 - An address with no account is invited as a reader, under the first name that the list gives it, or else the part before the @. Nobody else is mailed, not even someone whose invitation has expired.

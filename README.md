@@ -70,6 +70,7 @@ A new build also checks the data that it starts with: the leads, the order of th
 
 ## What's only tested
 - That each mutation does what was asked, and accepts what it should. The server is compared with a model that runs the serial by hand, hour by hour, while the author changes her days, time, zone, start, breaks, extra days, queue and tiers, and moves readers, with or without a last day. They have to agree on each reader's tier, last day, chapters, next date and date on renewing, the dry day, the desk's table of every tier's dates, the extra days to come, the tiers that she's asked about, and what reopening takes.
+- That a list tells addresses apart just as the accounts do, and that no line hides a second one.
 - What a list's preview says, who is mailed, and that a move or a list is refused once what she saw has changed. A list is one change to the store, which is trusted to save it whole, and a test has a rule stop one at the very end.
 - Which extra days are accepted, when it's too late to remove one, and how Schedule and the desk show them.
 - Which last days and links for paying are accepted, and who the desk names as ending soon.

@@ -194,6 +194,14 @@ test "an address that's there twice, with its accent encoded in two ways, is one
   })
 }
 
+test "an address may have a slash" {
+  play(() => {
+    author = serial_of(11)
+    save_list(author, list_of(author, "a/b@example.com\nA/B@example.com"))
+    expect readers(author) == ["a/b Patron 2027-05-10 0"]
+  })
+}
+
 test "a list that a rule stops at the very end leaves no invitation behind" {
   play(() => {
     (author, _) = with_cy()

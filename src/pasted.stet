@@ -17,15 +17,25 @@ pub fn read(text: Str) -> List<Addressee> fails BadList {
     line = unicode.trim(untrimmed)
     if line.is_empty() { continue }
     found = read_line(line, index + 1)
-
-    // Accounts ignore case in the same way.
-    edit person = people.get_or_insert(unicode.fold_simple(found.email), found)
+    edit person = people.get_or_insert(account_key(found.email), found)
     if person.name is none { person.name = found.name }
     if people.size > max_people { fail BadList.too_many }
   }
 
   if people.is_empty() { fail BadList.nobody }
   people.values()
+}
+
+// Two addresses have the same key just if they'd be one account. The accounts ignore case and how
+// an accent is encoded, but never let a look-alike such as the Kelvin sign stand for an ASCII
+// character.
+fn account_key(email: Str) -> Text {
+  has_look_alike = email.chars.any(c => c is '\u{17f}' | '\u{37e}' | '\u{1fef}' | '\u{212a}')
+  if has_look_alike {
+    email.lower_ascii()
+  } else {
+    unicode.nfc(unicode.fold_simple(unicode.nfc(email)))
+  }
 }
 
 pub fn Addressee.name_or_default(self) -> UserName {
@@ -46,9 +56,13 @@ fn name_and_address(line: Str) -> (Str, Str)? {
   (unicode.trim(unquoted), unicode.trim(try rest.strip_suffix(">")))
 }
 
-// In "Ann (ann@example.com), Bo <bo@example.com>", Ann would be left out with nothing said. Anything
-// may stand round an address, so any @ counts, unless it begins a handle such as "@annreads".
+// In "Ann (ann@example.com), Bo <bo@example.com>", Ann would be left out with nothing said.
+// Anything may stand round an address, so any @ counts, unless it begins a handle such as
+// "@annreads".
 fn may_hide_another(name: Str, email: Str) -> Bool {
-  own: List<Text> = [email, "'{email}'", "“{email}”", "‘{email}’"]  // Double quotes are already gone.
-  name.bytes.find_last('@') is some(at) and at > 0 and not own.any(it => unicode.equals_no_case(it, name))
+  // Double quotes are already gone.
+  own: List<Text> = [email, "'{email}'", "“{email}”", "‘{email}’"]
+  name.bytes.find_last('@') is some(at)
+    and at > 0
+    and not own.any(it => account_key(it) == account_key(name))
 }
