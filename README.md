@@ -14,7 +14,7 @@ In a pasted list, a name can't have an @ after its first character, unless it's 
 
     ADMIN_EMAIL=you@example.com ADMIN_PASSWORD=a-long-password stet run --watch
 
-Open http://127.0.0.1:8081 and sign in with those, and the desk lists what to do first. Readers join with a code that's mailed to them, or by invitation, and `stet run` prints that mail. It needs Node 22.15 or later.
+Open http://127.0.0.1:8081 and sign in with those, and the desk lists what to do first. Readers join with a code that's mailed to them, or by invitation, and `stet run` prints that mail. An invited reader whose link has expired gets another from "Forgot your password?". It needs Node 22.15 or later.
 
     stet prove              # proves the claims
     stet test --scripts     # runs the tests, and the scripts that try the built server (with Python 3)
@@ -29,7 +29,7 @@ For every change that the server can make (src/rules.stet):
 - Once there's a start, every release that there are enough chapters for has a date. Those to come take her usual weekdays and extra days in turn, at her chosen time and in her zone. What happens on a day when the clocks skip that time is only tested.
 - A new time or zone can't skip a release that's still to come, such as today's.
 - Only an author changes the book, its schedule, its extra days, or anyone's tier or last day. Only its reader moves a bookmark.
-- Only an author begins the week in which an invitation can make someone an author, so asking for a new link never extends it.
+- Only an author sets the saved time of someone's invitation, so asking for a new link never moves it.
 
 For what a reader or a visitor is sent (src/reading.stet, src/privacy.stet):
 - They're given a chapter if free readers have it, if their tier reached it before their support ended, or if they've kept it, and not otherwise. They get the title, text and note that are saved under its number, and their list of contents has just those chapters. Nothing else can look inside a saved chapter, except for an author.
@@ -39,7 +39,7 @@ For what a reader or a visitor is sent (src/reading.stet, src/privacy.stet):
 - When a chapter has no date, the reason given is true. Either no start is chosen, or too few chapters are queued in an unfinished book, or the book has ended before that chapter.
 - No answer to any of their seven queries, not even a refusal, depends on what's in a draft or a locked chapter, or on another reader's name, tier, last day or bookmark. That doesn't cover the replies to changes that they ask for, or how long a reply takes.
 
-For the author (src/schedule.stet, src/serial.stet, src/queue.stet, src/desk.stet, src/extra_days.stet, src/lists.stet):
+For the author (src/schedule.stet, src/serial.stet, src/queue.stet, src/desk.stet, src/extra_days.stet, src/lists.stet, src/invitations.stet):
 - Queuing a chapter opens nothing at once to any reader, unless the request says that she agreed to that for their tier. The server names just the tiers that would get it at once. That the page waits for her yes is only tested.
 - She's told the fewest chapters that it would take to reopen a finished book at that moment.
 - The day that her queue runs dry is the first release day to come after the last dated release, and by then the top tier has every chapter. The desk's count of days until then, its count of releases left and the next one's day are right too.
@@ -49,6 +49,7 @@ For the author (src/schedule.stet, src/serial.stet, src/queue.stet, src/desk.ste
 - If she adds one and later removes it, with no other change in between, the whole schedule is just what it was, even if other releases have gone out meanwhile. †
 - Working out the dates fails only if there are too few chapters. A change can still be refused by one of the other rules.
 - A saved list gives its tier and last day to everyone in its preview who already had an account. It changes no existing name, nor any other reader's tier or last day, and it never sets a role or enables an account. Reading the list, finding its accounts, and inviting newcomers and giving them the tier are only tested.
+- The check on an invitee's link lets a reader in, and lets an author in just within a week of the saved time of their invitation. That it's made for every link is only tested. Someone who was invited before those times were saved, and hasn't renewed, is left to Stet's own limit of a week.
 - The end of a day is worked out as its very last instant in her zone. That a supporter's saved last day ends at that instant is only tested.
 - Changing the queue, the schedule or the tiers leaves every supporter in their tier with the same last day, unless that tier is removed.
 - A chapter only counts as out if the top tier has reached it, or someone has kept it.

@@ -1,5 +1,7 @@
 # Reviews
 
+Since these two, their first three bugs have been fixed, and the owner has settled the fourth as it stands. These cases for the owner are closed too: a missed release, a holiday chapter, an expired invitation, stars inside words, queuing a draft with unsaved changes, and the writing of a deleted draft. NOTES.md has today's rules.
+
 ## 2027-01-09, of 384bfae
 
 I read the server and the page, and tried them in scenes, in Chromium and on the built server:

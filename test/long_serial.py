@@ -128,6 +128,7 @@ def run():
     assert len(author("forecast/current")["rows"]) == CHAPTERS - 1
     assert len(author("queue/shelves")["queued"]) == CHAPTERS - LEAD - 1
     paste_the_longest_list(author)
+    visitor("reset/send_link", email=author("people/list")[-1]["email"])
     add_to_the_finished_book(author)
 
     author("tiers/remove", seen=author("tiers/list")[0])
