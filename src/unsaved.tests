@@ -54,6 +54,26 @@ test "Chapters points out a rewrite that isn't saved, and asks before she queues
   })
 }
 
+test "Queue doesn't ask once the rewrite is saved or discarded, or for a draft that she only opened" {
+  play(() => {
+    author = signed_in("author")
+    (ebb, _) = (draft(author, "Ebb"), draft(author, "Slack"))
+    tab = rewrite_without_saving(author, ebb.id)
+    tab.click("Slack")
+    tab.click("Chapters")
+    tab.click("Queue Slack")
+
+    tab.click("Unsaved changes to “Ebb”")
+    for button in each<List<Text>>(["Save"], ["Discard changes", "Yes, discard"]) {
+      tab.click(button)
+    }
+
+    expect tab.count(css("#unsaved")) == 0
+    tab.click("Queue Ebb")
+    expect tab.texts(css("#queue a")) == ["Slack", "Ebb"]
+  })
+}
+
 test "a queued chapter's unsaved change is pointed out, and Patrons get its saved text" {
   play(() => {
     author = serial_of(40)
