@@ -1,8 +1,5 @@
 # Notes
 
-## Open questions
-- Is the title page's blurb her "writing" too? It's taken to mean a chapter's title, text and note, as in promise 9. So the title page's Cancel, Discard and "Use theirs" don't ask first, and Chapters doesn't point out what's unsaved there.
-
 ## Rules that always hold
 Who may do what:
 - A **visitor** can read what free readers have, and see the tiers, the planned breaks and the date of the next free chapter.
@@ -71,6 +68,7 @@ The promises:
 - While a finished book has too few chapters to reopen, the notice on Chapters, New chapter and Schedule says how many more that takes as of now, and that she can keep them as drafts until she has enough. Drafts don't count until they're queued.
 - Anyone may learn the date on which a later chapter opens for them, but nothing else about it. That shows how long the queue is, and where a finished book ends.
 - In a chapter, each line is a paragraph, `*stars*` make italics and `* * *` breaks a scene. A star that's between two letters or digits, in any script, or beside another star, is shown as typed, and neither begins nor ends italics. A chapter can have up to 120,000 characters.
+- Her "writing" is a chapter's title, text and note, and not the title page. So the title page's Cancel, Discard and "Use theirs" don't ask first, and Chapters doesn't point out what's unsaved there.
 - "Discard changes" asks first if anything differs from the saved chapter. So does "Discard", beside typing that the editor has brought back, and "Use theirs", beside a title, text or note that was also changed elsewhere. After a no, her typing and that choice both stay. Unsaved typing is kept on that device alone, for six months from when it was last opened.
 - Chapters points out each piece of her unsaved writing on that device, with a link to it, until it's saved or discarded. That includes a new chapter, one that's queued, out or deleted, and what she has typed in another tab. A queued chapter still goes out on time, with its saved text.
 - Before she queues a draft that has unsaved writing, she's asked, and told that readers would get the saved text. Her writing stays, whatever she answers. If the chapter would go out at once, that's a second question.
