@@ -2,15 +2,16 @@ import calls { Edit, Seen }
 import server/access_test { Customer }
 import server/scenarios { TestClient, anonymous, wait }
 import server/two_worlds { Worlds }
-import ./account { joined, signed_in }
-import ./calendar { date }
-import ./chapters { Manuscript, draft }
-import ./lists { list_of, save_list }
+import ./chapters { Manuscript }
+import ./helpers {
+  date, draft, invited, joined, list_of, move_to, placement, queued, save_list, serial_of,
+  signed_in, tier_named, write_chapters,
+}
 import ./main { play }
-import ./people { invited }
-import ./queue { queued, write_chapters }
-import ./tiers { move_to, placement, serial_of, tier_named }
+import ./people
+import ./queue
 import ./reading
+import ./tiers
 
 // This fails if a user can see or change what's another's, or use what's only for authors. It
 // finds each export by itself, so whatever the app is meant to share has to be listed here.

@@ -1,7 +1,6 @@
 import test_tabs { css, open_tab }
 import server/scenarios { TestClient, anonymous, becomes_true }
-import ./account { join_by_form, joined, signed_in }
-import ./last_days { noon, with_cy }
+import ./helpers { join_by_form, joined, noon, signed_in, with_cy }
 import ./main { play }
 
 with scenarios, test_tabs

@@ -2,7 +2,8 @@
 // wakes every hour, ends any support that has run out, releases a chapter if it should, and hands
 // the chapters to each reader.
 import time { Date }
-import ./calendar { Weekday, date, moment }
+import ./calendar { Weekday }
+import ./helpers { date, moment }
 
 pub table Place | zone_name: Str {
   greenwich     | "UTC"

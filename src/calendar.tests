@@ -1,8 +1,5 @@
 // March 1, 2027 is a Monday.
-
-pub fn date(text: Str) -> Date { Date.parse(text) else panic("{text} isn't a date") }
-pub fn moment(text: Str) -> Moment { time.parse("{text}:00Z") else panic("{text} isn't a time") }
-pub fn clock(text: Str) -> TimeOfDay { TimeOfDay.parse(text) else panic("{text} isn't a time") }
+import ./helpers { clock, date, moment }
 
 fn from_march() -> Calendar { Calendar { starts_on: date("2027-03-01") } }
 

@@ -1,18 +1,10 @@
 import test_tabs { BrowserTab, css }
 import server/scenarios { TestClient, wait }
-import ./account { signed_in }
+import ./helpers { draft, note_field, save_elsewhere, signed_in, start_on }
 import ./main { play }
-import ./planning { start_on }
 import ./queue
 
 with scenarios, test_tabs
-
-pub const note_field = "A note to your readers (optional)"
-
-pub fn draft(author: TestClient, title: Title) -> Entry {
-  author.send(Server.chapters.add(Manuscript { title, text: "The text of {title}." }, false))
-  copy (author.send(Server.queue.shelves()).drafts.last() else panic("it wasn't saved"))
-}
 
 test "the author writes a draft, previews it, edits it and deletes it" {
   play(() => {
@@ -128,14 +120,6 @@ test "the editor asks before it discards typing that it has brought back" {
     tab.reload()
     expect tab.value("Text") == ""
   })
-}
-
-// Saves a change to a chapter, as another author or her other device would.
-pub fn save_elsewhere(author: TestClient, id: Text, change: fn(edit Manuscript)) {
-  was = author.send(Server.chapters.manuscript(id))
-  var changed = copy was
-  change(edit changed)
-  _ = author.send(Server.chapters.update(id, Edit.of(was, changed)))
 }
 
 // Returns her tab, which offers the choice between her version of `field` and "The tide left."

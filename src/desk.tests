@@ -1,13 +1,13 @@
 // The releases are on Tuesdays and Fridays at 09:00 UTC: March 2, 5, 9, 12, 16, 19 and so on.
 import test_tabs { css, open_tab }
 import server/scenarios { TestClient, becomes_true }
-import ./account { joined, sign_in_by_form, signed_in }
-import ./chapters { draft }
+import ./helpers {
+  draft, finished_book, joined, serial_of, sign_in_by_form, signed_in, take_break, wait_until,
+  write_chapters,
+}
 import ./main { play }
-import ./planning { take_break }
-import ./queue { finished_book, write_chapters }
-import ./reading { wait_until }
-import ./tiers { Terms, serial_of }
+import ./planning
+import ./tiers { Terms }
 
 with scenarios, test_tabs
 

@@ -3,20 +3,17 @@
 import calls { Edit }
 import test_tabs { css }
 import server/scenarios { TestClient, anonymous, becomes_true, kill, start, wait }
-import ./account { joined, signed_in }
-import ./calendar { clock, date, moment }
-import ./last_days { nine, noon, told, with_cy }
-import ./main { play }
-import ./planning { Rhythm, start_on, take_break }
-import ./queue { write_chapters }
-import ./reading { Wait, last_open, supporter, wait_until }
-import ./tiers { serial_of }
 import ./desk
 import ./forecast
+import ./helpers {
+  add_day, clock, date, joined, last_open, moment, nine, noon, serial_of, signed_in, start_on,
+  supporter, take_break, told, wait_until, with_cy, write_chapters,
+}
+import ./main { play }
+import ./planning { Rhythm }
+import ./reading { Wait }
 
 with scenarios, test_tabs
-
-pub fn add_day(author: TestClient, day: Str) { author.send(Server.extra_days.add(date(day))) }
 
 fn remove_day(author: TestClient, day: Str) { author.send(Server.extra_days.remove(date(day))) }
 

@@ -1,10 +1,7 @@
 import test_tabs { BrowserTab, css, role }
 import server/scenarios
-import ./extra_days { add_day }
+import ./helpers { add_day, serial_of, take_break, wait_until }
 import ./main { play }
-import ./planning { take_break }
-import ./reading { wait_until }
-import ./tiers { serial_of }
 
 with scenarios, test_tabs
 

@@ -4,17 +4,17 @@ import test_tabs { BrowserTab, css, open_tab }
 import server/jobs { Queue }
 import server/saved_state
 import server/scenarios { TestClient, anonymous, checkpoint, kill, start, wait }
-import ./account { join_by_form, mailed_code, signed_in }
-import ./calendar { date, moment }
-import ./last_days { noon }
-import ./lists { list_of, mailed, save_list }
+import ./account
+import ./helpers {
+  date, id_of, join_by_form, last_open, list_of, mailed, mailed_code, moment, noon, save_list,
+  serial_of, signed_in,
+}
 import ./main { play }
-import ./people { id_of }
-import ./reading { last_open }
+import ./people
+import ./reading
 import ./reset
 import ./roles { Role }
 import ./state { under_way }
-import ./tiers { serial_of }
 
 with scenarios, test_tabs
 

@@ -4,35 +4,18 @@ import calls { Edit, Seen }
 import test_tabs { css, role }
 import time
 import server/scenarios { TestClient, kill, start, wait }
-import ./calendar { clock, date, moment }
 import ./chapters { Manuscript }
+import ./helpers {
+  clock, date, finished_book, last_open, moment, move_to, nine, noon, placement, serial_of,
+  set_lead, supporter, take_break, tier_named, told, wait_for_moment, wait_until, with_cy,
+}
 import ./main { play }
-import ./planning { Rhythm, take_break }
-import ./queue { finished_book }
-import ./reading { Wait, last_open, supporter, wait_for_moment, wait_until }
-import ./tiers { move_to, placement, serial_of, set_lead, tier_named }
 import ./people
+import ./planning { Rhythm }
+import ./reading
+import ./tiers
 
 with scenarios, test_tabs
-
-// Returns the author and Cy, a Patron whose last day is March 31.
-pub fn with_cy(chapters: Int = 40) -> (TestClient, TestClient) {
-  author = serial_of(chapters)
-  (author, supporter(author, "cy", "Patron", through: "2027-03-31"))
-}
-
-pub fn noon(day: Str) { wait_until("2027-{day}T12:00") }
-
-pub fn nine(day: Str) -> Moment { moment("2027-{day}T09:00") }
-
-// Their tier, how many chapters they can open, and the next one's date without and with renewing.
-pub fn told(reader: TestClient) -> (Text, Int, Wait, Moment?) {
-  standing = reader.send(Server.reading.standing())
-  expect last_open(reader) == standing.reach
-  expect reader.send(Server.reading.chapter(standing.reach + 1))
-    == :shut(standing.next, standing.on_renewal)
-  (standing.tier_name, standing.reach, standing.next, standing.on_renewal)
-}
 
 fn patron_reach(author: TestClient) -> Int { author.send(Server.tiers.ladder())[2].reach }
 

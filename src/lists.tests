@@ -1,16 +1,14 @@
 import tasks
 import test_tabs { BrowserTab, css }
-import server/scenarios { Checkpoint, TestClient, anonymous, checkpoint, stored_rows, wait }
-import ./account { joined, mailed_code, signed_in }
-import ./calendar { date, moment }
-import ./last_days { noon, with_cy }
+import server/scenarios { TestClient, anonymous, checkpoint, stored_rows, wait }
+import ./helpers {
+  addresses, date, id_of, invited, joined, last_open, list_of, mailed, mailed_code, moment, move_to,
+  noon, previewed, save_list, serial_of, set_lead, signed_in, supporter, tier_named,
+  wait_for_moment, with_cy, write_chapters,
+}
 import ./main { play }
-import ./pasted { addresses }
-import ./people { invited }
-import ./queue { write_chapters }
-import ./reading { last_open, supporter, wait_for_moment }
+import ./people
 import ./reset
-import ./tiers { move_to, serial_of, set_lead, tier_named }
 
 with scenarios, test_tabs
 
@@ -35,23 +33,6 @@ fn april_tenth() -> TestClient {
   author
 }
 
-pub fn list_of(
-  author: TestClient,
-  text: Str,
-  tier: Str = "Patron",
-  through: Str = "2027-05-10",
-) -> PastedList {
-  PastedList { text, tier_id: tier_named(author, tier).id, last_day: Date.parse(through) }
-}
-
-fn previewed(author: TestClient, list: PastedList) -> Seen<Basis> {
-  Seen.of(author.send(Server.lists.preview(list)).basis)
-}
-
-pub fn save_list(author: TestClient, list: PastedList) {
-  author.send(Server.lists.confirm(previewed(author, list), list))
-}
-
 // Everyone but the first author, in the order that they joined. One list's invitees have no order.
 fn readers(author: TestClient) -> List<Text> {
   author.send(Server.people.list())[1..].map(it => {
@@ -63,12 +44,6 @@ const after_the_list: List<Text> = [
   "cy Patron 2027-05-10 22", "ann Patron 2027-05-10 22", "bo Patron 2027-05-10 22",
   "di Patron 2027-05-10 22", "ed Friend - 15", "Flo Marsh Patron 2027-05-10 22",
 ]
-
-// Waits for any mail to go out, and returns who it went to.
-pub fn mailed(since: Checkpoint) -> List<Text> {
-  wait(1m)
-  since.outgoing_calls("MAIL").map(mail => Text(mail.text.words().list()[1]))
-}
 
 test "a list puts everyone on it in the tier, invites only who's new, and does nothing twice" {
   play(() => {
@@ -334,7 +309,7 @@ test "she pastes a list, sees what would happen to each person, and confirms" {
 test "the preview marks a move down, and an account that stays disabled" {
   play(() => {
     author = april_tenth()
-    author.send(Server.people.set_disabled(people.id_of(author, "bo"), true))
+    author.send(Server.people.set_disabled(id_of(author, "bo"), true))
     tab = paste(author, "bo@example.com\nann@example.com\ned@example.com", tier: "Friend")
     expect rows(tab) == [
       "ann | ann@example.com | Patron through Thu, Apr 15, 2027 | Moves down | none",

@@ -4,14 +4,14 @@ import sim
 import tasks
 import test_tabs { css, role }
 import server/scenarios { TestClient, anonymous, kill, power_loss, start, wait }
-import ./account { joined }
-import ./calendar { date, moment }
-import ./extra_days { add_day }
-import ./people { invited }
-import ./planning { take_break }
-import ./queue { queued, write_chapters }
-import ./reading { last_open, supporter, wait_for_moment, wait_until }
-import ./tiers { Terms, move_to, placement, serial_of, tier_named }
+import ./extra_days
+import ./helpers {
+  add_day, date, invited, joined, last_open, moment, move_to, placement, queued, serial_of,
+  supporter, take_break, tier_named, wait_for_moment, wait_until, write_chapters,
+}
+import ./planning
+import ./queue
+import ./tiers { Terms }
 
 // Starts the server and runs a scene. Put any settings that the server needs here, as in "LIMIT=5".
 pub fn play(scene: fn()) {

@@ -1,5 +1,6 @@
 import server/members
 import server/saved_state
+import ./helpers { addresses }
 import ./state
 
 fn people(text: Str) -> List<Text> { read(text).map(it => "{it.name_or_default()}: {it.email}") }
@@ -50,8 +51,6 @@ test "a name may be as long as an account's" {
   expect read("{"é".repeat(100)} <bo@example.com>").size == 1
   expect read("{"é".repeat(101)} <bo@example.com>") fails BadList.name_too_long(1)
 }
-
-pub fn addresses(count: Int) -> Text { List.filled_by(count, i => "r{i}@example.com").join("\n") }
 
 test "the limit is on people, and not on lines" {
   expect read("{addresses(1_000)}\n\n{addresses(1_000).upper_ascii()}").size == 1_000

@@ -1,24 +1,15 @@
-// A scene begins on Monday, March 1, 2027, just after 09:00 UTC.
-import calls { CallError, Seen }
+import calls
 import test_tabs { css, open_blank_tab }
 import server/scenarios { TestClient, anonymous, wait }
-import ./account { sign_in_by_form, signed_in }
-import ./calendar { clock, date, moment }
+import ./helpers {
+  clock, date, last_open, moment, queued, sign_in_by_form, signed_in, start_on, take_break,
+  wait_until, write_chapters,
+}
 import ./main { play }
-import ./queue { queued, write_chapters }
-import ./reading { last_open, wait_until }
+import ./queue
+import ./reading
 
 with scenarios, test_tabs
-
-// Releases are then on Tuesdays and Fridays at 09:00 UTC.
-pub fn start_on(author: TestClient, day: Str) {
-  was = author.send(Server.planning.current()).rhythm
-  _ = author.send(Server.planning.set_rhythm(Edit.of(was, Rhythm { ..was, starts_on: date(day) })))
-}
-
-pub fn take_break(author: TestClient, first: Str, last: Str) {
-  author.send(Server.planning.add_break(date(first), date(last), "Moving house"))
-}
 
 fn under_way(chapters: Int) -> TestClient {
   author = signed_in("author")

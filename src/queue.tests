@@ -2,28 +2,17 @@ import tasks
 import test_server { NetworkMode, every_time }
 import test_tabs { BrowserTab, css }
 import server/scenarios { TestClient, anonymous, wait }
-import ./account { signed_in }
-import ./chapters { Manuscript, draft }
-import ./main { play }
-import ./people { invited }
-import ./reading { supporter, wait_until }
-import ./tiers { serial_of, set_lead, tier_named }
-import ./planning
+import ./chapters
 import ./desk
+import ./helpers {
+  draft, finished_book, invited, queued, set_lead, signed_in, supporter, tier_named, wait_until,
+  write_chapters,
+}
+import ./main { play }
+import ./reading
+import ./tiers
 
 with scenarios, test_tabs
-
-// Queues chapters called "Part 1" and so on.
-pub fn write_chapters(author: TestClient, from: Int, to: Int) {
-  for n in from..=to {
-    written = Manuscript { title: "Part {n}", text: "The text of part {n}." }
-    author.send(Server.chapters.add(written, true))
-  }
-}
-
-pub fn queued(author: TestClient) -> List<Entry> {
-  author.send(Server.queue.shelves()).queued.map(placed => placed.entry)
-}
 
 test "the author queues chapters, reorders them and takes one out" {
   play(() => {
@@ -66,12 +55,6 @@ test "a screen that's behind can't queue a chapter twice, or delete a queued one
 // ## Adding to a finished book
 // Its releases are on March 2, 5, 9, 12, 16, 19, 23 and so on. Patrons have all 14 chapters at the
 // fourth, and Friends at the eleventh.
-
-pub fn finished_book() -> TestClient {
-  author = serial_of(14)
-  author.send(Server.planning.set_finished(true))
-  author
-}
 
 // Opens the screen for queuing a draft or a new chapter, and returns its button too.
 fn about_to_queue(author: TestClient, is_draft: Bool) -> (BrowserTab, Text) {

@@ -1,41 +1,18 @@
 // The releases are on Tuesdays and Fridays at 09:00 UTC: March 2, 5, 9, 12, 16, 19 and so on.
 import calls { Edit }
 import test_tabs { css, open_blank_tab, open_tab }
-import server/scenarios { TestClient, anonymous, becomes_true, checkpoint, wait }
-import ./account { joined, sign_in_by_form, signed_in }
-import ./calendar { moment }
+import server/scenarios { anonymous, becomes_true, wait }
 import ./chapters { Manuscript }
+import ./helpers {
+  id_of, joined, last_open, moment, move_to, serial_of, set_lead, sign_in_by_form, signed_in,
+  start_on, supporter, take_break, wait_until, write_chapters,
+}
 import ./main { play }
-import ./people { id_of }
-import ./planning { start_on, take_break }
-import ./queue { write_chapters }
-import ./tiers { move_to, serial_of, set_lead }
+import ./people
+import ./planning
+import ./queue
 
 with scenarios, test_tabs
-
-pub fn wait_until(time: Str) { wait_for_moment(moment(time)) }
-
-pub fn wait_for_moment(at: Moment) {
-  wait(at - Moment.epoch() - Duration.from_ms(checkpoint().at))
-}
-
-pub fn supporter(author: TestClient, name: Str, tier: Str, through: Str = "") -> TestClient {
-  reader = joined(name)
-  move_to(author, name, tier, through: through)
-  reader
-}
-
-// The last chapter that this reader can open, which is found by trying each.
-pub fn last_open(reader: TestClient) -> Int {
-  var number = 0
-  while reader.send(Server.reading.chapter(number + 1)) is :open(chapter) {
-    number += 1
-    expect chapter.text == "The text of part {number}."
-  }
-
-  expect reader.send(Server.reading.contents()).size == number
-  number
-}
 
 test "each tier can open just its own chapters, and sees the date of its next one" {
   play(() => {

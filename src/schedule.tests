@@ -1,19 +1,6 @@
 import time
-import ./calendar { Break, date, moment }
-
-// The serial in the brief: leads of three and ten, on Tuesdays and Fridays from March 2.
-pub fn plan_with(chapters: Int) -> Plan {
-  Plan {
-    chapter_ids: List.filled_by(chapters, i => "c{i + 1}"),
-    tiers: [
-      Tier { id: "patron", name: "Patron", lead: 10 },
-      Tier { id: "friend", name: "Friend", lead: 3 },
-    ],
-    calendar: Calendar { starts_on: date("2027-03-01") },
-  }
-}
-
-pub fn started(plan: Plan) -> Schedule { Schedule {}.revised(plan, moment("2027-03-01T09:00")) }
+import ./calendar { Break }
+import ./helpers { date, moment, plan_with, started }
 
 fn reaches(schedule: Schedule, now: Str) -> (Int, Int, Int) {
   at = moment(now)

@@ -1,8 +1,8 @@
 // These tests break each rule in rules.stet on purpose. The mutations never do, so nothing else
 // would notice if a rule were weakened or removed.
 
-import ./calendar { Break, Release, clock, date, moment }
-import ./schedule { plan_with, started }
+import ./calendar { Break, Release }
+import ./helpers { clock, date, moment, plan_with, started }
 
 fn saturday() -> Moment { moment("2027-03-06T00:00") }
 

@@ -1,54 +1,15 @@
 import test_tabs { css, role }
-import server/scenarios { TestClient, anonymous, wait }
-import ./account { joined, signed_in }
-import ./chapters { draft }
+import server/scenarios { anonymous, wait }
+import ./helpers {
+  draft, id_of, invited, joined, last_open, move_to, placement, queued, serial_of, set_lead,
+  supporter, tier_named, wait_until, write_chapters,
+}
 import ./main { play }
-import ./people { id_of, invited }
-import ./planning { start_on }
-import ./queue { queued, write_chapters }
-import ./reading { last_open, supporter, wait_until }
+import ./people
+import ./queue
+import ./reading
 
 with scenarios, test_tabs
-
-// The serial in the brief, with a Friend 3 chapters ahead and a Patron 10. Its first release is on
-// Tuesday, March 2, which is a day after the scene begins. Returns its author.
-pub fn serial_of(chapters: Int) -> TestClient {
-  author = signed_in("author")
-  write_chapters(author, 1, chapters)
-  author.send(Server.tiers.add(Terms { name: "Patron", lead: 10 }))
-  author.send(Server.tiers.add(Terms { name: "Friend", lead: 3 }))
-  start_on(author, "2027-03-01")
-  author
-}
-
-pub fn tier_named(author: TestClient, name: Str) -> ListedTier {
-  all = author.send(Server.tiers.list())
-  copy (all.first_where(tier => tier.terms.name == name) else panic("there's no such tier"))
-}
-
-pub fn set_lead(author: TestClient, name: Str, lead: Lead) {
-  ListedTier { id, terms, .. } = tier_named(author, name)
-  _ = author.send(Server.tiers.update(id, Edit.of(terms, Terms { ..terms, lead })))
-}
-
-pub fn placement(author: TestClient, reader: Str) -> Seen<Placement> {
-  reader_id = id_of(author, reader)
-  person =
-    author.send(Server.people.list()).first_where(it => it.id == reader_id) else panic("not listed")
-  Seen.of(Placement {
-    reader_id,
-    tier_id: person.tier_id,
-    last_day: person.last_day,
-    tiers: author.send(Server.tiers.list()),
-  })
-}
-
-pub fn move_to(author: TestClient, reader: Str, tier: Str, through: Str = "") {
-  tier_id = if tier == "Free" { none } else { some(tier_named(author, tier).id) }
-  author.send(
-    Server.tiers.move_reader(placement(author, reader), tier_id, last_day: Date.parse(through))
-  )
-}
 
 test "the author adds, edits and removes a tier" {
   play(() => {

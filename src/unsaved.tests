@@ -1,14 +1,14 @@
 // What Chapters says about writing that she hasn't saved, which is only on her device.
 import test_tabs { BrowserTab, css }
 import server/scenarios { TestClient, wait }
-import ./account { signed_in }
-import ./chapters { draft, note_field }
-import ./last_days { noon }
+import ./chapters
+import ./helpers {
+  draft, finished_book, noon, note_field, queued, serial_of, signed_in, start_on, supporter,
+  write_chapters,
+}
 import ./main { play }
-import ./planning { start_on }
-import ./queue { finished_book, queued, write_chapters }
-import ./reading { supporter }
-import ./tiers { serial_of }
+import ./queue
+import ./reading
 
 with scenarios, test_tabs
 

@@ -3,18 +3,18 @@
 import calls { Edit, Seen }
 import time { Date, TimeOfDay }
 import server/scenarios { TestClient, anonymous }
-import ./account { joined, signed_in }
 import ./by_hand { ByHand, Place, Reader }
 import ./calendar { Weekday }
 import ./chapters { Manuscript }
 import ./desk { DrySpell, Runway }
+import ./extra_days
+import ./forecast
+import ./helpers { joined, move_to, set_lead, signed_in, tier_named, wait_for_moment }
 import ./main { play }
 import ./planning { Rhythm }
-import ./reading { Wait, wait_for_moment }
-import ./tiers { Terms, move_to, set_lead, tier_named }
 import ./queue
-import ./forecast
-import ./extra_days
+import ./reading { Wait }
+import ./tiers { Terms }
 
 with scenarios
 
