@@ -1,13 +1,12 @@
 // There are 40 chapters, on Tuesdays and Fridays at 09:00 UTC from March 2. With no extra day,
 // chapter 5 is free on March 16, and the queue runs dry on June 15.
-import calls { Edit }
 import test_tabs { css }
 import server/scenarios { TestClient, anonymous, becomes_true, kill, start, wait }
 import ./desk
 import ./forecast
 import ./helpers {
-  add_day, clock, date, joined, last_open, moment, nine, noon, serial_of, signed_in, start_on,
-  supporter, take_break, told, wait_until, with_cy, write_chapters,
+  add_day, change_rhythm, clock, date, joined, last_open, moment, nine, noon, serial_of, signed_in,
+  start_on, supporter, take_break, told, wait_until, with_cy, write_chapters,
 }
 import ./main { play }
 import ./planning { Rhythm }
@@ -29,13 +28,6 @@ fn dry_day(author: TestClient) -> Date {
 fn free_wait(number: Int) -> Wait {
   :shut(wait, _) = anonymous().send(Server.reading.chapter(number)) else panic("it's open")
   wait
-}
-
-fn change_rhythm(author: TestClient, change: fn(edit Rhythm)) {
-  was = author.send(Server.planning.current()).rhythm
-  var rhythm = copy was
-  change(edit rhythm)
-  _ = author.send(Server.planning.set_rhythm(Edit.of(was, rhythm)))
 }
 
 // Returns the author, and then a free reader, a Friend and a Patron.

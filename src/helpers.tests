@@ -1,4 +1,5 @@
-// The helpers that more than one .tests file uses. Only `play` is elsewhere, in main.tests.
+// The helpers that more than one .tests file uses. Two need their module's private names, and so
+// are elsewhere: `play` in main.tests, and `after_two_releases` in state.tests.
 //
 // A scene begins on Monday, March 1, 2027, just after 09:00 UTC. `Server.FILE.NAME(…)` makes the
 // call that the page would. A client's `send` sends it and returns the result, or fails as it would
@@ -105,12 +106,28 @@ pub fn post_join(name: Str, code: Text?) -> Reply {
   anonymous().post_call(Server.account.join(name, "{name}@example.com", "a-password", code))
 }
 
-// Returns someone whom the author has invited, and their account's id.
+// Returns someone who has been invited and has accepted, and their account's id.
 pub fn invited(name: Str, role: Role = :reader) -> (TestClient, Text) {
-  (author, since) = (signed_in("author"), checkpoint())
-  author.send(Server.people.invite(name, "{name}@example.com", role))
-  anonymous().send(Server.reset.set_password(mailed_code(name, since), "a-password"))
+  author = signed_in("author")
+  expect use_link(invite(author, name, role))
   (signed_in(name), id_of(author, name))
+}
+
+// Returns the code in their link.
+pub fn invite(author: TestClient, name: Str, role: Role) -> Text {
+  since = checkpoint()
+  author.send(Server.people.invite(name, "{name}@example.com", role))
+  mailed_code(name, since)
+}
+
+// Chooses the password that `signed_in` uses, and returns whether the link worked.
+pub fn use_link(code: Str) -> Bool {
+  anonymous().send(Server.reset.set_password(code, "a-password")) catch refusal {
+    expect refusal.code == "bad-link"
+    return false
+  }
+
+  true
 }
 
 pub fn id_of(staff: TestClient, name: Str) -> Text {
@@ -186,10 +203,16 @@ pub fn save_elsewhere(author: TestClient, id: Text, change: fn(edit Manuscript))
 
 // ## The schedule
 
-// Releases are then on Tuesdays and Fridays at 09:00 UTC.
-pub fn start_on(author: TestClient, day: Str) {
+// Until this changes them, releases are on Tuesdays and Fridays at 09:00 UTC.
+pub fn change_rhythm(author: TestClient, change: fn(edit Rhythm)) {
   was = author.send(Server.planning.current()).rhythm
-  _ = author.send(Server.planning.set_rhythm(Edit.of(was, Rhythm { ..was, starts_on: date(day) })))
+  var rhythm = copy was
+  change(edit rhythm)
+  _ = author.send(Server.planning.set_rhythm(Edit.of(was, rhythm)))
+}
+
+pub fn start_on(author: TestClient, day: Str) {
+  change_rhythm(author, it => it.starts_on = date(day))
 }
 
 pub fn take_break(author: TestClient, first: Str, last: Str) {

@@ -6,34 +6,17 @@ import server/saved_state
 import server/scenarios { TestClient, anonymous, checkpoint, kill, start, wait }
 import ./account
 import ./helpers {
-  date, id_of, join_by_form, last_open, list_of, mailed, mailed_code, moment, noon, save_list,
-  serial_of, signed_in,
+  date, id_of, invite, join_by_form, last_open, list_of, mailed, mailed_code, moment, noon,
+  save_list, serial_of, signed_in, use_link,
 }
 import ./main { play }
 import ./people
 import ./reading
 import ./reset
 import ./roles { Role }
-import ./state { under_way }
+import ./state { after_two_releases }
 
 with scenarios, test_tabs
-
-// Returns the code in their link.
-fn invite(author: TestClient, name: Str, role: Role) -> Text {
-  since = checkpoint()
-  author.send(Server.people.invite(name, "{name}@example.com", role))
-  mailed_code(name, since)
-}
-
-// Returns whether the link worked.
-fn use_link(code: Str) -> Bool {
-  anonymous().send(Server.reset.set_password(code, "a-password")) catch refusal {
-    expect refusal.code == "bad-link"
-    return false
-  }
-
-  true
-}
 
 // Returns what the page then says.
 fn ask_by_form(tab: BrowserTab, name: Str) -> List<Text> {
@@ -154,7 +137,7 @@ test "once they're in, an author can reset their password however old their invi
 }
 
 test "someone who was invited before the times were saved is only renewed as a reader" {
-  var db = under_way(), tx = saved_state.fake_tx("", moment("2027-04-10T12:00"))
+  var db = after_two_releases(), tx = saved_state.fake_tx("", moment("2027-04-10T12:00"))
   flo = members.add_account(edit tx, "flo@example.com", members.no_password(), database).to_member()
   as_author = Member { ..flo, role: Role.author.rank() }
   renew(edit db, edit tx, as_author)

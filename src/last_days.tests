@@ -1,17 +1,17 @@
 // Support that runs out. The releases are on Tuesdays and Fridays at 09:00 UTC from March 2, so the
 // ninth is on March 30, and the tenth on April 2.
-import calls { Edit, Seen }
+import calls { Seen }
 import test_tabs { css, role }
 import time
 import server/scenarios { TestClient, kill, start, wait }
 import ./chapters { Manuscript }
 import ./helpers {
-  clock, date, finished_book, last_open, moment, move_to, nine, noon, placement, serial_of,
-  set_lead, supporter, take_break, tier_named, told, wait_for_moment, wait_until, with_cy,
+  change_rhythm, clock, date, finished_book, last_open, moment, move_to, nine, noon, placement,
+  serial_of, set_lead, supporter, take_break, tier_named, told, wait_for_moment, wait_until,
+  with_cy,
 }
 import ./main { play }
 import ./people
-import ./planning { Rhythm }
 import ./reading
 import ./tiers
 
@@ -79,16 +79,17 @@ test "a last day is from today to five years away, and only for someone in a tie
 test "a release at the very midnight is too late, and a new zone doesn't bring support back" {
   play(() => {
     author = serial_of(40)
-    was = author.send(Server.planning.current()).rhythm
-    auckland = Rhythm { ..was, time: clock("00:00"), zone: "Pacific/Auckland" }
-    _ = author.send(Server.planning.set_rhythm(Edit.of(was, auckland)))
+    change_rhythm(author, it => {
+      it.time = clock("00:00")
+      it.zone = "Pacific/Auckland"
+    })
+
     ann = supporter(author, "ann", "Patron", through: "2027-04-01")
     bo = supporter(author, "bo", "Patron", through: "2027-04-02")
     wait_until("2027-04-02T23:00")  // This is noon on April 3 in Auckland.
     expect [ann, bo].map(last_open) == [19, 20]
 
-    honolulu = Rhythm { ..auckland, zone: "Pacific/Honolulu" }
-    _ = author.send(Server.planning.set_rhythm(Edit.of(auckland, honolulu)))
+    change_rhythm(author, it => it.zone = "Pacific/Honolulu")
     expect [ann, bo].map(reader => (told(reader).0, last_open(reader)))
       == [("Free", 19), ("Free", 20)]
   })
@@ -156,12 +157,7 @@ test "a move is refused if the last day has changed, or has passed, since it was
 test "a last day can't be given just before a release that it would take away" {
   play(() => {
     author = serial_of(40)
-    was = author.send(Server.planning.current()).rhythm
-    _ = author.send(Server.planning.set_rhythm(Edit.of(was, Rhythm {
-      ..was,
-      time: clock("00:00"),
-    })))
-
+    change_rhythm(author, it => it.time = clock("00:00"))
     _ = supporter(author, "cy", "Patron")
     wait_for_moment(moment("2027-03-05T00:00") - 5s)
     expect move_to(author, "cy", "Patron", through: "2027-03-04") fails e

@@ -1,14 +1,13 @@
 import tasks
 import test_tabs { BrowserTab, css }
-import server/scenarios { TestClient, anonymous, checkpoint, stored_rows, wait }
+import server/scenarios { TestClient, checkpoint, stored_rows, wait }
 import ./helpers {
   addresses, date, id_of, invited, joined, last_open, list_of, mailed, mailed_code, moment, move_to,
-  noon, previewed, save_list, serial_of, set_lead, signed_in, supporter, tier_named,
+  noon, previewed, save_list, serial_of, set_lead, signed_in, supporter, tier_named, use_link,
   wait_for_moment, with_cy, write_chapters,
 }
 import ./main { play }
 import ./people
-import ./reset
 
 with scenarios, test_tabs
 
@@ -57,7 +56,7 @@ test "a list puts everyone on it in the tier, invites only who's new, and does n
     save_list(author, list)
     expect readers(author) == after_the_list and mailed(since) == ["flo@example.com"]
 
-    anonymous().send(Server.reset.set_password(mailed_code("flo", since), "a-password"))
+    expect use_link(mailed_code("flo", since))
     flo = signed_in("flo")
     expect last_open(flo) == 22 and flo.send(Server.account.me())?.is_author == false
     noon("05-12")

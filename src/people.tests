@@ -1,9 +1,8 @@
 import test_tabs
-import server/scenarios { anonymous, checkpoint }
-import ./helpers { id_of, invited, mailed_code, signed_in }
+import server/scenarios { checkpoint }
+import ./helpers { id_of, invited, mailed_code, signed_in, use_link }
 import ./main { play }
 import ./people
-import ./reset
 
 test "an author invites another, demotes them, and disables them" with scenarios, test_tabs {
   play(() => {
@@ -14,7 +13,7 @@ test "an author invites another, demotes them, and disables them" with scenarios
     office.type("Their email", "ann@example.com")
     office.type("Their role", "author")
     office.click("Invite")
-    anonymous().send(Server.reset.set_password(mailed_code("ann", since), "a-password"))
+    expect use_link(mailed_code("ann", since))
 
     ann = signed_in("ann")
     expect ann.send(Server.people.list()).size == 2

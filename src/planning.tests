@@ -1,9 +1,8 @@
-import calls
 import test_tabs { css, open_blank_tab }
 import server/scenarios { TestClient, anonymous, wait }
 import ./helpers {
-  clock, date, last_open, moment, queued, sign_in_by_form, signed_in, start_on, take_break,
-  wait_until, write_chapters,
+  change_rhythm, clock, date, last_open, moment, queued, sign_in_by_form, signed_in, start_on,
+  take_break, wait_until, write_chapters,
 }
 import ./main { play }
 import ./queue
@@ -11,7 +10,7 @@ import ./reading
 
 with scenarios, test_tabs
 
-fn under_way(chapters: Int) -> TestClient {
+fn serial_without_tiers(chapters: Int) -> TestClient {
   author = signed_in("author")
   write_chapters(author, 1, chapters)
   start_on(author, "2027-03-01")
@@ -53,7 +52,7 @@ test "the time zone starts out as that of the author's device" {
 
 test "a break puts off the chapters, and canceling it brings them back" {
   play(() => {
-    author = under_way(3)
+    author = serial_without_tiers(3)
     tab = author.open_tab("/desk/schedule")
     tab.type("First day off", "2027-03-05")
     tab.type("Last day off", "2027-03-09")
@@ -73,7 +72,7 @@ test "a break puts off the chapters, and canceling it brings them back" {
 
 test "a break that makes no sense is refused, with the reason" {
   play(() => {
-    author = under_way(3)
+    author = serial_without_tiers(3)
     take_break(author, "2027-04-01", "2027-04-10")
     wait(25h)
     for (first, last, reason) in [
@@ -91,7 +90,7 @@ test "a break that makes no sense is refused, with the reason" {
 
 test "a start or a break can be up to 1,830 days away" {
   play(() => {
-    (author, too_far) = (under_way(3), "Choose a day in the next 5 years.")
+    (author, too_far) = (serial_without_tiers(3), "Choose a day in the next 5 years.")
     expect time.days_between(date("2027-03-01"), date("2032-03-04")) == 1_830
     expect start_on(author, "2032-03-05") fails e and e.message == too_far
     expect take_break(author, "2032-03-04", "2032-03-05") fails e and e.message == too_far
@@ -102,11 +101,9 @@ test "a start or a break can be up to 1,830 days away" {
 
 test "a serial can't start in the past, in no known zone, or a second time" {
   play(() => {
-    author = under_way(3)
+    author = serial_without_tiers(3)
     expect start_on(author, "2027-02-28") fails e and e.message == "That day has already passed."
-    was = author.send(Server.planning.current()).rhythm
-    nowhere = Edit.of(was, Rhythm { ..was, zone: "Mars/Olympus" })
-    expect author.send(Server.planning.set_rhythm(nowhere)) fails e
+    expect change_rhythm(author, it => it.zone = "Mars/Olympus") fails e
       and e.message == "Choose a time zone from the list."
 
     wait(25h)
@@ -118,15 +115,15 @@ test "a serial can't start in the past, in no known zone, or a second time" {
 
 test "a new time or zone that would skip today's chapter has to wait until that's out" {
   play(() => {
-    author = under_way(3)
+    author = serial_without_tiers(3)
     was = author.send(Server.planning.current()).rhythm
     earlier = each(Rhythm { ..was, time: clock("08:00") }, Rhythm { ..was, zone: "Europe/Paris" })
     wait_until("2027-03-05T08:30")
-    expect author.send(Server.planning.set_rhythm(Edit.of(was, earlier))) fails e
+    expect change_rhythm(author, it => it = earlier) fails e
       and e.message.starts_with("That would skip the release on 2027-03-05")
 
     wait_until("2027-03-05T09:30")
-    _ = author.send(Server.planning.set_rhythm(Edit.of(was, earlier)))
+    change_rhythm(author, it => it = earlier)
     expect last_open(anonymous()) == 2
     expect anonymous().send(Server.reading.standing()).next == :until(moment("2027-03-09T08:00"))
   })
@@ -134,7 +131,7 @@ test "a new time or zone that would skip today's chapter has to wait until that'
 
 test "today's release can still be brought forward, or be called off on purpose" {
   play(() => {
-    author = under_way(3)
+    author = serial_without_tiers(3)
     was = author.send(Server.planning.current()).rhythm
     wait_until("2027-03-05T08:30")
     (rhythm, next) = match each("sooner", "other days", "break") {
@@ -146,30 +143,25 @@ test "today's release can still be brought forward, or be called off on purpose"
       }
     }
 
-    _ = author.send(Server.planning.set_rhythm(Edit.of(was, rhythm)))
+    change_rhythm(author, it => it = rhythm)
     expect anonymous().send(Server.reading.standing()).next == :until(moment(next))
   })
 }
 
 test "a day that has had no release can still have one, if she moves her time to later that day" {
   play(() => {
-    author = under_way(1)
-    was = author.send(Server.planning.current()).rhythm
+    author = serial_without_tiers(1)
     wait_until("2027-03-05T12:00")  // The queue was dry at 09:00.
     write_chapters(author, 2, 2)
     expect anonymous().send(Server.reading.standing()).next == :until(moment("2027-03-09T09:00"))
-    _ = author.send(Server.planning.set_rhythm(Edit.of(was, Rhythm {
-      ..was,
-      time: clock("18:00"),
-    })))
-
+    change_rhythm(author, it => it.time = clock("18:00"))
     expect anonymous().send(Server.reading.standing()).next == :until(moment("2027-03-05T18:00"))
   })
 }
 
 test "a chapter that went out while the queue was on screen can't be moved or withdrawn" {
   play(() => {
-    author = under_way(3)
+    author = serial_without_tiers(3)
     seen = queued(author)
     wait(25h)
     for call in [

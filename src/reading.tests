@@ -1,11 +1,10 @@
 // The releases are on Tuesdays and Fridays at 09:00 UTC: March 2, 5, 9, 12, 16, 19 and so on.
-import calls { Edit }
 import test_tabs { css, open_blank_tab, open_tab }
 import server/scenarios { anonymous, becomes_true, wait }
 import ./chapters { Manuscript }
 import ./helpers {
-  id_of, joined, last_open, moment, move_to, serial_of, set_lead, sign_in_by_form, signed_in,
-  start_on, supporter, take_break, wait_until, write_chapters,
+  id_of, joined, last_open, moment, move_to, save_elsewhere, serial_of, set_lead, sign_in_by_form,
+  signed_in, start_on, supporter, take_break, wait_until, write_chapters,
 }
 import ./main { play }
 import ./people
@@ -173,12 +172,7 @@ test "readers see a correction to a chapter that they already have" {
     author = serial_of(11)
     wait_until("2027-03-02T10:00")
     id = author.send(Server.queue.shelves()).out[0].entry.id
-    was = author.send(Server.chapters.manuscript(id))
-    _ = author.send(Server.chapters.update(id, Edit.of(was, Manuscript {
-      title: "Ebb",
-      text: "Mended.",
-    })))
-
+    save_elsewhere(author, id, it => it = Manuscript { title: "Ebb", text: "Mended." })
     expect open_tab("/read/1").texts(css("h1, .prose p")) == ["Ebb", "Mended."]
   })
 }

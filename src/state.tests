@@ -6,9 +6,8 @@ import ./helpers { clock, date, moment, plan_with, started }
 
 fn saturday() -> Moment { moment("2027-03-06T00:00") }
 
-// Two releases have happened, so free readers have 2 of the 14 chapters, and the Patron tier,
-// which Pat is in, has 12.
-pub fn under_way() -> State {
+// Free readers have 2 of the 14 chapters, and the Patron tier, which Pat is in, has 12.
+pub fn after_two_releases() -> State {
   var db = State { schedule: started(plan_with(14)) }
   for id in plan_with(14).chapter_ids {
     db.headings.put(id, Private(chapter_owner, Heading { title: "Title", words: 1, revision: 1 }))
@@ -23,7 +22,7 @@ pub fn under_way() -> State {
 // Returns the rule that stops this person from making the edit, or none if it's allowed.
 fn broken_rule(user_id: Str, make_edit: fn(edit State)) -> Text? {
   role = if user_id == "author" { Role.author } else { Role.reader }
-  before = under_way()
+  before = after_two_releases()
   var after = copy before
   var tx = saved_state.fake_tx(user_id, saturday(), role.rank())
   make_edit(edit after)
@@ -93,7 +92,7 @@ test "releases are in order" {
 
 test "there's one release a day at most" {
   // The second release was on Friday morning, and this would add one that evening.
-  var evenings = under_way()
+  var evenings = after_two_releases()
   evenings.schedule.plan.calendar.time = clock("18:00")
   evenings.schedule.releases[2] = Release {
     day: date("2027-03-05"),
@@ -102,7 +101,7 @@ test "there's one release a day at most" {
 
   evenings.schedule.releases[3].at += 9h
   var tx = saved_state.fake_tx("author", moment("2027-03-05T12:00"), Role.author.rank())
-  saved_state.run_rules(under_way(), evenings, edit tx)
+  saved_state.run_rules(after_two_releases(), evenings, edit tx)
   expect tx.broken_rule.map(rule => "{rule.text()}") == "releases are in order"
 }
 
@@ -195,7 +194,8 @@ test "a reader with no name can't lose a chapter either" {
 }
 
 test "a reader is only forgotten with their account" {
-  var tx = saved_state.fake_tx("author", saturday(), Role.author.rank()), before = under_way()
+  var tx = saved_state.fake_tx("author", saturday(), Role.author.rank())
+  var before = after_two_releases()
   id = copy members.add_account(edit tx, "sam@example.com", members.no_password(), database).id
   before.memberships.put(id, Membership { tier_id: "patron" })
   way = each("both rows", "their name", "the tier of one with no name")
@@ -212,7 +212,7 @@ test "a reader is only forgotten with their account" {
 }
 
 test "a reader who is moved down keeps their chapters, and waits for their new tier to catch up" {
-  var db = under_way(), plan = plan_with(30)
+  var db = after_two_releases(), plan = plan_with(30)
   match each("moved", "lowered") {
     "moved" => db.move_reader("pat", "friend", none, saturday())
     else => plan.tiers[0].lead = 3
@@ -227,7 +227,7 @@ test "a reader who is moved down keeps their chapters, and waits for their new t
 }
 
 test "chapters that were kept from a removed tier stay in place" {
-  var db = under_way(), plan = Plan { ..plan_with(14), tiers: [] }
+  var db = after_two_releases(), plan = Plan { ..plan_with(14), tiers: [] }
   db.reschedule(plan, saturday())
   expect db.membership("pat") == Membership { tier_id: none, kept: 12 }
   plan.chapter_ids.swap(11, 12)
@@ -238,7 +238,7 @@ test "chapters that were kept from a removed tier stay in place" {
 
 // Pat has 12 chapters when their support ends, and two more releases follow.
 fn lapsed() -> (State, Moment) {
-  var db = under_way()
+  var db = after_two_releases()
   db.move_reader("pat", "patron", date("2027-03-08"), saturday())
   (db, moment("2027-03-13T00:00"))
 }

@@ -1,7 +1,7 @@
 // Takes generated steps on both the real server and the model in by_hand.tests. They have to accept
 // the same steps, and after each one agree on every reader's chapters and on every date.
-import calls { Edit, Seen }
-import time { Date, TimeOfDay }
+import calls { Seen }
+import time { Date }
 import server/scenarios { TestClient, anonymous }
 import ./by_hand { ByHand, Place, Reader }
 import ./calendar { Weekday }
@@ -9,9 +9,11 @@ import ./chapters { Manuscript }
 import ./desk { DrySpell, Runway }
 import ./extra_days
 import ./forecast
-import ./helpers { joined, move_to, set_lead, signed_in, tier_named, wait_for_moment }
+import ./helpers {
+  change_rhythm, clock, joined, move_to, set_lead, signed_in, tier_named, wait_for_moment,
+}
 import ./main { play }
-import ./planning { Rhythm }
+import ./planning
 import ./queue
 import ./reading { Wait }
 import ./tiers { Terms }
@@ -245,23 +247,23 @@ fn send_step(author: TestClient, edit model: ByHand, step: Step, edit makes_sens
     }
     :set_days(one, other) => {
       model.days = [one, other]
-      send_rhythm(author, model)
+      change_rhythm(author, it => it.days = model.days)
     }
     :set_every_day => {
       model.days = Weekday.all
-      send_rhythm(author, model)
+      change_rhythm(author, it => it.days = model.days)
     }
     :set_hour(hour) => {
       model.hour = hour.number
-      send_rhythm(author, model)
+      change_rhythm(author, it => it.time = clock("{model.hour.zero_pad(2)}:00"))
     }
     :set_place(place) => {
       model.place = place
-      send_rhythm(author, model)
+      change_rhythm(author, it => it.zone = place.zone_name)
     }
     :set_start(away) => {
       model.starts_on = away.map(days => days_on(model, days))
-      send_rhythm(author, model)
+      change_rhythm(author, it => it.starts_on = model.starts_on)
     }
     :add_break(away, length) => {
       (first, last) = (days_on(model, away), days_on(model, away + 2 * length))
@@ -322,18 +324,6 @@ fn chapter_id(author: TestClient, title: Str) -> Text {
   shelves = author.send(Server.queue.shelves())
   placed = (shelves.out + shelves.queued).first_where(it => it.entry.title == title)
   copy (placed else panic("it isn't in the book")).entry.id
-}
-
-fn send_rhythm(author: TestClient, model: ByHand) {
-  rhythm = Rhythm {
-    days: model.days,
-    time: TimeOfDay.of(model.hour, 0, 0) else panic("no such hour"),
-    zone: model.place.zone_name,
-    starts_on: model.starts_on,
-  }
-
-  was = author.send(Server.planning.current()).rhythm
-  _ = author.send(Server.planning.set_rhythm(Edit.of(was, rhythm)))
 }
 
 fn expect_agreement(author: TestClient, clients: [TestClient], model: ByHand) {
