@@ -1,6 +1,6 @@
 import test_tabs { BrowserTab, css, role }
 import server/scenarios
-import ./helpers { add_day, serial_of, take_break, wait_until }
+import ./helpers { add_day, noon, serial_of, take_break, wait_until }
 import ./main { play }
 
 with scenarios, test_tabs
@@ -91,5 +91,23 @@ test "the calendar marks each extra day that had a release, or may yet have one"
     tab.close()
     wait_until("2027-03-08T12:00")
     expect author.open_tab("/desk").texts(css("time.extra")) == ["3", "6", "20"]
+  })
+}
+
+test "the calendar ends with the dry day's month, or after six, whatever extra days follow" {
+  play(() => {
+    is_short = each(true, false)
+    author = serial_of(if is_short { 40 } else { 100 })
+    noon("03-10")
+    add_day(author, "2027-10-31")
+    tab = author.open_tab("/desk")
+    months = tab.texts(css(".month h3")).join(" ").replace(" 2027", "")
+    if is_short {
+      expect months == "March April May June"
+      expect tab.attribute(css("time.mark-dry"), "datetime") == "2027-06-15"
+    } else {
+      expect tab.is_visible("Your queue runs dry on Friday, January 7, 2028")
+      expect months == "March April May June July August" and tab.count(css("time.mark-dry")) == 0
+    }
   })
 }

@@ -6,8 +6,8 @@ import server/saved_state
 import server/scenarios { TestClient, anonymous, checkpoint, kill, start, wait }
 import ./account
 import ./helpers {
-  date, id_of, invite, join_by_form, last_open, list_of, mailed, mailed_code, moment, noon,
-  save_list, serial_of, signed_in, use_link,
+  date, id_of, invite, join_by_form, joined, last_open, list_of, mailed, mailed_code, moment, noon,
+  save_list, serial_of, signed_in, told, use_link,
 }
 import ./main { play }
 import ./people
@@ -25,6 +25,14 @@ fn ask_by_form(tab: BrowserTab, name: Str) -> List<Text> {
   tab.texts(css("main [role=status], main [role=alert]"))
 }
 
+// Returns the page's refusal, if there is one.
+fn use_link_by_form(tab: BrowserTab, code: Str) -> List<Text> {
+  tab.visit("/reset#{code}")
+  tab.type("Password", "a-password")
+  tab.click("Set password")
+  tab.texts(css(".form-error"))
+}
+
 // A list invites her as a Patron. This returns the code in her link.
 fn list_flo(author: TestClient) -> Text {
   since = checkpoint()
@@ -37,13 +45,7 @@ test "an expired link and joining both point an invited reader to “Forgot your
     first_code = list_flo(serial_of(11))
     noon("04-10")
     tab = open_tab("/sign-in")
-    if each(true, false) {
-      join_by_form(tab, "flo")
-    } else {
-      tab.visit("/reset#{first_code}")
-      tab.type("Password", "a-password")
-      tab.click("Set password")
-    }
+    if each(true, false) { join_by_form(tab, "flo") } else { _ = use_link_by_form(tab, first_code) }
 
     expect tab.has_text(css(".form-error"), "“Forgot your password?”")
     tab.click("Forgot your password?")
@@ -95,6 +97,39 @@ test "nobody else is mailed after the week, and the page says the same to everyo
 
 fn ask_for_link(name: Str) {
   anonymous().send(Server.reset.send_link("{name}@example.com"))
+}
+
+test "an author's new link ends with her week, and she's told to ask to be invited again" {
+  play(() => {
+    author = serial_of(40)
+    _ = invite(author, "pam", :author)
+    noon("03-07")
+    (tab, since) = (open_tab("/forgot-password"), checkpoint())
+    _ = ask_by_form(tab, "pam")
+    code = mailed_code("pam", since)
+    noon("03-09")
+    expect use_link_by_form(tab, code)
+      == ["Your invitation has expired. To be an author, ask to be invited again."]
+    expect use_link_by_form(tab, invite(author, "pam", :author)).is_empty()
+    expect signed_in("pam").send(Server.account.me())?.is_author == true
+  })
+}
+
+test "a withdrawn invitation takes its row, its tier and its link, and frees the address" {
+  play(() => {
+    author = serial_of(40)
+    code = list_flo(author)
+    desk = author.open_tab("/desk/readers", browser: "author's")
+    expect desk.texts(css(".tier-cards h3 + p"))[1] == "10 chapters ahead · 1 reader"
+    desk.click("Account of flo@example.com")
+    desk.click("Withdraw invitation")
+    expect desk.texts(css("tbody tr > :nth-child(2)")) == ["author@example.com"]
+    expect desk.texts(css(".tier-cards h3 + p"))[1] == "10 chapters ahead · 0 readers"
+
+    expect use_link_by_form(open_tab("/"), code)
+      == ["This link has been used or has expired. For a new one, use “Forgot your password?”."]
+    expect told(joined("flo")).0 == "Free"
+  })
 }
 
 test "several requests at once mail one link, and a restart doesn't cut the ten minutes short" {

@@ -286,6 +286,21 @@ test "someone whose support has ended shows as Free, and she's told what moving 
   })
 }
 
+test "both screens say that chapters are kept, until the day that free readers catch up" {
+  play(() => {
+    (author, cy) = with_cy()
+    (day, reach, has_kept) =
+      each(("05-03", "Chapter 19 (kept)", true), ("05-04", "Chapter 19", false))
+    noon(day)
+    tab = author.open_tab("/desk/readers")
+    expect tab.texts(css("tbody tr:last-child :is(button.small, .last-day, .reach)"))
+      == ["Free", "Wed, Mar 31, 2027 Ended, was Patron", reach]
+    expect cy.open_tab("/", browser: "cy").screen().contains("You keep chapters 1–19 from before.")
+      == has_kept
+    expect shown(cy, "/")[..2] == ["Chapter 20 opens for you", "Friday, May 7, 2027"]
+  })
+}
+
 test "the Readers table sorts by last day" {
   play(() => {
     (author, _) = with_cy()

@@ -1,8 +1,8 @@
 import test_tabs { css, open_blank_tab }
 import server/scenarios { TestClient, anonymous, wait }
 import ./helpers {
-  change_rhythm, clock, date, last_open, moment, queued, sign_in_by_form, signed_in, start_on,
-  take_break, wait_until, write_chapters,
+  add_day, change_rhythm, clock, date, last_open, moment, move_to, queued, serial_of,
+  sign_in_by_form, signed_in, start_on, supporter, take_break, wait_until, write_chapters,
 }
 import ./main { play }
 import ./queue
@@ -96,6 +96,20 @@ test "a start or a break can be up to 1,830 days away" {
     expect take_break(author, "2032-03-04", "2032-03-05") fails e and e.message == too_far
     start_on(author, "2032-03-04")
     take_break(author, "2032-03-04", "2032-03-04")
+  })
+}
+
+test "on a leap day, five years end on February 28, and 1,830 days on March 4" {
+  play(() => {
+    _ = supporter(serial_of(40), "cy", "Patron")
+    wait_until("2028-02-29T12:00")
+    (author, too_far) = (signed_in("author"), "Choose a day in the next 5 years.")
+    expect move_to(author, "cy", "Patron", through: "2033-03-01") fails e and e.message == too_far
+    expect add_day(author, "2033-03-01") fails e and e.message == too_far
+    expect take_break(author, "2033-03-05", "2033-03-05") fails e and e.message == too_far
+    move_to(author, "cy", "Patron", through: "2033-02-28")
+    add_day(author, "2033-02-28")
+    take_break(author, "2033-03-04", "2033-03-04")
   })
 }
 

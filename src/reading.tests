@@ -3,8 +3,8 @@ import test_tabs { css, open_blank_tab, open_tab }
 import server/scenarios { anonymous, becomes_true, wait }
 import ./chapters { Manuscript }
 import ./helpers {
-  id_of, joined, last_open, moment, move_to, save_elsewhere, serial_of, set_lead, sign_in_by_form,
-  signed_in, start_on, supporter, take_break, wait_until, write_chapters,
+  id_of, joined, last_open, moment, move_to, noon, save_elsewhere, serial_of, set_lead,
+  sign_in_by_form, signed_in, start_on, supporter, take_break, wait_until, write_chapters,
 }
 import ./main { play }
 import ./people
@@ -201,6 +201,17 @@ test "the size of the text is remembered" {
     tab.click("Smaller text")
     tab.reload()
     expect tab.is_disabled("Smaller text") and tab.is_enabled("Larger text")
+  })
+}
+
+test "five presses make the text as large as it goes" {
+  play(() => {
+    _ = serial_of(40)
+    noon("03-02")
+    tab = open_tab("/read/1")
+    for _ in 0..5 { tab.click("Larger text") }
+    tab.reload()
+    expect tab.is_disabled("Larger text") and tab.is_enabled("Smaller text")
   })
 }
 

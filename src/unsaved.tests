@@ -161,6 +161,17 @@ test "her writing can still be reached once its draft is deleted, until she disc
   })
 }
 
+test "a blurb isn't her writing, so Chapters doesn't point it out" {
+  play(() => {
+    tab = serial_of(40).open_tab("/")
+    tab.click("Edit title page")
+    tab.type("Blurb", "A map of a drowned country.")
+    tab.press("escape")
+    tab.click("Chapters")
+    expect tab.address() == "/desk/chapters" and tab.count(css("#unsaved")) == 0
+  })
+}
+
 // ## Whatever she has done in the editor
 
 type Place = draft | other_draft | queued | out | new
