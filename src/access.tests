@@ -4,7 +4,7 @@ import server/scenarios { TestClient, anonymous, wait }
 import server/two_worlds { Worlds }
 import ./chapters { Manuscript }
 import ./helpers {
-  date, draft, invited, joined, list_of, move_to, placement, queued, save_list, serial_of,
+  date, draft, invited, joined, list_of, move_basis, move_to, queued, save_list, serial_of,
   signed_in, tier_named, write_chapters,
 }
 import ./main { play }
@@ -81,7 +81,7 @@ test "only an author can tell which tier another reader is in" with scenarios {
     (author, _, bo) = (signed_in("author"), joined("ann"), joined("bo"))
     move_to(author, "bo", "Friend")
     bo.send(Server.reading.set_bookmark(4))
-    (seen, patron) = (placement(author, "ann"), tier_named(author, "Patron"))
+    (seen, patron) = (move_basis(author, "ann"), tier_named(author, "Patron"))
     _ = worlds.secretly_either(
       owner: author,
       outsiders: [bo, anonymous()],
@@ -96,7 +96,7 @@ test "only an author can tell another reader's last day" with scenarios {
   two_worlds.run(play_under_way, worlds => {
     (author, _, bo) = (signed_in("author"), joined("ann"), joined("bo"))
     move_to(author, "bo", "Patron", through: "2027-03-20")
-    (seen, patron) = (placement(author, "ann"), tier_named(author, "Patron"))
+    (seen, patron) = (move_basis(author, "ann"), tier_named(author, "Patron"))
     _ = worlds.secretly_either(
       owner: author,
       outsiders: [bo, anonymous()],

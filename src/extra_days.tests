@@ -2,12 +2,12 @@
 // chapter 5 is free on March 16, and the queue runs dry on June 15.
 import test_tabs { css }
 import server/scenarios { TestClient, anonymous, becomes_true, kill, start, wait }
-import ./desk
-import ./forecast
 import ./helpers {
   add_day, change_rhythm, clock, date, joined, last_open, moment, nine, noon, serial_of, signed_in,
   start_on, supporter, take_break, told, wait_until, with_cy, write_chapters,
 }
+import ./desk
+import ./forecast
 import ./main { play }
 import ./planning { Rhythm }
 import ./reading { Wait }

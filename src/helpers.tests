@@ -24,7 +24,7 @@ import ./reset
 import ./roles { Role }
 import ./schedule { Lead, Plan, Schedule, Tier }
 import ./state { Title }
-import ./tiers { ListedTier, Placement, Terms }
+import ./tiers { ListedTier, MoveBasis, Placement, Terms }
 
 // ## Plain values, which need no scene
 
@@ -242,19 +242,17 @@ pub fn supporter(author: TestClient, name: Str, tier: Str, through: Str = "") ->
 pub fn move_to(author: TestClient, reader: Str, tier: Str, through: Str = "") {
   tier_id = if tier == "Free" { none } else { some(tier_named(author, tier).id) }
   author.send(
-    Server.tiers.move_reader(placement(author, reader), tier_id, last_day: Date.parse(through))
+    Server.tiers.move_reader(move_basis(author, reader), tier_id, last_day: Date.parse(through))
   )
 }
 
-pub fn placement(author: TestClient, reader: Str) -> Seen<Placement> {
+pub fn move_basis(author: TestClient, reader: Str) -> Seen<MoveBasis> {
   reader_id = id_of(author, reader)
   person =
     author.send(Server.people.list()).first_where(it => it.id == reader_id) else panic("not listed")
-  Seen.of(Placement {
-    reader_id,
-    tier_id: person.tier_id,
-    last_day: person.last_day,
+  Seen.of(MoveBasis {
     tiers: author.send(Server.tiers.list()),
+    reader: Placement { reader_id, tier_id: person.tier_id, last_day: person.last_day },
   })
 }
 

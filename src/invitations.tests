@@ -4,11 +4,11 @@ import test_tabs { BrowserTab, css, open_tab }
 import server/jobs { Queue }
 import server/saved_state
 import server/scenarios { TestClient, anonymous, checkpoint, kill, start, wait }
-import ./account
 import ./helpers {
   date, id_of, invite, join_by_form, joined, last_open, list_of, mailed, mailed_code, moment, noon,
   save_list, serial_of, signed_in, told, use_link,
 }
+import ./account
 import ./main { play }
 import ./people
 import ./reading

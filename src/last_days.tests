@@ -6,7 +6,7 @@ import time
 import server/scenarios { TestClient, kill, start, wait }
 import ./chapters { Manuscript }
 import ./helpers {
-  change_rhythm, clock, date, finished_book, last_open, moment, move_to, nine, noon, placement,
+  change_rhythm, clock, date, finished_book, last_open, moment, move_basis, move_to, nine, noon,
   serial_of, set_lead, supporter, take_break, tier_named, told, wait_for_moment, wait_until,
   with_cy,
 }
@@ -139,7 +139,7 @@ test "a move is refused if the last day has changed, or has passed, since it was
   play(() => {
     (author, cy) = with_cy()
     noon("03-31")
-    seen = placement(author, "cy")
+    seen = move_basis(author, "cy")
     match each("changed", "cleared", "passed") {
       "changed" => move_to(author, "cy", "Patron", through: "2027-04-01")
       "cleared" => move_to(author, "cy", "Patron")
@@ -148,7 +148,7 @@ test "a move is refused if the last day has changed, or has passed, since it was
 
     had = last_open(cy)
     expect author.send(
-      Server.tiers.move_reader(seen, seen.value.tier_id, last_day: date("2027-04-30"))
+      Server.tiers.move_reader(seen, seen.value.reader.tier_id, last_day: date("2027-04-30"))
     ) fails e and e.code == "changed_elsewhere"
     expect last_open(cy) == had
   })

@@ -10,7 +10,7 @@ import ./invitations
 import ./pasted { Addressee }
 import ./schedule { Membership }
 import ./state { State, database }
-import ./tiers { ListedTier }
+import ./tiers { ListedTier, Placement }
 
 pub data PastedList { text: Text, tier_id: Text, last_day: Date? }
 
@@ -32,8 +32,7 @@ pub Effect is fields.Fields
 
 // What a preview rests on. `readers` is in the list's order, with none for an address that has no
 // account.
-pub data Basis { tiers: List<ListedTier>, readers: List<Support?> }
-pub data Support { reader_id: Text, tier_id: Text?, last_day: Date? }
+pub data Basis { tiers: List<ListedTier>, readers: List<Placement?> }
 
 // `reach` is that of the chosen tier.
 pub data Preview { tier_name: Text, reach: Int, effects: List<Effect>, basis: Basis }
@@ -77,12 +76,7 @@ fn effect(db: State, person: Addressee, member: Member?, list: PastedList, now: 
 }
 
 fn basis(db: State, found: [Member?], now: Moment) -> Basis {
-  readers = found.map(member => {
-    reader_id = (try member).id
-    current = db.membership_at(reader_id, now)
-    some(Support { reader_id, tier_id: current.tier_id, last_day: current.last_day() })
-  })
-
+  readers = found.map(member => some(Placement(db, (try member).id, now)))
   Basis { tiers: tiers.listing(db.schedule.plan), readers }
 }
 

@@ -4,11 +4,11 @@ import sim
 import tasks
 import test_tabs { css, role }
 import server/scenarios { TestClient, anonymous, kill, power_loss, start, wait }
-import ./extra_days
 import ./helpers {
-  add_day, date, invited, joined, last_open, moment, move_to, placement, queued, serial_of,
+  add_day, date, invited, joined, last_open, moment, move_basis, move_to, queued, serial_of,
   supporter, take_break, tier_named, wait_for_moment, wait_until, write_chapters,
 }
+import ./extra_days
 import ./planning
 import ./queue
 import ./tiers { Terms }
@@ -57,7 +57,7 @@ test "a reader is moved while their tier is lowered and they read on" with scena
       lower = Edit.of(patron.terms, Terms { name: "Patron", lead: 1 })
       requests = [
         author.new_call(Server.tiers.update(patron.id, lower)),
-        partner.new_call(Server.tiers.move_reader(placement(author, "cy"), none)),
+        partner.new_call(Server.tiers.move_reader(move_basis(author, "cy"), none)),
         cy.new_call(Server.reading.set_bookmark(11)),
       ]
 
@@ -114,7 +114,7 @@ fn undoing(author: TestClient) -> scenarios.Call {
       name: "Patron",
       lead: 9,
     })))
-    else => author.new_call(Server.tiers.move_reader(placement(author, "cy"), none))
+    else => author.new_call(Server.tiers.move_reader(move_basis(author, "cy"), none))
   }
 }
 
@@ -165,7 +165,7 @@ test "a move is stopped if someone else moves the reader meanwhile" with scenari
     wait(5s)
     tab.click("Move")
     expect tab.has_text(css("dialog"), "changed since")
-    expect placement(author, "ann").value.tier_id == tier_named(author, "Friend").id
+    expect move_basis(author, "ann").value.reader.tier_id == tier_named(author, "Friend").id
   })
 }
 

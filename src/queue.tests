@@ -2,12 +2,12 @@ import tasks
 import test_server { NetworkMode, every_time }
 import test_tabs { BrowserTab, css }
 import server/scenarios { TestClient, anonymous, wait }
-import ./chapters
-import ./desk
 import ./helpers {
   draft, finished_book, invited, queued, set_lead, signed_in, supporter, tier_named, wait_until,
   write_chapters,
 }
+import ./chapters
+import ./desk
 import ./main { play }
 import ./reading
 import ./tiers

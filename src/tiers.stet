@@ -10,14 +10,23 @@ import ./state { State }
 pub data Terms { name: TierName, lead: Lead }
 pub data ListedTier { key id: Text, terms: Terms }
 
+// The part of a reader's support that a move rests on. It leaves out their reach, so that a release
+// doesn't stop the move.
+pub data Placement { reader_id: Text, tier_id: Text?, last_day: Date? }
+
 // What the author saw when she chose to move a reader. A move up can't be taken back, so it's
 // refused if their tier, their last day or any lead has changed since.
-pub data Placement { reader_id: Text, tier_id: Text?, last_day: Date?, tiers: List<ListedTier> }
+pub data MoveBasis { tiers: List<ListedTier>, reader: Placement }
 
 // Where a tier has got to. Free readers have a rung too, with no `tier_id`.
 pub data Rung { tier_id: Text?, name: Text, lead: Int, reach: Int }
 
 fn Terms.new(tier: Tier) -> Terms { Terms { name: tier.name, lead: tier.lead } }
+
+pub fn Placement.new(db: State, reader_id: Str, now: Moment) -> Placement {
+  current = db.membership_at(reader_id, now)
+  Placement { reader_id, tier_id: current.tier_id, last_day: current.last_day() }
+}
 
 fn listed(tier: Tier) -> ListedTier { ListedTier { id: tier.id, terms: Terms(tier) } }
 
@@ -70,21 +79,14 @@ export mutation move_reader(
   _: Staff,
   edit db: State,
   edit tx: Tx,
-  seen: Seen<Placement>,
+  seen: Seen<MoveBasis>,
   tier_id: Text?,
   last_day: Date? = none,
 ) {
-  (plan, reader_id) = (db.schedule.plan, seen.value.reader_id)
+  (plan, reader_id) = (db.schedule.plan, seen.value.reader.reader_id)
   if not db.names.has(reader_id) { fail calls.not_found("That reader is no longer here.") }
   check_choice(plan, tier_id, last_day, tx.now)
-  current = db.membership_at(reader_id, tx.now)
-  seen.check_unchanged(Placement {
-    reader_id,
-    tier_id: current.tier_id,
-    last_day: current.last_day(),
-    tiers: listing(plan),
-  })
-
+  seen.check_unchanged(MoveBasis { tiers: listing(plan), reader: Placement(db, reader_id, tx.now) })
   db.move_reader(reader_id, tier_id, last_day, tx.now)
 }
 

@@ -1,7 +1,7 @@
 import test_tabs { css, role }
 import server/scenarios { anonymous, wait }
 import ./helpers {
-  draft, id_of, invited, joined, last_open, move_to, placement, queued, serial_of, set_lead,
+  draft, id_of, invited, joined, last_open, move_basis, move_to, queued, serial_of, set_lead,
   supporter, tier_named, wait_until, write_chapters,
 }
 import ./main { play }
@@ -105,7 +105,7 @@ test "taking a chapter back from a finished book doesn't end it early, or wear d
 test "a move is refused if the reader's tier, or a lead, has changed since it was shown" {
   play(() => {
     (author, _) = (serial_of(14), joined("ann"))
-    (seen, friend) = (placement(author, "ann"), tier_named(author, "Friend"))
+    (seen, friend) = (move_basis(author, "ann"), tier_named(author, "Friend"))
     if each(true, false) {
       move_to(author, "ann", "Patron")
     } else {
@@ -121,7 +121,7 @@ test "nobody is put in a tier that's gone, or by anyone but an author" {
   play(() => {
     (author, ann) = (serial_of(14), joined("ann"))
     patron = tier_named(author, "Patron")
-    move = Server.tiers.move_reader(placement(author, "ann"), patron.id)
+    move = Server.tiers.move_reader(move_basis(author, "ann"), patron.id)
     expect ann.send(move) fails e and e.kind is :forbidden
     author.send(Server.tiers.remove(Seen.of(patron)))
     expect author.send(move) fails e and e.message == "That tier has been removed."

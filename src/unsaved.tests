@@ -1,11 +1,11 @@
 // What Chapters says about writing that she hasn't saved, which is only on her device.
 import test_tabs { BrowserTab, css }
 import server/scenarios { TestClient, wait }
-import ./chapters
 import ./helpers {
   draft, finished_book, noon, note_field, queued, serial_of, signed_in, start_on, supporter,
   write_chapters,
 }
+import ./chapters
 import ./main { play }
 import ./queue
 import ./reading

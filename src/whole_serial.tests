@@ -7,11 +7,11 @@ import ./by_hand { ByHand, Place, Reader }
 import ./calendar { Weekday }
 import ./chapters { Manuscript }
 import ./desk { DrySpell, Runway }
-import ./extra_days
-import ./forecast
 import ./helpers {
   change_rhythm, clock, joined, move_to, set_lead, signed_in, tier_named, wait_for_moment,
 }
+import ./extra_days
+import ./forecast
 import ./main { play }
 import ./planning
 import ./queue

@@ -59,7 +59,7 @@ def set_up(author):
 
     tiers = author("tiers/list")
     for person in author("people/list"):
-        seen = {"reader_id": person["id"], "tiers": tiers}
+        seen = {"tiers": tiers, "reader": {"reader_id": person["id"]}}
         author("tiers/move_reader", seen=seen, tier_id=tiers[0]["id"])
 
 

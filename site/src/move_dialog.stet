@@ -4,16 +4,14 @@ import calls
 import widgets/dialog { Dialog }
 import widgets/toasts
 import ../../src/people { Person }
-import ../../src/tiers { ListedTier, Placement, Rung }
+import ../../src/tiers { ListedTier, MoveBasis, Placement, Rung }
 import ./layout { LastDayField }
 import ./words
 
 pub view MoveDialog(person: Person, tiers: List<ListedTier>, ladder: List<Rung>, on.close) {
-  live decision = calls.deciding_on(Placement {
-    reader_id: person.id,
-    tier_id: person.tier_id,
-    last_day: person.last_day,
+  live decision = calls.deciding_on(MoveBasis {
     tiers,
+    reader: Placement { reader_id: person.id, tier_id: person.tier_id, last_day: person.last_day },
   })
 
   var picked: Rung? = none
