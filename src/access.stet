@@ -12,11 +12,6 @@ pub fn membership(db: State, user: User?) -> Membership {
   if user is some(reader) { db.membership(reader.id) } else { Membership {} }
 }
 
-// The same, allowing for a last day that has passed.
-pub fn membership_at(db: State, user: User?, now: Moment) -> Membership {
-  db.schedule.membership_at(membership(db, user), now)
-}
-
 pub fn bookmark(db: State, user: User?) -> Int? { db.bookmarks.get((try user).id) }
 
 // The number of the last chapter that this person may open.

@@ -67,7 +67,7 @@ test "a reader is signed in after 80 days away, and loses nothing else after 100
     wait_until("2027-06-09T10:00")
     expect not is_signed_in(cy)
     standing = signed_in("cy").send(Server.reading.standing())
-    expect standing.tier_name == "Patron" and standing.bookmark == 7
+    expect standing.support.tier_name == "Patron" and standing.bookmark == 7
   })
 }
 

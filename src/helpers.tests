@@ -252,7 +252,11 @@ pub fn move_basis(author: TestClient, reader: Str) -> Seen<MoveBasis> {
     author.send(Server.people.list()).first_where(it => it.id == reader_id) else panic("not listed")
   Seen.of(MoveBasis {
     tiers: author.send(Server.tiers.list()),
-    reader: Placement { reader_id, tier_id: person.tier_id, last_day: person.last_day },
+    reader: Placement {
+      reader_id,
+      tier_id: person.support.tier_id,
+      last_day: person.support.last_day,
+    },
   })
 }
 
@@ -290,8 +294,8 @@ pub fn last_open(reader: TestClient) -> Int {
 // Their tier, how many chapters they can open, and the next one's date without and with renewing.
 pub fn told(reader: TestClient) -> (Text, Int, Wait, Moment?) {
   standing = reader.send(Server.reading.standing())
-  expect last_open(reader) == standing.reach
-  expect reader.send(Server.reading.chapter(standing.reach + 1))
+  expect last_open(reader) == standing.support.reach
+  expect reader.send(Server.reading.chapter(standing.support.reach + 1))
     == :shut(standing.next, standing.on_renewal)
-  (standing.tier_name, standing.reach, standing.next, standing.on_renewal)
+  (standing.support.tier_name, standing.support.reach, standing.next, standing.on_renewal)
 }

@@ -68,7 +68,7 @@ test "long after her invitation, a supporter gets one new link, and has her tier
     expect use_link(mailed_code("flo", since))
     flo = signed_in("flo")
     standing = flo.send(Server.reading.standing())
-    expect standing.tier_name == tier and standing.last_day == date("2027-05-10")
+    expect standing.support.tier_name == tier and standing.support.last_day == date("2027-05-10")
     expect last_open(flo) == chapters
   })
 }

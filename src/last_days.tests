@@ -31,7 +31,7 @@ test "support ends by itself while the server is off, and the dates allowed for 
     noon("04-10")
     start([])
     expect patron_reach(author) == 22 and told(cy) == ("Free", 19, :until(nine("05-07")), none)
-    expect cy.send(Server.reading.standing()).last_day == date("2027-03-31")
+    expect cy.send(Server.reading.standing()).support.last_day == date("2027-03-31")
 
     wait_until("2027-05-07T08:59")
     expect last_open(cy) == 19
@@ -103,7 +103,7 @@ test "once it has ended, neither a longer lead nor the tier's removal reaches th
     expect patron_reach(author) == 24 and last_open(cy) == 19
     author.send(Server.tiers.remove(Seen.of(tier_named(author, "Patron"))))
     expect told(cy) == ("Free", 19, :until(nine("05-07")), none)
-    expect cy.send(Server.reading.standing()).last_day == date("2027-03-31")
+    expect cy.send(Server.reading.standing()).support.last_day == date("2027-03-31")
   })
 }
 
@@ -261,7 +261,7 @@ test "she gives a last day with a move, and can change it, clear it or end it" {
       each(("Patron", "2027-04-30"), ("Patron", ""), ("Friend", "2027-03-31"), ("Free", ""))
     if tier == "Patron" { tab.type(last_day_field, day) } else { tab.click(role(:radio, tier)) }
     tab.click(if tier == "Patron" { "Save" } else { "Move" })
-    cy = author.send(Server.people.list())[1]
+    cy = author.send(Server.people.list())[1].support
     expect cy.tier_name == tier and cy.last_day == time.Date.parse(day)
   })
 }
@@ -325,7 +325,7 @@ test "her save is stopped if support ends while the dialog is open" {
     wait(2m)
     tab.click("Save")
     expect tab.has_text(css("dialog"), "changed since")
-    expect cy.send(Server.reading.standing()).last_day == date("2027-03-31")
+    expect cy.send(Server.reading.standing()).support.last_day == date("2027-03-31")
   })
 }
 

@@ -10,20 +10,19 @@ import ./invitations
 import ./pasted { Addressee }
 import ./schedule { Membership }
 import ./state { State, database }
+import ./support { Support }
 import ./tiers { ListedTier, Placement }
 
 pub data PastedList { text: Text, tier_id: Text, last_day: Date? }
 
-// What would happen to one person. Its tier, last day and reach are those that they have now.
+// What would happen to one person. `support` is what they have now.
 pub data Effect {
   key email: Text,
   name: Text,
   is_new: Bool,
   is_disabled: Bool,
-  tier_name: Text,
-  last_day: Date?,
-  old_tier_name: Text?,  // if that day has passed
-  reach: Int,
+  support: Support,
+  old_tier_name: Text?,  // if their last day has passed
   moves_down: Bool,
   ends_sooner: Bool,
 }
@@ -64,10 +63,8 @@ fn effect(db: State, person: Addressee, member: Member?, list: PastedList, now: 
     },
     is_new: member is none,
     is_disabled: member?.disabled == true,
-    tier_name: plan.name_of(was.tier_id),
-    last_day: was.last_day(),
+    support: Support(schedule, was, now),
     old_tier_name: was.lapse?.tier_name,
-    reach: schedule.reach_of(was, now),
     moves_down: plan.lead_of(moved.tier_id) < plan.lead_of(was.tier_id),
     ends_sooner: was.tier_id is not none
       and moved.ends is some(end)

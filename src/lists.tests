@@ -35,7 +35,8 @@ fn april_tenth() -> TestClient {
 // Everyone but the first author, in the order that they joined. One list's invitees have no order.
 fn readers(author: TestClient) -> List<Text> {
   author.send(Server.people.list())[1..].map(it => {
-    "{it.name} {it.tier_name} {it.last_day.map(day => Text("{day}")) else "-"} {it.reach}"
+    Support { tier_name, last_day, reach, .. } = it.support
+    "{it.name} {tier_name} {last_day.map(day => Text("{day}")) else "-"} {reach}"
   })
 }
 
@@ -101,8 +102,11 @@ test "a list changes no name or role, enables nobody, and doesn't invite anyone 
     (before, since) = (author.send(Server.people.list()), checkpoint())
     list = list_of(author, before.map(it => "New Name <{it.email}>").join("\n"), through: "")
     save_list(author, list)
-    expect author.send(Server.people.list())
-      == before.map(it => people.Person { ..it, tier_id: list.tier_id, tier_name: "Patron" })
+    expect author.send(Server.people.list()) == before.map(it => people.Person {
+      ..it,
+      support: Support { ..it.support, tier_id: list.tier_id, tier_name: "Patron" },
+    })
+
     expect mailed(since).is_empty()
   })
 }

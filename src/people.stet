@@ -4,7 +4,7 @@
 // Nothing here sets a password or an address, since whoever can do that can sign in as anyone, and
 // read what's private to them. People choose their own passwords, by a link that's mailed to them.
 import fields
-import time { Date }
+import time
 import server/backend { After, Now, Staff, Tx }
 import server/members
 import ./account
@@ -14,6 +14,7 @@ import ./invitations
 import ./roles
 import ./roles { Role }
 import ./state { database, State }
+import ./support { Support }
 
 // If the role went to whoever joined first, a stranger could take over a new server. If no author
 // can sign in, a new ADMIN_EMAIL adds another, who can then disable the old ones.
@@ -32,12 +33,8 @@ pub data Person {
   name: Text,
   email: Text,
   role: Role,
-  tier_id: Text?,
-  tier_name: Text,
-  last_day: Date?,
-  old_tier_name: Text?,  // if that day has passed
-  reach: Int,
-  has_kept: Bool,  // whether they have more than their tier does, from a higher one
+  support: Support,
+  old_tier_name: Text?,  // if their last day has passed
   is_invited: Bool,
   is_disabled: Bool,
   may_change: Bool,
@@ -52,25 +49,21 @@ export query list(staff: Staff, now: Now) -> List<Person> {
 // The supporters whose last day is today or in the next six days.
 export query ending_soon(staff: Staff, now: Now) -> List<Person> {
   today = database.state().schedule.plan.calendar.date_at(now)
-  list(staff, now).filter(
-    it => it.tier_id is not none and it.last_day is some(day) and time.days_between(today, day) <= 6
-  )
+  list(staff, now).filter(it => {
+    Support { tier_id, last_day, .. } = it.support
+    tier_id is not none and last_day is some(day) and time.days_between(today, day) <= 6
+  })
 }
 
 fn person(db: State, member: members.Member, staff: Staff, now: Moment) -> Person {
-  (plan, membership) = (db.schedule.plan, db.membership_at(member.id, now))
-  (tier_id, reach) = (membership.tier_id, db.reach_of(member.id, now))
+  membership = db.membership_at(member.id, now)
   Person {
     id: member.id,
     name: account.name_of(db, member.id),
     email: member.name,
     role: roles.with_rank(member.role),
-    tier_id,
-    tier_name: plan.name_of(tier_id),
-    last_day: membership.last_day(),
+    support: Support(db.schedule, membership, now),
     old_tier_name: membership.lapse?.tier_name,
-    reach,
-    has_kept: reach > db.schedule.reach(plan.lead_of(tier_id), now),
     is_invited: member.invited,
     is_disabled: member.disabled,
     may_change: member.id != staff.id,

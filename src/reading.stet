@@ -1,10 +1,10 @@
 // The book as one reader sees it, at this moment. A visitor sees what a free reader does.
 import calls
-import time { Date }
 import server/backend { Now, Tx, User }
 import ./access { is_saved_as, may_read }
 import ./calendar { Break }
 import ./state { Body, Heading, State }
+import ./support { Support }
 
 // When a reader gets a chapter that they don't have. It's `no_date` while the queue is dry.
 pub type Wait = until(Moment) | no_start | no_date | book_ended
@@ -12,11 +12,7 @@ pub type Wait = until(Moment) | no_start | no_date | book_ended
 // Wherever there's a wait, `on_renewal` is when that chapter would open if their support didn't
 // end. It's none unless that's sooner, or is its only date.
 pub data Standing {
-  tier_id: Text?,
-  tier_name: Text,
-  last_day: Date?,  // It has passed if they have no tier.
-  reach: Int,
-  has_kept: Bool,  // whether they have more than their tier does, from a higher one
+  support: Support,
   bookmark: Int?,
   next: Wait,
   on_renewal: Moment?,
@@ -39,26 +35,22 @@ pub type Opening = open(Chapter) | shut(wait: Wait, on_renewal: Moment?)
 
 export query standing(user: User?, db: State, now: Now) -> Standing by anyone {
   claim succeeds
-    and may_read(db, user, result.reach, now)
-    and not may_read(db, user, result.reach + 1, now)
+    and may_read(db, user, result.support.reach, now)
+    and not may_read(db, user, result.support.reach + 1, now)
   claim if db.is_valid() {
     succeeds
-      and is_true_wait(db, user, result.reach + 1, result.next)
-      and is_true_renewal(db, user, result.reach + 1, now, result.on_renewal)
+      and is_true_wait(db, user, result.support.reach + 1, result.next)
+      and is_true_renewal(db, user, result.support.reach + 1, now, result.on_renewal)
   }
 
-  (plan, membership) = (db.schedule.plan, access.membership_at(db, user, now))
-  (tier_id, reach) = (membership.tier_id, access.reach(db, user, now))
+  support = Support(db.schedule, access.membership(db, user), now)
+  next_number = support.reach + 1
   Standing {
-    tier_id,
-    tier_name: plan.name_of(tier_id),
-    last_day: membership.last_day(),
-    reach,
-    has_kept: reach > db.schedule.reach(plan.lead_of(tier_id), now),
+    support,
     bookmark: access.bookmark(db, user),
-    next: wait_for(db, user, reach + 1),
-    on_renewal: date_on_renewal(db, user, reach + 1, now),
-    breaks: plan.calendar.coming_breaks(now),
+    next: wait_for(db, user, next_number),
+    on_renewal: date_on_renewal(db, user, next_number, now),
+    breaks: db.schedule.plan.calendar.coming_breaks(now),
   }
 }
 

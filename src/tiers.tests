@@ -156,6 +156,28 @@ test "the author sees what each move would do, and who can read how far" {
   })
 }
 
+// The columns name their fields in strings, which the compiler doesn't check.
+test "the Readers table sorts by how far people can read, and is searched and filtered by tier" {
+  play(() => {
+    author = serial_of(14)
+    _ = [supporter(author, "ann", "Patron"), supporter(author, "bo", "Friend")]
+    wait(25h)
+    tab = author.open_tab("/desk/readers")
+    emails = css("tbody tr > :nth-child(2)")
+    tab.click("Can read up to")
+    expect tab.texts(emails) == ["author@example.com", "bo@example.com", "ann@example.com"]
+    if each(true, false) {
+      tab.type(css("[type=search]"), "friend")
+    } else {
+      tab.click("Filter by Tier")
+      tab.click(css("label", text: "Friend 1"))
+    }
+
+    wait(1s)
+    expect tab.texts(emails) == ["bo@example.com"]
+  })
+}
+
 test "a supporter isn't made a free reader because the tier that was picked is renamed or removed" {
   play(() => {
     author = serial_of(14)
@@ -177,7 +199,7 @@ test "a supporter isn't made a free reader because the tier that was picked is r
       tab.click("Move")
     }
 
-    expect cy.send(Server.reading.standing()).tier_name
+    expect cy.send(Server.reading.standing()).support.tier_name
       == if is_renamed { "Muse" } else { "Friend" }
   })
 }

@@ -340,12 +340,12 @@ fn expect_agreement(author: TestClient, clients: [TestClient], model: ByHand) {
     }
 
     standing = clients[i].send(Server.reading.standing())
-    expect standing.tier_name == reader.tier and standing.next == next
-    expect standing.last_day == reader.last_day
+    expect standing.support.tier_name == reader.tier and standing.next == next
+    expect standing.support.last_day == reader.last_day
     expect standing.on_renewal == sooner_on_renewal(model, i, next)
     expect standing.breaks.map(it => (it.first, it.last))
       == model.breaks.filter(((_, last)) => last >= model.today()).sorted()
-    expect standing.has_kept == (reader.has > model.reach(reader.tier))
+    expect standing.support.has_kept == (reader.has > model.reach(reader.tier))
   }
 
   expect author.send(Server.desk.runway()) == runway_by_hand(model, releases, dry_day)

@@ -132,7 +132,7 @@ def run():
     add_to_the_finished_book(author)
 
     author("tiers/remove", seen=author("tiers/list")[0])
-    assert [person["reach"] for person in author("people/list")] == [LEAD + 1] * (SUPPORTERS + LISTED + 1)
+    assert [person["support"]["reach"] for person in author("people/list")] == [LEAD + 1] * (SUPPORTERS + LISTED + 1)
     author("reading/set_bookmark", number=LEAD + 1)
     add_every_extra_day(author)
 

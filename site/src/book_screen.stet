@@ -20,12 +20,12 @@ view BookScreen() at "/" in Layout {
   if @me?.is_author == true {
     <p class="alert as-reader">
       <Icon name={icons.eye}/>
-      "This is the book as {@standing.tier_name} readers see it. Your other chapters are under Chapters."
+      "This is the book as {@standing.support.tier_name} readers see it. Your other chapters are under Chapters."
     </p>
   }
   <TitleBlock page={@page} may_edit={@me?.is_author == true}/>
-  if @standing.reach > 0 {
-    <WaysIn bookmark={@standing.bookmark} reach={@standing.reach}/>
+  if @standing.support.reach > 0 {
+    <WaysIn bookmark={@standing.bookmark} reach={@standing.support.reach}/>
   }
   <div class="book">
     <NextChapter standing={@standing} pay_link={@page.pay_link} class="next"/>
@@ -41,7 +41,7 @@ view BookScreen() at "/" in Layout {
     if @ladder.size > 1 {
       <Ladder
         rungs={@ladder}
-        own_tier_id={@standing.tier_id}
+        own_tier_id={@standing.support.tier_id}
         is_visitor={@me is none}
         pay_link={@page.pay_link}
         class="tiers"

@@ -9,15 +9,15 @@ pub view EndingSoon(people: List<Person>) {
   live columns = [
     data_table.column("name", "Name"),
     data_table.column("email", "Email"),
-    data_table.column("tier_name", "Tier"),
-    data_table.column("last_day", "Last day"),
+    data_table.column("support.tier_name", "Tier"),
+    data_table.column("support.last_day", "Last day"),
   ]
   live table = data_table.table(
     people,
     person => person.id,
     @columns,
     @query,
-    default_sort: "last_day",
+    default_sort: "support.last_day",
     on.query: @query = value,
   )
 
@@ -28,7 +28,7 @@ pub view EndingSoon(people: List<Person>) {
     </hgroup>
     <data_table.Table table={@table} label="Support that ends within a week">
       view cell(person, field) {
-        if field == "last_day" and person.last_day is some(day) {
+        if field == "support.last_day" and person.support.last_day is some(day) {
           {words.day(day)}
         } else {
           "{@table.cell_text(person, field)}"

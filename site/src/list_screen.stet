@@ -116,7 +116,7 @@ view Effects(preview: Preview) {
   live columns = [
     data_table.column("name", "Name", sortable: false),
     data_table.column("email", "Email", sortable: false),
-    data_table.column("tier_name", "Now", sortable: false, cell_class: "wrap"),
+    data_table.column("support.tier_name", "Now", sortable: false, cell_class: "wrap"),
     data_table.column("notes", "Notes", has_data: false),
     data_table.column("opens", "Opens at once", has_data: false),
   ]
@@ -125,10 +125,10 @@ view Effects(preview: Preview) {
   <DataTable table={@table} label="Preview">
     view cell(effect, field) {
       match field {
-        "tier_name" => "{support_now(effect)}"
+        "support.tier_name" => "{support_now(effect)}"
         "notes" => <Marks effect={effect}/>
-        "opens" => if preview.reach > effect.reach {
-          {words.chapter_range(effect.reach + 1, preview.reach)}
+        "opens" => if preview.reach > effect.support.reach {
+          {words.chapter_range(effect.support.reach + 1, preview.reach)}
         } else {
           <span class="muted">"none"</span>
         }
@@ -140,9 +140,10 @@ view Effects(preview: Preview) {
 
 fn support_now(effect: Effect) -> Text {
   if effect.is_new { return "No account" }
-  day = effect.last_day else return effect.tier_name
-  was = effect.old_tier_name else return "{effect.tier_name} through {words.day(day)}"
-  "{effect.tier_name}, was {was} through {words.day(day)}"
+  tier = effect.support.tier_name
+  day = effect.support.last_day else return tier
+  was = effect.old_tier_name else return "{tier} through {words.day(day)}"
+  "{tier}, was {was} through {words.day(day)}"
 }
 
 view Marks(effect: Effect) {

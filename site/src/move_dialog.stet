@@ -4,18 +4,24 @@ import calls
 import widgets/dialog { Dialog }
 import widgets/toasts
 import ../../src/people { Person }
+import ../../src/support { Support }
 import ../../src/tiers { ListedTier, MoveBasis, Placement, Rung }
 import ./layout { LastDayField }
 import ./words
 
 pub view MoveDialog(person: Person, tiers: List<ListedTier>, ladder: List<Rung>, on.close) {
+  live support = person.support
   live decision = calls.deciding_on(MoveBasis {
     tiers,
-    reader: Placement { reader_id: person.id, tier_id: person.tier_id, last_day: person.last_day },
+    reader: Placement {
+      reader_id: person.id,
+      tier_id: @support.tier_id,
+      last_day: @support.last_day,
+    },
   })
 
   var picked: Rung? = none
-  live tier_id = if @picked is some(rung) { rung.tier_id } else { person.tier_id }
+  live tier_id = if @picked is some(rung) { rung.tier_id } else { @support.tier_id }
 
   <Dialog aria-label="Change tier" on.close={on.close()}>
     <form
@@ -33,36 +39,36 @@ pub view MoveDialog(person: Person, tiers: List<ListedTier>, ladder: List<Rung>,
             name="tier_id"
             aria-label={rung.name}
             value={rung.tier_id else ""}
-            checked={rung.tier_id == person.tier_id}
+            checked={rung.tier_id == @support.tier_id}
             required
             on.change={@picked = rung}
           />
           <span>
             <strong>{rung.name}</strong>
-            <small class="effect">{effect(person, rung)}</small>
+            <small class="effect">{effect(@support, rung)}</small>
           </span>
         </label>
       }
       if @tier_id is not none {
-        <LastDayField value={if person.tier_id is not none { person.last_day }}/>
+        <LastDayField value={if @support.tier_id is not none { @support.last_day }}/>
       }
       <footer>
         <button type="button" on.click={on.close()}>"Cancel"</button>
         <button class="primary">
-          if @tier_id == person.tier_id { "Save" } else { "Move" }
+          if @tier_id == @support.tier_id { "Save" } else { "Move" }
         </button>
       </footer>
     </form>
   </Dialog>
 }
 
-fn effect(person: Person, rung: Rung) -> Text {
-  if rung.tier_id == person.tier_id {
+fn effect(support: Support, rung: Rung) -> Text {
+  if rung.tier_id == support.tier_id {
     "Their tier now."
-  } else if rung.reach > person.reach {
-    "Opens {words.chapter_range(person.reach + 1, rung.reach)} at once, and for good."
-  } else if rung.reach < person.reach {
-    "They keep {words.chapter_range(1, person.reach)}, and wait for this tier to catch up."
+  } else if rung.reach > support.reach {
+    "Opens {words.chapter_range(support.reach + 1, rung.reach)} at once, and for good."
+  } else if rung.reach < support.reach {
+    "They keep {words.chapter_range(1, support.reach)}, and wait for this tier to catch up."
   } else {
     "What they can read today stays the same."
   }

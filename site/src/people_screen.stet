@@ -43,9 +43,9 @@ view PeopleTable(people: List<Person>, ladder: List<Rung>, on.move: Text) {
   live columns = [
     data_table.column("name", "Name"),
     data_table.column("email", "Email"),
-    data_table.column("tier_name", "Tier", options: @tier_names),
-    data_table.column("last_day", "Last day", searchable: false),
-    data_table.column("reach", "Can read up to", searchable: false),
+    data_table.column("support.tier_name", "Tier", options: @tier_names),
+    data_table.column("support.last_day", "Last day", searchable: false),
+    data_table.column("support.reach", "Can read up to", searchable: false),
     data_table.actions_column("Account"),
   ]
   live table = data_table.table(people, person => person.id, @columns, default_sort: "name")
@@ -54,18 +54,18 @@ view PeopleTable(people: List<Person>, ladder: List<Rung>, on.move: Text) {
     view cell(person, field) {
       match field {
         "name" => <NameCell person={person}/>
-        "tier_name" => {
+        "support.tier_name" => {
           <button
             class="small"
             aria-label="Change the tier of {person.email}"
             on.click={on.move(person.id)}
           >
-            {person.tier_name}
+            {person.support.tier_name}
             <Icon name={icons.chevrons_up_down}/>
           </button>
         }
-        "last_day" => <LastDayCell person={person}/>
-        "reach" => <ReachCell person={person}/>
+        "support.last_day" => <LastDayCell person={person}/>
+        "support.reach" => <ReachCell person={person}/>
         "actions" => if person.may_change { <AccountMenu person={person}/> }
         else => "{@table.cell_text(person, field)}"
       }
@@ -84,7 +84,7 @@ view NameCell(person: Person) {
 }
 
 view LastDayCell(person: Person) {
-  day = person.last_day else return
+  day = person.support.last_day else return
 
   <span class="last-day">
     {words.day(day)}
@@ -96,11 +96,11 @@ view ReachCell(person: Person) {
   <span class="reach">
     if person.role is :author {
       "Everything"
-    } else if person.reach == 0 {
+    } else if person.support.reach == 0 {
       "Nothing yet"
     } else {
-      "Chapter {person.reach}"
-      if person.has_kept { <span class="muted">" (kept)"</span> }
+      "Chapter {person.support.reach}"
+      if person.support.has_kept { <span class="muted">" (kept)"</span> }
     }
   </span>
 }

@@ -3,29 +3,32 @@ import icons { Icon }
 import locale
 import ../../share/paying
 import ../../src/reading { Standing, Wait }
+import ../../src/support { Support }
 import ../../src/tiers { Rung }
 import ./break_dates { BreakDates }
 import ./words
 
 pub view NextChapter(standing: Standing, pay_link: Text?, ...aside) {
+  live support = standing.support
+
   <aside class="card stack" aria-label="Your next chapter" ...>
     <Waiting
-      number={standing.reach + 1}
+      number={@support.reach + 1}
       wait={standing.next}
       on_renewal={standing.on_renewal}
       pay_link={pay_link}
     />
-    if standing.has_kept and standing.next is not :book_ended {
+    if @support.has_kept and standing.next is not :book_ended {
       <p class="muted">
-        "You keep {words.chapter_range(1, standing.reach)} from before. "
-        if standing.tier_id is not none and standing.last_day is not none {
-          "New ones follow when {standing.tier_name} readers catch up, or Free readers once your support has ended."
+        "You keep {words.chapter_range(1, @support.reach)} from before. "
+        if @support.tier_id is not none and @support.last_day is not none {
+          "New ones follow when {@support.tier_name} readers catch up, or Free readers once your support has ended."
         } else {
-          "New ones follow when {standing.tier_name} readers catch up."
+          "New ones follow when {@support.tier_name} readers catch up."
         }
       </p>
     }
-    <Support standing={standing} pay_link={pay_link}/>
+    <SupportLine support={@support} pay_link={pay_link}/>
     for pause in standing.breaks {
       <p class="break">
         <Icon name={icons.coffee}/>
@@ -38,12 +41,12 @@ pub view NextChapter(standing: Standing, pay_link: Text?, ...aside) {
   </aside>
 }
 
-view Support(standing: Standing, pay_link: Text?) {
-  live last_day = standing.last_day.map(day => locale.date(day, :full))
+view SupportLine(support: Support, pay_link: Text?) {
+  live last_day = support.last_day.map(day => locale.date(day, :full))
 
-  if standing.tier_id is not none {
+  if support.tier_id is not none {
     <p class="support">
-      "Your tier is " <strong>{standing.tier_name}</strong> "."
+      "Your tier is " <strong>{support.tier_name}</strong> "."
       if @last_day is some(day) { " Your last day is {day}." }
     </p>
   } else if @last_day is some(day) {

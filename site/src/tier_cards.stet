@@ -13,7 +13,7 @@ pub view TierCards(tiers: List<ListedTier>, people: List<Person>) {
 
   <ul class="tier-cards">
     for tier in tiers {
-      <TierCard tier={tier} readers={people.count(it => it.tier_id == tier.id)}/>
+      <TierCard tier={tier} readers={people.count(it => it.support.tier_id == tier.id)}/>
     }
     <li>
       <button class="add-tier" on.click={@is_adding = true}>
