@@ -66,10 +66,16 @@ fn effect(db: State, person: Addressee, member: Member?, list: PastedList, now: 
     support: Support(schedule, was, now),
     old_tier_name: was.lapse?.tier_name,
     moves_down: plan.lead_of(moved.tier_id) < plan.lead_of(was.tier_id),
-    ends_sooner: was.tier_id is not none
-      and moved.ends is some(end)
-      and was.lasts_until(end.last_moment + 1us),
+    ends_sooner: ends_sooner(was, moved),
   }
+}
+
+// This compares moments, since the two last days may have been set in different zones.
+fn ends_sooner(was: Membership, moved: Membership) -> Bool {
+  if was.tier_id is none { return false }  // A free reader has no support to cut short.
+  new_end = moved.ends else return false
+  old_end = was.ends else return true
+  new_end.last_moment < old_end.last_moment
 }
 
 fn basis(db: State, found: [Member?], now: Moment) -> Basis {
