@@ -94,7 +94,7 @@ pub fn other_reader_changes_no_answer(
   spec (theirs, reach) = (access.membership(db, user), access.reach(db, user, now))
   match change {
     :named(name) => db.names.put(other_id, name)
-    :moved(tier_id, last_day) => db.move_reader(other_id, tier_id, last_day, now)
+    :moved(tier_id, last_day) => db.move_readers([other_id], tier_id, last_day, now)
     :bookmarked(number) => db.bookmarks.put(other_id, number)
     :forgotten => db.forget_reader(other_id)
   }

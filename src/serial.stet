@@ -35,21 +35,15 @@ fn State.most_kept(self) -> Size {
   @memberships.all().values().max_by(membership => membership.kept)?.kept else 0
 }
 
-pub fn State.move_reader(edit self, reader_id: Str, tier_id: Text?, last_day: Date?, now: Moment) {
-  claim @reach_of(reader_id, now) >= old @reach_of(reader_id, now)
-  claim @membership(reader_id).is_in(tier_id, last_day)
-  claim @membership(reader_id).kept == old @reach_of(reader_id, now)
-
-  @memberships.put(reader_id, @schedule.moved(@membership(reader_id), tier_id, last_day, now))
-}
-
+// A `tier_id` of none makes them free readers.
 pub fn State.move_readers(
   edit self,
   reader_ids: [Text],
-  tier_id: Text,
+  tier_id: Text?,
   last_day: Date?,
   now: Moment,
 ) {
+  claim every id in reader_ids { @reach_of(id, now) >= old @reach_of(id, now) }
   claim every id in reader_ids {
     @membership(id).is_in(tier_id, last_day) and @membership(id).kept == old @reach_of(id, now)
   }

@@ -214,7 +214,7 @@ test "a reader is only forgotten with their account" {
 test "a reader who is moved down keeps their chapters, and waits for their new tier to catch up" {
   var db = after_two_releases(), plan = plan_with(30)
   match each("moved", "lowered") {
-    "moved" => db.move_reader("pat", "friend", none, saturday())
+    "moved" => db.move_readers(["pat"], "friend", none, saturday())
     else => plan.tiers[0].lead = 3
   }
 
@@ -239,7 +239,7 @@ test "chapters that were kept from a removed tier stay in place" {
 // Pat has 12 chapters when their support ends, and two more releases follow.
 fn lapsed() -> (State, Moment) {
   var db = after_two_releases()
-  db.move_reader("pat", "patron", date("2027-03-08"), saturday())
+  db.move_readers(["pat"], "patron", date("2027-03-08"), saturday())
   (db, moment("2027-03-13T00:00"))
 }
 
@@ -290,7 +290,7 @@ test "a last day ends in the zone that it was set in, even if it's saved again" 
   plan.calendar.zone_name = "Pacific/Honolulu"
   db.reschedule(plan, saturday())
   (day, midnight) = each(("2027-03-08", "2027-03-09T00:00"), ("2027-03-09", "2027-03-10T10:00"))
-  db.move_reader("pat", "patron", date(day), saturday())
+  db.move_readers(["pat"], "patron", date(day), saturday())
   expect db.membership_at("pat", moment(midnight) - 1us).tier_id == "patron"
   expect db.membership_at("pat", moment(midnight)).tier_id is none
 }

@@ -87,7 +87,7 @@ export mutation move_reader(
   if not db.names.has(reader_id) { fail calls.not_found("That reader is no longer here.") }
   check_choice(plan, tier_id, last_day, tx.now)
   seen.check_unchanged(MoveBasis { tiers: listing(plan), reader: Placement(db, reader_id, tx.now) })
-  db.move_reader(reader_id, tier_id, last_day, tx.now)
+  db.move_readers([reader_id], tier_id, last_day, tx.now)
 }
 
 // Refuses a tier or a last day that no reader can be given.
