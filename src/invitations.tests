@@ -184,6 +184,19 @@ test "someone who was invited before the times were saved is only renewed as a r
   accept(edit db, flo, tx.now)
 }
 
+test "until they renew, it's left to the accounts whether such a person's link works" {
+  var db = after_two_releases(), tx = saved_state.fake_tx("", moment("2027-04-10T12:00"))
+  flo = members.add_account(edit tx, "flo@example.com", members.no_password(), database).to_member()
+  expect accept(edit db, Member { ..flo, role: each(Role.all).rank() }, tx.now) succeeds
+}
+
+test "someone who accepts just before their request is answered isn't invited again" {
+  var db = after_two_releases(), tx = saved_state.fake_tx("", moment("2027-04-10T12:00"))
+  flo = members.add_account(edit tx, "flo@example.com", members.no_password(), database).to_member()
+  renew(edit db, edit tx, Member { ..flo, invited: false })
+  expect members.ResetMails {}.count_for(tx, flo.id) == 0 and not db.invitations.has(flo.id)
+}
+
 // ## Whatever happens between the invitation and its use
 
 table Pause | length: Duration {
