@@ -49,7 +49,7 @@ pub fn send_links<D: members.Database>(database: D) {
       database,
       code => link_text(site_url, code, "within an hour"),
       subject: "Reset your password",
-      invitation_lifetime: invitations.lifetime,
+      invitation_lifetime: invitations.link_lifetime,
       invitation_text: code => link_text(site_url, code, "soon, as it works for a week at most"),
       invitation_subject: "You're invited",
     )

@@ -176,7 +176,7 @@ test "someone who was invited before the times were saved is only renewed as a r
   flo = members.add_account(edit tx, "flo@example.com", members.no_password(), database).to_member()
   as_author = Member { ..flo, role: Role.author.rank() }
   renew(edit db, edit tx, as_author)
-  expect members.ResetMails {}.count_for(tx, flo.id) == 0 and not is_pending(db, as_author)
+  expect members.ResetMails {}.count_for(tx, flo.id) == 0 and not is_renewed_here(db, as_author)
 
   renew(edit db, edit tx, flo)
   expect members.ResetMails {}.count_for(tx, flo.id) == 1

@@ -10,21 +10,26 @@ import ./state { database }
 // This succeeds whether or not the address has an account, so it can't be used to look for members.
 export mutation send_link(edit session: Session, email: Text) by anyone {
   account_mail.check_can_send()
+  member = database.members().by_name(email)
+  if member is some(invitee) and invitations.is_renewed_here(database.state(), invitee) {
+    count_toward_hourly_limit(session)
+    database.change(rules.no_caller(), (db, tx) => {
+      if tx.members.get(invitee.id) is some(latest) { invitations.renew(edit db, edit tx, latest) }
+    })
+  } else {
+    backend_password_reset.request(
+      session,
+      email,
+      database,
+      min_interval: invitations.time_between_links,
+    )
+  }
+}
 
-  // Every request has to count toward the caller's hourly limit, or that would give invitees away.
-  // So theirs is made too, for nobody.
-  is_invitee = database.members().by_name(email) is some(member)
-    and invitations.is_pending(database.state(), member)
-  name = if is_invitee { "" } else { email }
-  backend_password_reset.request(
-    session,
-    name,
-    database,
-    min_interval: invitations.time_between_links,
-  )
-  database.change(rules.no_caller(), (db, tx) => {
-    if tx.members.by_name(email) is some(invitee) { invitations.renew(edit db, edit tx, invitee) }
-  })
+// A request that didn't count would show that its address is an invitee's. The accounts only count
+// their own requests, so this makes one for a name that nobody has.
+fn count_toward_hourly_limit(session: Session) {
+  backend_password_reset.request(session, "", database)
 }
 
 // A link works once. This signs the member out everywhere, and doesn't sign them in.
