@@ -3,8 +3,8 @@ import test_server { NetworkMode, every_time }
 import test_tabs { BrowserTab, css }
 import server/scenarios { TestClient, anonymous, wait }
 import ./helpers {
-  draft, finished_book, invited, queued, set_lead, signed_in, supporter, tier_named, wait_until,
-  write_chapters,
+  draft, finished_book, invited, queued, save_elsewhere, set_lead, signed_in, supporter, tier_named,
+  wait_until, write_chapters,
 }
 import ./chapters
 import ./desk
@@ -206,6 +206,43 @@ test "a chapter that she says yes to is queued once, whatever the network does" 
     expect book_length(author) == 15 and tab.count(css("#drafts li")) == 0
     tab.click("New chapter")
     expect tab.value("Text") == ""
+  })
+}
+
+// This only holds while the editor gives `form` straight to the mutation.
+test "if she reloads before a new chapter's answer comes, the editor finds out that it was saved" {
+  play(() => {
+    (author, is_asked) = (finished_book(), each(true, false))
+    if is_asked { wait_until("2027-03-24T12:00") }
+    (tab, button) = about_to_queue(author, false)
+    if is_asked { tab.click(button) }
+    tab.set_network(:lost_reply(every_time), only: "/add")
+    tab.click(if is_asked { "Yes, put it out" } else { button })
+    wait(2s)
+    tab.set_network(:ok)
+    tab.reload()
+    wait(5s)
+    expect tab.is_visible("The form that you sent before this page loaded was saved.")
+    expect book_length(author) == 15 and tab.value("Text") == ""
+  })
+}
+
+test "a draft that's changed elsewhere while she's being asked isn't queued by her yes" {
+  play(() => {
+    author = finished_book()
+    wait_until("2027-03-24T12:00")
+    (tab, button) = about_to_queue(author, true)
+    tab.click(button)
+    id = author.send(Server.queue.shelves()).drafts[0].id
+    save_elsewhere(author, id, it => it.text = "The tide left.")
+    wait(5s)
+    tab.click("Yes, put it out")
+    expect tab.has_text(css("body"), "changed since") and book_length(author) == 14
+
+    tab.click(button)
+    wait(1s)
+    tab.click("Yes, put it out")
+    expect book_length(author) == 15
   })
 }
 
