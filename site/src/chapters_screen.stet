@@ -7,9 +7,9 @@ import ../../src/chapters { Entry }
 import ../../src/desk
 import ../../src/queue { Placed }
 import ./layout { Layout }
-import ./queuing { ask_to_put_out }
+import ./queuing { queue_draft }
 import ./runway { RunwayNote }
-import ./unsaved_writing { UnsavedWriting, may_queue_as_saved }
+import ./unsaved_writing { UnsavedWriting }
 import ./words
 
 view ChaptersScreen() at "/desk/chapters" in Layout {
@@ -123,18 +123,7 @@ view DraftRow(entry: Entry) {
     <button
       class="small"
       aria-label="Queue {entry.title}"
-      on.click={
-        if not await may_queue_as_saved(entry) { return }
-        var agreed = List<Text>()
-        loop {
-          await Server.queue.add(@decision.seen, agreed: agreed) catch refusal {
-            agreed = await ask_to_put_out(refusal) else return
-            continue
-          }
-
-          break
-        }
-      }
+      on.click={await queue_draft(entry, @decision)}
     >
       "Queue"
     </button>

@@ -11,7 +11,7 @@ import ../../src/queue
 import ./chapter_text { ChapterText }
 import ./discarding { confirm_discard }
 import ./layout { Field, Layout, TextArea }
-import ./queuing { ask_to_put_out }
+import ./queuing { Tries }
 import ./runway { RunwayNote }
 
 view NewChapter() at "/desk/chapters/new" in Layout {
@@ -25,16 +25,14 @@ view NewChapter() at "/desk/chapters/new" in Layout {
     edits={edit @draft}
     key={1}
     on.submit={
-      var agreed = List<Text>()
-      loop {
+      var tries = Tries()
+      while tries.next() is some(agreed) {
         await Server.chapters.add(form, agreed: agreed) catch refusal {
-          agreed = await ask_to_put_out(refusal) else return
-          continue
+          await tries.ask_after(refusal)
         }
-
-        break
       }
 
+      if tries.is_declined { return }
       form.reset()
       leave("Your chapter is saved.")
     }

@@ -2,13 +2,16 @@
 // out.
 import drafts { Summary }
 import icons { Icon }
-import widgets/dialog
 import ../../src/chapters { Entry }
 
 // A chapter has a piece for each tab that she has changed it in.
 data Piece { key id: Text, chapter_id: Text, link: Href, typed_title: Text? }
 
 fn pieces() -> List<Piece> { drafts.on_other_screens().filter_map(piece_of) }
+
+pub fn has_unsaved_changes(chapter_id: Str) -> Bool {
+  pieces().any(piece => piece.chapter_id == chapter_id)
+}
 
 // This is none for what was typed in any form but the chapter editor.
 fn piece_of(typing: Summary) -> Piece? {
@@ -45,16 +48,4 @@ fn describe(piece: Piece, entries: [Entry]) -> Text {
   saved = entries.first_where(entry => entry.id == piece.chapter_id)
     else return "Unsaved changes to a chapter that has been deleted"
   "Unsaved changes to “{saved.title}”"
-}
-
-// Whether to go on and queue a draft. She's only asked if she has unsaved changes to it.
-pub fn may_queue_as_saved(entry: Entry) -> Bool {
-  if not pieces().any(piece => piece.chapter_id == entry.id) { return true }
-  await dialog.confirm(
-    "Queue it without your unsaved changes?",
-    detail: "Your changes to “{entry.title}” aren't saved, so readers would get the saved text. Your unsaved writing stays on this device.",
-    accept: "Queue the saved text",
-    decline: "Not yet",
-    is_destructive: true,
-  )
 }
