@@ -2,8 +2,8 @@
 import calls
 import time { Date }
 import server/backend { Now, Staff, Tx }
-import ./planning { check_day_ahead }
 import ./calendar { Calendar, earlier_releases_agree, lists_agree, no_release_is_later }
+import ./date_limits { check_within_five_years }
 import ./schedule { Plan, Schedule }
 import ./state { State }
 
@@ -39,7 +39,7 @@ export mutation add(_: Staff, edit db: State, edit tx: Tx, day: Date) {
 
   spec before = db.schedule
   var plan = copy db.schedule.plan
-  check_day_ahead(day, plan.calendar.date_at(tx.now), "day")
+  check_within_five_years(day, plan.calendar.date_at(tx.now), "day")
   if reason_to_refuse(db.schedule, day, tx.now) is some(reason) {
     fail calls.invalid(reason, field: "day")
   }

@@ -4,14 +4,12 @@ import time { Date, TimeOfDay }
 import tzdata
 import server/backend { Now, Staff, Tx }
 import ./calendar { Break, BreakNote, Calendar, ReleaseDays }
+import ./date_limits { check_within_1830_days }
 import ./state { State }
 
 pub data Rhythm { days: ReleaseDays, time: TimeOfDay, zone: Text?, starts_on: Date? }
 
 pub data Planning { rhythm: Rhythm, breaks: List<Break>, has_begun: Bool, is_finished: Bool }
-
-// A date that's further off than this is taken for a slip of the finger.
-const max_years_ahead = 5
 
 fn Rhythm.new(calendar: Calendar) -> Rhythm {
   Rhythm {
@@ -50,7 +48,9 @@ export mutation set_rhythm(_: Staff, edit db: State, edit tx: Tx, change: Edit<R
       fail calls.invalid("The serial has already begun. To pause it, plan a break.")
     }
 
-    if starts_on is some(day) { check_date(day, plan.calendar.date_at(tx.now), "starts_on") }
+    if starts_on is some(day) {
+      check_within_1830_days(day, plan.calendar.date_at(tx.now), "starts_on")
+    }
   }
 
   db.reschedule(plan, tx.now)
@@ -67,12 +67,12 @@ export mutation add_break(
 ) {
   var plan = copy db.schedule.plan
   today = plan.calendar.date_at(tx.now)
-  check_date(first, today, "first")
+  check_within_1830_days(first, today, "first")
   if last < first {
     fail calls.invalid("A break can't end before it begins.", field: "last")
   }
 
-  check_date(last, today, "last")
+  check_within_1830_days(last, today, "last")
   if db.schedule.has_released_by(first, tx.now) {
     fail calls.invalid("That day's chapter is already out. Begin the day after.", field: "first")
   }
@@ -95,25 +95,4 @@ export mutation set_finished(_: Staff, edit db: State, edit tx: Tx, is_finished:
   var plan = copy db.schedule.plan
   plan.is_finished = is_finished
   db.reschedule(plan, tx.now)
-}
-
-fn check_date(day: Date, today: Date, field: Str) {
-  if day < today {
-    fail calls.invalid("That day has already passed.", field: field)
-  }
-
-  if time.days_between(today, day) > max_years_ahead * 366 {
-    fail calls.invalid("Choose a day in the next {max_years_ahead} years.", field: field)
-  }
-}
-
-// The same, with a limit of the very same date in five years.
-pub fn check_day_ahead(day: Date, today: Date, field: Str) {
-  if day < today {
-    fail calls.invalid("That day has already passed.", field: field)
-  }
-
-  if today.plus_months(12 * max_years_ahead) is some(latest) and day > latest {
-    fail calls.invalid("Choose a day in the next {max_years_ahead} years.", field: field)
-  }
 }

@@ -3,7 +3,7 @@ import calls { Edit, Seen }
 import time { Date }
 import unicode
 import server/backend { Now, Staff, Tx }
-import ./planning { check_day_ahead }
+import ./date_limits { check_within_five_years }
 import ./schedule { Lead, Plan, Tier, TierName }
 import ./state { State }
 
@@ -98,7 +98,7 @@ pub fn check_choice(plan: Plan, tier_id: Text?, last_day: Date?, now: Moment) {
     fail calls.invalid("A free reader has no last day.", field: "last_day")
   }
 
-  check_day_ahead(day, plan.calendar.date_at(now), "last_day")
+  check_within_five_years(day, plan.calendar.date_at(now), "last_day")
 }
 
 fn position(plan: Plan, id: Str) -> Int {

@@ -8,6 +8,7 @@ import ./main { play }
 import ./people
 import ./queue
 import ./reading
+import ./planning
 
 with scenarios, test_tabs
 
