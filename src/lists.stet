@@ -152,7 +152,7 @@ fn invite(staff: Staff, edit db: State, edit tx: Tx, person: Addressee) -> Text 
 fn people_on(list: PastedList) -> List<Addressee> {
   pasted.read(list.text) catch problem {
     reason: Text = match problem {
-      :not_an_address(line) =>
+      :not_an_address(line) | :at_sign_in_name(line) =>
         "Line {line} isn't an address. Put one on each line, by itself or as Name <address>, with "
           + "no @ inside the name."
       :name_too_long(line) => "The name on line {line} has over 100 characters."

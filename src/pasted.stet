@@ -8,7 +8,12 @@ pub const max_people = 1_000
 pub data Addressee { email: Text, name: UserName? }
 
 // Lines count from 1, and blank ones count too.
-pub type BadList = not_an_address(line: Int) | name_too_long(line: Int) | nobody | too_many
+pub type BadList =
+  | not_an_address(line: Int)
+  | at_sign_in_name(line: Int)
+  | name_too_long(line: Int)
+  | nobody
+  | too_many
 
 // Returns each person once, where they first appear, with the first name that they're given.
 pub fn read(text: Str) -> List<Addressee> fails BadList {
@@ -27,15 +32,22 @@ pub fn read(text: Str) -> List<Addressee> fails BadList {
 }
 
 // Two addresses have the same key just if they'd be one account. The accounts ignore case and how
-// an accent is encoded, but never let a look-alike such as the Kelvin sign stand for an ASCII
-// character.
+// an accent is encoded, but never let a look-alike stand for an ASCII character.
 fn account_key(email: Str) -> Text {
-  has_look_alike = email.chars.any(c => c is '\u{17f}' | '\u{37e}' | '\u{1fef}' | '\u{212a}')
-  if has_look_alike {
+  if email.chars.any(is_ascii_look_alike) {
     email.lower_ascii()
   } else {
     unicode.nfc(unicode.fold_simple(unicode.nfc(email)))
   }
+}
+
+// Normalizing an address, or folding its case, would turn these into ASCII.
+table is_ascii_look_alike(char: Char) -> Bool {
+  '\u{17f}'  => true  // The long s would become s.
+  '\u{37e}'  => true  // The Greek question mark would become a semicolon.
+  '\u{1fef}' => true  // The Greek varia would become a backtick.
+  '\u{212a}' => true  // The Kelvin sign would become k.
+  else       => false
 }
 
 pub fn Addressee.name_or_default(self) -> UserName {
@@ -44,7 +56,8 @@ pub fn Addressee.name_or_default(self) -> UserName {
 
 fn read_line(line: Str, number: Int) -> Addressee fails BadList {
   (name, email) = name_and_address(line) else fail BadList.not_an_address(number)
-  if not is_email(email) or may_hide_another(name, email) { fail BadList.not_an_address(number) }
+  if not is_email(email) { fail BadList.not_an_address(number) }
+  if may_hide_another(name, email) { fail BadList.at_sign_in_name(number) }
   if name.is_blank() { return Addressee { email, name: none } }
   Addressee { email, name: some(UserName.of(name) else fail BadList.name_too_long(number)) }
 }

@@ -38,13 +38,20 @@ test "any other line refuses the list, by its number" {
     "Bo <bo@example.com> paid",
     "al@example.com bo@example.com",
     "Al <al@example.com>, Bo <bo@example.com>",
+  )
+
+  expect read("flo@example.com\n\n{line}\nnor this") fails BadList.not_an_address(3)
+}
+
+test "so does a good address whose name has an @ inside" {
+  line = each(
     "al@example.com,Bo <bo@example.com>",
     "Flo @ home <flo@example.com>",
     "@flo@social.example <flo@example.com>",
     "Flo (flo@example.com) <flo@example.com>",
   )
 
-  expect read("flo@example.com\n\n{line}\nnor this") fails BadList.not_an_address(3)
+  expect read("flo@example.com\n\n{line}\nnor this") fails BadList.at_sign_in_name(3)
 }
 
 test "a name may be as long as an account's" {
@@ -108,7 +115,10 @@ test "whatever is round an address in a name, its owner is on the list or the li
   sign: Text = if other_sign is some(c) and c != '\n' { "{c}" } else { "" }
   (start, end) = (before.map(it => it.text).join(""), after.map(it => it.text).join(""))
   line = "{start}{sign}ann@example.com{sign}{end} <bo@example.com>"
-  expect read("cy@example.com\n{line}") fails BadList.not_an_address(2)
+
+  // The first < ends the name, so all that follows it is taken for the address.
+  reason = if sign == "<" { BadList.not_an_address(2) } else { BadList.at_sign_in_name(2) }
+  expect read("cy@example.com\n{line}") fails e and e == reason
 }
 
 test "a name with no @ after its start is accepted" (scraps: Scraps) {
