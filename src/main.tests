@@ -13,7 +13,7 @@ import ./planning
 import ./queue
 import ./tiers { Terms }
 
-// Starts the server and runs a scene. Put any settings that the server needs here, as in "LIMIT=5".
+// Starts the server and runs a scene. The server has one author, and its mail goes to a fake relay.
 pub fn play(scene: fn()) {
   settings: [Str] = [
     "ADMIN_EMAIL=author@example.com",

@@ -7,6 +7,8 @@ import ./calendar { Break, BreakNote, Calendar, ReleaseDays }
 import ./date_limits { check_within_1830_days }
 import ./state { State }
 
+// A saved rhythm always has a zone. It's optional here since the form's combobox can only be tied
+// to an optional, and `set_rhythm` refuses none.
 pub data Rhythm { days: ReleaseDays, time: TimeOfDay, zone: Text?, starts_on: Date? }
 
 pub data Planning { rhythm: Rhythm, breaks: List<Break>, has_begun: Bool, is_finished: Bool }
