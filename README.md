@@ -1,96 +1,89 @@
 # Chapters Ahead
 
-A site for one serial novel, which keeps supporters a promised number of chapters ahead of free readers.
+This is a site for one serial novel. It keeps supporters a promised number of chapters ahead of free readers, and shows the author the day that her finished chapters run out.
 
-The author queues finished chapters, plans breaks, adds extra release days and puts readers in tiers, one at a time or from a pasted list. She can give a supporter a last day, after which they become a free reader who keeps what they had. Her desk shows every tier's release dates, and the day that her queue runs dry. Readers open their chapters by the clock, see the date of their next one, and pick up where they left off.
+The author queues chapters, chooses her release days, plans breaks and puts readers in tiers, one at a time or from a pasted list. Readers open their chapters by the clock, and see the date of their next one. All the tiers move in step. After the fifth release, free readers have five chapters and a tier that's three ahead has eight, so no break can wear a lead down.
 
-All the tiers move in step. After the nth release, free readers have n chapters and a tier that's three ahead has n + 3, so no break can wear a lead down. [NOTES.md](NOTES.md) has the rules, and what was decided where the brief is silent.
+[SPEC.md](SPEC.md) is the brief, and [NOTES.md](NOTES.md) has the rules in full.
 
-In a chapter, `*stars*` make italics. Part of a word can't be in italics, since a star between two letters or digits is shown as typed, and so is one beside another star.
+## Trying it
+You need Stet, and Node 22.15 or later. Start an empty site from this folder:
 
-In a pasted list, a name can't have an @ after its first character, unless it's just that line's own address, in quotes or not. It might be a second person's address, so a line such as `Flo @ home <flo@example.com>` refuses the list.
+    ADMIN_EMAIL=you@example.com ADMIN_PASSWORD=a-long-password stet run
 
-## Running it
+1. Open http://127.0.0.1:8080, press **Sign in or join**, and sign in with that address and password. You're the author, and your desk lists what's left to do.
+2. Go to **Readers**, and press **Add a tier**. Call it Friend, make it 1 chapter ahead, and save it.
+3. Press **Invite someone**, and invite Bo at bo@example.com. The mail is printed in your terminal, with a link that you'll need in step 7. In Bo's row, press **Free**, choose Friend, and press **Move**.
+4. Go to **Chapters**, and press **New chapter**. Call it One, type any text, and press **Queue as chapter 1**. Do the same for Two and Three.
+5. Go to **Schedule**, and tick all seven days. Set **Time** to three minutes from now and **Start on** to today, and press **Save schedule**.
+6. Once that time has come, open http://127.0.0.1:8080/read/2 in a private window. You're a visitor there, and have only chapter 1, so the page says that chapter 2 opens tomorrow.
+7. In that window, open Bo's link, choose a password and sign in as Bo. Go to /read/2 again, and the chapter opens.
+8. Back in the first window, go to **Desk**. It says that your queue runs dry on the day after tomorrow. Friends get chapter 3 tomorrow, and there's no chapter 4 for the day after.
 
-    ADMIN_EMAIL=you@example.com ADMIN_PASSWORD=a-long-password stet run --watch
-
-Open http://127.0.0.1:8081 and sign in with those, and the desk lists what to do first. Readers join with a code that's mailed to them, or by invitation, and `stet run` prints that mail. An invited reader whose link has expired gets another from "Forgot your password?". It needs Node 22.15 or later.
-
-    stet prove              # proves the claims
-    stet test --scripts     # runs the tests, and the scripts that try the built server (with Python 3)
+The site saves in the folder data/, so stop it and delete that to start again.
 
 ## What's proved
-For every change that the server can make (src/rules.stet):
-- From the first release on, each tier is exactly its lead ahead of free readers, unless it has the whole of a finished book. No chapter leaves a book while it's marked as finished.
-- No reader loses a chapter, whether they're moved or their tier is lowered or removed. Nor do they keep one that they never had. The exception is someone whose invitation is withdrawn. This doesn't cover signing in, so disabling an account does shut its owner out of their early chapters.
-- Once someone's support has ended, no longer lead or added chapter reaches them through their old tier.
-- A release that has happened is never changed, and none is added in the past. A chapter that's out keeps its number, and still has a text.
-- No release falls in a break or before the start, and there's one a day at most, in order. Chapters can still open in a break in other ways: by a move up, a longer lead, or a chapter that's added to a finished book.
-- Once there's a start, every release that there are enough chapters for has a date. Those to come take her usual weekdays and extra days in turn, at her chosen time and in her zone. What happens on a day when the clocks skip that time is only tested.
-- A new time or zone can't skip a release that's still to come, such as today's.
-- Only an author changes the book, its schedule, its extra days, or anyone's tier or last day. Only its reader moves a bookmark.
-- Only an author sets the saved time of someone's invitation, so asking for a new link never moves it.
+`stet prove` proves these about the server, for every change that it can make. The brief's promises come first:
+- **Every tier keeps its lead.** From the first release on, each tier is exactly its lead ahead of free readers, unless it has the whole of a finished book.
+- **Chapters come in order.** Each release after the first gives a tier its next chapter, until it has them all. A chapter that's out keeps its number, and a release that has happened never changes.
+- **Nobody reads ahead.** A reader or a visitor is sent a chapter just if free readers have it, their tier reached it before their support ended, or they've kept it from before.
+- **Nobody loses a chapter** when they're moved, their tier is lowered or removed, or their support ends. This leaves out a withdrawn invitation, and doesn't cover being able to sign in.
+- **A reader's next date is true.** Unless the author changes something, a chapter opens at the very time that they were told. One that has no date stays shut, for the reason that they were given.
+- **The dry day is right.** It's the first release day to come after the last dated release, and by then the top tier has every chapter.
 
-For what a reader or a visitor is sent (src/reading.stet, src/privacy.stet):
-- They're given a chapter if free readers have it, if their tier reached it before their support ended, or if they've kept it, and not otherwise. They get the title, text and note that are saved under its number, and their list of contents has just those chapters. Nothing else can look inside a saved chapter, except for an author.
-- Unless the author changes something, a chapter opens at the very time that they were told, whether or not their support ends first, and one with no date stays shut.
-- Each release after the first gives a tier one more chapter, until it has them all. Time takes none away from a reader, even as their support ends.
-- A supporter is also told when a chapter would open if they renewed, unless they'd have it by then anyway. That's the very time that their tier gets it.
-- When a chapter has no date, the reason given is true. Either no start is chosen, or too few chapters are queued in an unfinished book, or the book has ended before that chapter.
-- No answer to any of their seven queries, not even a refusal, depends on what's in a draft or a locked chapter, or on another reader's name, tier, last day or bookmark. That doesn't cover the replies to changes that they ask for, or how long a reply takes.
+These are proved too:
+- Releases to come take her usual and extra days in turn, at her time and in her zone. None falls in a break or before the start, and there's one a day at most.
+- Only an author changes the book, its schedule, anyone's tier or last day, or the time of an invitation. Only its reader moves a bookmark.
+- No answer to a reader's or a visitor's query depends on what's in a draft or a locked chapter, or on another reader's name, tier, last day or bookmark.
+- Queuing a chapter opens nothing at once, unless the request says that she agreed to that for the tier.
+- Adding an extra day makes nobody wait longer, and removing it again with no change in between restores the schedule. Both assume that the saved dates still match her calendar, and that her time comes later on a later date, which are tested.
+- A saved list gives its tier and last day to everyone in its preview who had an account. It changes no other existing reader's tier or last day, and no existing name or role.
+- The check on an invitation's link lets a reader in, and lets an author in just within a week of the invitation's saved time. An invitation from before those times were saved is left to Stet's own limit of a week, until it's renewed.
 
-For the author (src/schedule.stet, src/serial.stet, src/queue.stet, src/desk.stet, src/extra_days.stet, src/lists.stet, src/invitations.stet):
-- Queuing a chapter opens nothing at once to any reader, unless the request says that she agreed to that for their tier. The server names just the tiers that would get it at once. That the page waits for her yes is only tested.
-- She's told the fewest chapters that it would take to reopen a finished book at that moment.
-- The day that her queue runs dry is the first release day to come after the last dated release, and by then the top tier has every chapter. The desk's count of days until then, its count of releases left and the next one's day are right too.
-- One more chapter gets a release on that very day, and moves no other. †
-- Adding an extra day never makes any reader wait longer for a chapter, whatever their tier or last day. †
-- Removing an extra day leaves the past alone, and dates the rest by her calendar without that day. A day that has had its release can't be removed.
-- If she adds one and later removes it, with no other change in between, the whole schedule is just what it was, even if other releases have gone out meanwhile. †
-- Working out the dates fails only if there are too few chapters. A change can still be refused by one of the other rules.
-- A saved list gives its tier and last day to everyone in its preview who already had an account. It changes no existing name, nor any other reader's tier or last day, and it never sets a role or enables an account. Reading the list, finding its accounts, and inviting newcomers and giving them the tier are only tested.
-- The check on an invitee's link lets a reader in, and lets an author in just within a week of the saved time of their invitation. That it's made for every link is only tested. Someone who was invited before those times were saved, and hasn't renewed, is left to Stet's own limit of a week.
-- The end of a day is worked out as its very last instant in her zone. That a supporter's saved last day ends at that instant is only tested.
-- Changing the queue, the schedule or the tiers leaves every supporter in their tier with the same last day, unless that tier is removed.
-- A chapter only counts as out if the top tier has reached it, or someone has kept it.
+The proofs are about calls that end without a panic. They trust the server's clock, and Stet's store, accounts and table of time zones. They also take the saved data to be valid, which a new build checks as it starts.
 
-† These assume that the saved dates still match her calendar. That's proved at the moment that the schedule changes, and only tested as time passes. The two about extra days also assume that her release time comes later on a later date, which is tested in every zone until 2037.
-
-What the proofs leave out:
-- They're about the server. What the page shows, including its dates and its wording, is only tested, and so is that a reasonable change is accepted.
-- They're about calls that end without a panic, and they trust Stet's store, its accounts and its table of time zones. If a new build has new rules for her zone, the saved times stay as they were until she next changes the queue, the schedule or the tiers.
-- They trust the server's clock. If that's set back past a release, its chapters close until the clock catches up, and a change that the author makes meanwhile treats it as still to come. That can take a chapter away for good, or make up releases that were missed.
-
-## What's checked as it runs
-A change that breaks one of these isn't saved:
-- Each chapter is in the book once, and only an author sets someone else's name.
-- A reader's name or tier is only deleted along with their account.
-- No change undoes a release that's due within ten seconds. Readers are served the old data during a save, so one that stalled for longer could still take back a chapter that someone had just opened.
-
-A new build also checks the data that it starts with: the leads, the order of the releases, the breaks and the start, and that each chapter has its text. The proofs about replies rest on that.
+A few rules aren't proved, but are checked on every change. Among them are that no chapter is in the book twice, and that no change undoes a release that's due within ten seconds. src/rules.stet has them all.
 
 ## What's only tested
-- That each mutation does what was asked, and accepts what it should. The server is compared with a model that runs the serial by hand, hour by hour, while the author changes her days, time, zone, start, breaks, extra days, queue and tiers, and moves readers, with or without a last day. They have to agree on each reader's tier, last day, chapters, next date and date on renewing, the dry day, the desk's table of every tier's dates, the extra days to come, the tiers that she's asked about, and what reopening takes.
-- That a list tells addresses apart just as the accounts do, and that no line hides a second one.
-- What a list's preview says, who is mailed, and that a move or a list is refused once what she saw has changed. A list is one change to the store, which is trusted to save it whole, and a test has a rule stop one at the very end.
-- Which extra days are accepted, when it's too late to remove one, and how Schedule and the desk show them.
-- Which last days and links for paying are accepted, and who the desk names as ending soon.
-- The time of a release when the clocks skip the chosen one.
-- That only an author can call the author's queries, which show drafts, readers' names and their addresses, or can give anyone a role.
-- That a reader's mutations give nothing away either, and that not even an author sees a bookmark. These tests change a secret, and check that no reply to an outsider differs.
-- That an invited reader can always get a link that works, who else is mailed one, and that no link lets an author in after the week. The tests draw the waits, the requests and the author's changes to an invitee.
-- That a sign-in lasts a year, or 90 days unused, even across restarts. A visit is saved up to a minute later, so after a crash in that minute the 90 days count from the one before.
-- That the chapter editor asks before it throws away her writing. The tests press every button that they find there, also once someone else has changed the chapter. Until her writing is saved it's only in that browser, so clearing its data loses it, and Stet erases it once it hasn't been opened for six months.
-- That Chapters points out her unsaved writing, and asks before she queues a draft that has some. It can't know of writing on another device, or under another author's account.
-- All that the screens show, and what happens with an out-of-date screen, people acting at once or just as a release is due, a lost reply or a crash.
-- A book of 1,500 chapters and 1,200 supporters, on the built server. 1,000 of them come from one list, with the longest names and addresses. It then gets five years of extra days.
+`stet test --scripts` runs the tests, and needs Python 3 for the script that tries the built server.
+- Everything on the page is only tested. That includes its dates and its wording, and that it asks before it discards her writing or queues a chapter that needs her yes.
+- The tests show that a reasonable change is accepted, and does what was asked. They compare the server with a model that runs the serial by hand, hour by hour, while the author changes things at random.
+- They show that only an author can see drafts and readers or give a role, and that the replies to a reader's changes give nothing away.
+- They cover which dates are accepted, when a saved last day ends, and the time of a release when the clocks skip hers.
+- They cover reading a pasted list, its preview and its invitations, who is mailed a link, that every link gets the check above, and how long a sign-in lasts.
+- They try out-of-date screens, people acting at once, lost replies and crashes.
 
-Many readers at once were only measured by hand, on an eight-core machine. With that book and 200 supporters, 2,000 open front pages and 20 bookmarks a second, the server used under one core and about 450 MB, and sent a chapter within 70 ms. That rose to 400 ms while one account flooded it with bookmarks.
+## Limits
+**Sizes**
+- A chapter can have up to 120,000 characters, and a lead is 1 to 999 chapters. A pasted list has 1 to 1,000 people, and a name has up to 100 characters.
+- An extra day or a last day can be from today to the same date in five years. A start or a break can be up to 1,830 days away, which is a few days more, though its refusal also says five years.
+- The largest test has 1,500 chapters, 1,200 supporters and five years of extra days. Many readers at once were only measured by hand, on eight cores, with that book and 200 supporters. With 2,000 open front pages and 20 bookmarks a second, the server used under one core and about 450 MB, and sent a chapter within 70 ms. That rose to 400 ms while one account flooded it with bookmarks.
+
+**Writing**
+- Part of a word can't be in italics. `*Stars*` make italics, but a star is shown as typed if it's beside another star, or between two letters or digits in any script.
+- So in text without spaces, such as Chinese or Japanese, a phrase can only be in italics if each of its stars is next to punctuation, a space or the line's edge. Such text also counts as one word for each paragraph, which makes its reading time far too short.
+- What she types during a slow save isn't saved. A notice quotes it, but that's gone after a reload.
+- Unsaved writing is only in the browser that it was typed in, under her account, and Chapters can't point out any that's elsewhere. It's lost if she clears that browser's data, or doesn't open it for six months. If the browser's storage is full she's warned once, and a reload then loses it.
+
+**Readers**
+- She isn't told when an invitation can't be delivered. Only the server's log says so, and Readers marks that person "Invited", like anyone who hasn't answered.
+- In a pasted list, punctuation that's stuck to an address can make it someone else's. `•ann@example.com` invites a new person, even if Ann has an account, and the preview's only sign is that they're new.
+- A name in a pasted list can't have an @ after its first character, unless it's just that line's own address, in quotes or not. It might be a second person's address, so `Flo @ home <flo@example.com>` refuses the list.
+- "Withdraw invitation" doesn't ask first, though it deletes that person, with their tier and the chapters that were waiting for them.
+- Disabling an account shuts its owner out of the early chapters that they had, until it's enabled. To end someone's support, give them a last day or move them to Free instead.
+
+**Dates and times**
+- A last day ends in the zone that she had when she set it, and the supporter isn't told which that is. If she then changes her zone, that day's release can come too late for them.
+- The desk's calendar shows three to six months, and stops at the dry day's month if it can. So a far-off extra day, or the dry day itself, may not be on it.
+- Until there's a start, Schedule shows her device's zone in place of a saved zone of UTC, and her next save keeps that.
+- If the server's clock is set back past a release, its chapters close until the clock catches up. A change that she makes meanwhile isn't refused, and can take a chapter away for good, or make up releases that were missed. A save that stalls for over ten seconds could also take back a chapter that has just opened.
+- If a new build has new rules for her zone, the saved times stay as they were until she next changes the queue, the schedule or the tiers.
 
 ## Finding your way
-- src/calendar.stet finds release days, and src/schedule.stet says who has which chapters when. Start with those.
+- Start with src/calendar.stet, which finds release days, and src/schedule.stet, which says who has which chapters when.
 - src/state.stet has what's saved, src/serial.stet changes it, and src/rules.stet has what every change has to pass. src/access.stet says who may read what, and src/privacy.stet proves that nothing else shows.
-- src/pasted.stet reads a pasted list, and src/invitations.stet says who gets a new link. The other files in src/ export what the screens in site/src/ call. Tests are in the .tests files beside them. src/by_hand.tests is the model, and src/whole_serial.tests compares the server with it.
+- Most of the other files in src/ export what the screens in site/src/ call. To see a change to those as you make it, add `--watch` to `stet run`, and open http://127.0.0.1:8081.
+- Tests are in the .tests files in src/, and share the helpers in src/helpers.tests. src/by_hand.tests is the model, src/whole_serial.tests compares the server with it, and src/readme.tests follows the example above.
 
 The page uses Stet's look, data table, sortable list, dialogs, menus, tabs, combobox, toasts and tooltips. It leaves out `panes`, since a preview in a tab gets a reader's full width and works on a phone, `uploads`, since chapters are typed or pasted, and `shortcuts`, so that the keys scroll as usual while someone reads. It also leaves out `relative_time`, which calls Tuesday morning "in 2 days" on Saturday afternoon. Stet's own Discard and "Use theirs" buttons can't ask first, so site/src/discarding.stet catches their presses, and finds them by their labels.
 
