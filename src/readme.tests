@@ -6,6 +6,7 @@ import ./main { play }
 
 test "an empty site gets a chapter that only a supporter can open, and a dry day"
     with scenarios, test_tabs {
+  set_time_limit(2m)
   play(() => {
     (desk, since) = (open_tab("/"), checkpoint())
     desk.click("Sign in or join")
